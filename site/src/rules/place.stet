@@ -1,0 +1,22 @@
+// The twelve places on a panel, in three rows of four.
+
+pub table Zone | label: Str {
+  corner       | "Corners"
+  edge         | "Edges"
+  middle       | "Middle"
+}
+
+pub table Place | label: Str                      | zone: Zone {
+  a1            | "top left corner"               | :corner
+  a2            | "top row, second from left"     | :edge
+  a3            | "top row, second from right"    | :edge
+  a4            | "top right corner"              | :corner
+  b1            | "middle row, far left"          | :edge
+  b2            | "middle row, second from left"  | :middle
+  b3            | "middle row, second from right" | :middle
+  b4            | "middle row, far right"         | :edge
+  c1            | "bottom left corner"            | :corner
+  c2            | "bottom row, second from left"  | :edge
+  c3            | "bottom row, second from right" | :edge
+  c4            | "bottom right corner"           | :corner
+}
