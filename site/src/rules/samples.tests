@@ -1,6 +1,10 @@
 // Gauges and panels for the tests of the rules.
+import ./amount { Amount }
 import ./gauge { Gauge }
 import ./instrument { Instrument }
+import ./ladder { Conditions }
+import ./logbook { Entry }
+import ./marking { Answer, Report, mark }
 import ./panel { Panel }
 import ./place { Place }
 
@@ -14,4 +18,16 @@ pub fn panel_with(trouble: [Place]) -> Panel {
     instrument = Instrument.all[Int(place)]
     gauge_at(instrument, instrument.high + (if trouble.has(place) { 2 } else { -2 }))
   }))
+}
+
+pub fn entry(trouble: [Place], flags: [Place], answer: Answer? = none) -> Entry {
+  Entry {
+    conditions: Conditions { level: 1, is_bare: false },
+    marks: mark(panel_with(trouble), Report { flags, answer }),
+  }
+}
+
+// Head loss is out at 46, and is caught. Its ticks are worth two.
+pub fn head_loss_read_as(amount: Amount?) -> Entry {
+  entry([:b1], [:b1], answer: Answer { place: :b1, amount })
 }

@@ -1,0 +1,87 @@
+// An operator's level and recent panels, and what can be counted from them.
+import ./instrument { Instrument, Scale }
+import ./ladder { Conditions, Standing }
+import ./marking { Check, Finding, Marks, Outcome }
+import ./place { Place, Zone }
+import ./tally { Tally }
+
+// Older panels are forgotten, so that a weakness that's been mended stops being drilled.
+pub const panels_kept = 120
+
+pub data Entry { conditions: Conditions, marks: Marks }
+pub data Logbook { standing: Standing = Standing {}, entries: List<Entry> = [] }
+
+pub fn Logbook.record(edit self, entry: Entry) {
+  claim @standing == (old @standing).after(entry.marks)
+  claim @entries.last() == entry and @entries.size == min(old @entries.size + 1, panels_kept)
+
+  @standing = @standing.after(entry.marks)
+  @entries.push(entry)
+  if @entries.size > panels_kept { @entries.remove_range(0, @entries.size - panels_kept) }
+}
+
+// Everything that was marked on some panels.
+pub data Evidence { findings: List<Finding>, checks: List<Check> }
+
+pub fn Evidence.of(entries: [Entry]) -> Evidence {
+  Evidence {
+    findings: entries.flat_map(entry => entry.marks.findings),
+    checks: entries.filter_map(entry => entry.marks.check),
+  }
+}
+
+pub fn Evidence.count(self, outcome: Outcome) -> Size {
+  @findings.count(finding => finding.outcome == outcome)
+}
+
+// Only real trouble is a chance to notice something, so false alarms have no part in this.
+fn noticing(findings: [Finding]) -> Tally {
+  Tally {
+    lapses: findings.count(finding => finding.outcome == :missed),
+    successes: findings.count(finding => finding.outcome == :caught),
+  }
+}
+
+// Saying "I didn't read it" is no evidence about a scale, either way.
+fn reading(checks: [Check]) -> Tally {
+  Tally {
+    lapses: checks.count(check => check.verdict is :misread(_)),
+    successes: checks.count(check => check.verdict == :right),
+  }
+}
+
+pub fn Evidence.all_noticing(self) -> Tally { noticing(@findings) }
+pub fn Evidence.all_reading(self) -> Tally { reading(@checks) }
+
+pub fn Evidence.noticing_at(self, place: Place) -> Tally {
+  noticing(@findings.filter(finding => finding.place == place))
+}
+
+pub fn Evidence.noticing_in(self, zone: Zone) -> Tally {
+  noticing(@findings.filter(finding => finding.place.zone == zone))
+}
+
+pub fn Evidence.noticing_of(self, instrument: Instrument) -> Tally {
+  noticing(@findings.filter(finding => finding.instrument == instrument))
+}
+
+pub fn Evidence.reading_of(self, instrument: Instrument) -> Tally {
+  reading(@checks.filter(check => check.instrument == instrument))
+}
+
+pub fn Evidence.reading_on(self, scale: Scale) -> Tally {
+  reading(@checks.filter(check => check.instrument.scale == scale))
+}
+
+pub fn Evidence.false_alarms_on(self, instrument: Instrument) -> Size {
+  @findings.count(finding => finding.instrument == instrument and finding.outcome == :false_alarm)
+}
+
+// The misreadings that came from taking a tick for the wrong amount.
+pub fn Evidence.miscounts_on(self, scale: Scale) -> Size {
+  @checks.count(
+    check => check.instrument.scale == scale and check.verdict is :misread(:tick_worth(_))
+  )
+}
+
+pub fn Evidence.unread_count(self) -> Size { @checks.count(check => check.verdict == :unread) }

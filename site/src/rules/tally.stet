@@ -1,0 +1,29 @@
+// How often something went wrong, out of the times that it could have.
+pub data Tally { lapses: Size, successes: Size }
+
+pub fn Tally.chances(self) -> Int { @lapses + @successes }
+
+// The share that went wrong, to the nearest percent. It's none until there's been a chance.
+pub fn Tally.lapse_percent(self) -> Int? {
+  if @chances() == 0 { return none }
+  (@lapses * 200 + @chances()) / (@chances() * 2)
+}
+
+// How much practice this calls for. It's the rate of lapses as a percentage, counting two imagined
+// chances with half a lapse between them, so that one slip doesn't look like a habit. The 5 keeps
+// the strongest spots in play.
+pub fn Tally.concern(self) -> Int {
+  claim 5 <= result <= 105
+
+  5 + (@lapses * 100 + 50) / (@chances() + 2)
+}
+
+expect Tally { lapses: 0, successes: 0 }.lapse_percent() is none
+expect Tally { lapses: 2, successes: 1 }.lapse_percent() == 67
+expect Tally { lapses: 0, successes: 0 }.concern() == 30
+
+test "a lapse never lowers the concern, and a success never raises it" (lapses: u8, successes: u8) {
+  tally = Tally { lapses, successes }
+  expect Tally { ..tally, lapses: tally.lapses + 1 }.concern() >= tally.concern()
+  expect Tally { ..tally, successes: tally.successes + 1 }.concern() <= tally.concern()
+}
