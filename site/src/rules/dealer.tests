@@ -1,0 +1,50 @@
+import ./logbook { Entry }
+import ./samples { entry, head_loss_read_as }
+
+test "every instrument can be dealt both in range and out" {
+  instrument = each(Instrument.all)
+  expect fair_gauges(instrument, true).size >= 7 and fair_gauges(instrument, false).size >= 5
+}
+
+test "a panel has each instrument once, and just the trouble that was planned" (
+  seed: Int,
+  trouble: TroubleCount,
+) {
+  var rng = random.new(seed)
+  panel = deal(edit rng, trouble, Evidence.of([entry([:a1], [])]))
+  expect Set.of(panel.gauges.map(gauge => gauge.instrument)).size == 12
+  expect panel.trouble_count() == trouble
+}
+
+// Deals 6,000 panels with one gauge out, so an even share for a place or an instrument is 500.
+fn trouble_dealt_after(entries: [Entry]) -> List<(Place, Instrument)> {
+  var rng = random.new(7), dealt = List<(Place, Instrument)>()
+  evidence = Evidence.of(entries)
+  for _ in 0..6000 {
+    panel = deal(edit rng, 1, evidence)
+    for place in Place.all.filter(it => panel.at(it).is_out()) {
+      dealt.push((place, panel.at(place).instrument))
+    }
+  }
+
+  dealt
+}
+
+test "a newcomer's trouble is spread evenly" {
+  dealt = trouble_dealt_after([])
+  expect Place.all.all(place => 420 < dealt.count(it => it.0 == place) < 580)
+  expect Instrument.all.all(instrument => 420 < dealt.count(it => it.1 == instrument) < 580)
+}
+
+test "trouble moves toward a neglected place and dial, but still turns up everywhere" {
+  dealt = trouble_dealt_after(List.filled(4, entry([:c1, :a2], [:a2])))
+  expect dealt.count(it => it.0 == :c1) > 1000
+  expect dealt.count(it => it.1 == :pressure) > 650
+  expect dealt.count(it => it.0 == :a2) < 300
+  expect Place.all.all(place => dealt.any(it => it.0 == place))
+}
+
+test "misreading one scale brings more trouble on the others like it" {
+  dealt = trouble_dealt_after(List.filled(6, head_loss_read_as(4300)))
+  expect dealt.count(it => it.1 is :ph | :oxygen) > 1350
+}
