@@ -6,6 +6,9 @@
   --font-dial: "DIN Alternate", Bahnschrift, "Roboto Condensed", "Arial Narrow",
     "Liberation Sans Narrow", sans-serif;
   --steel: linear-gradient(160deg, #3b6670, #274a53 55%, #1f3d45);
+  --caught: #55d695;
+  --missed: #ff8070;
+  --false-alarm: #ffc847;
 }
 
 body { background: light-dark(#eef2f2, #0d1417) }
@@ -13,4 +16,10 @@ body { background: light-dark(#eef2f2, #0d1417) }
 .frame { max-width: 92rem; margin-inline: auto; padding: 0 clamp(6px, 1.6vw, 24px) 16px }
 .frame > header { display: flex; align-items: center; gap: 0 1.5rem; min-height: 3.75rem }
 .frame > header h1 { margin: 0; font-size: 1.15rem }
-.station { height: calc(100dvh - 4.75rem) }
+
+.station {
+  display: grid;
+  grid-template: minmax(0, 1fr) / minmax(0, 1fr) clamp(17rem, 28vw, 24rem);
+  gap: 16px;
+  height: clamp(20rem, 100dvh - 4.75rem, 56rem);
+}

@@ -22,7 +22,66 @@
   gap: 0.6cqw;
   margin: 0.3cqw;
   padding: 0.6cqw 0.2cqw;
+  height: auto;
   border-radius: 10px;
+  color: inherit;
+  background: none;
+  opacity: 1;
+  touch-action: manipulation;
+  transition: background 120ms, box-shadow 120ms;
+}
+
+.mount:disabled { cursor: default }
+.mount:focus-visible { outline: 3px solid white; outline-offset: 0 }
+
+@media (hover: hover) {
+  .mount:enabled:hover:not([data-tag]) { background: #ffffff1c }
+}
+
+.mount[data-tag] {
+  background: color-mix(in srgb, var(--tag) 20%, transparent);
+  box-shadow: inset 0 0 0 3px var(--tag);
+}
+
+[data-tag="flagged"] { --tag: #8fdcff }
+[data-tag="caught"] { --tag: var(--caught) }
+[data-tag="missed"] { --tag: var(--missed) }
+[data-tag="false_alarm"] { --tag: var(--false-alarm) }
+
+.tag {
+  position: absolute;
+  top: -0.5em;
+  left: -0.2em;
+  padding: 0.1em 0.6em;
+  border-radius: 1em;
+  color: #0e181b;
+  background: var(--tag);
+  font-size: clamp(10px, 1.55cqw, 15px);
+  font-weight: 700;
+  line-height: 1.4;
+}
+
+/* The shutter closes at once, so that the next panel is never seen early. */
+.shutter {
+  position: absolute;
+  inset: 0;
+  display: grid;
+  place-items: center;
+  background: repeating-linear-gradient(#47646b 0, #35505a 26px, #16262b 28px, #5c7a82 30px);
+  translate: 0 -101%;
+  transition: translate 140ms ease-in;
+}
+
+.shutter.closed { translate: 0 0; transition: none }
+
+.shutter span {
+  padding: 0.5em 1.1em;
+  border-radius: 6px;
+  color: #11191c;
+  background: #ffd257;
+  font: 700 clamp(16px, 3cqw, 28px) var(--font-dial);
+  letter-spacing: 0.08em;
+  text-transform: uppercase;
 }
 
 .window { width: 100%; min-height: 0 }

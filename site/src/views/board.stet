@@ -1,26 +1,61 @@
-// The steel panel that the gauges are mounted on.
-import ../rules/gauge { Gauge }
-import ../rules/ladder { Guide }
-import ../rules/panel { Panel }
+// The steel panel that the gauges are mounted on, as it looks in each phase of the drill.
+import ../drill
+import ../rules/instrument { Instrument }
 import ../rules/place { Place }
 import ./dial { Dial }
 
-pub view Board(panel: Panel, guide: Guide) {
+// What a gauge is ringed and labeled with.
+table Tag     | label: Str {
+  flagged     | "Flagged"
+  caught      | "Caught"
+  missed      | "Missed"
+  false_alarm | "False alarm"
+}
+
+fn tag_at(place: Place) -> Tag? {
+  match drill.phase {
+    :flagging if drill.flags.has(place) => :flagged
+    :review(marks) => Tag.from_name(marks.findings[Int(place)].outcome.name)
+    else => none
+  }
+}
+
+pub view Board() {
   <div class="board" role="group" aria-label="Panel">
-    for place in Place.all {
-      <div class="mount" id={place.name}>
-        <div class="window"><Dial gauge={panel.at(place)} guide={guide} has_needle={true}/></div>
-        <Plate gauge={panel.at(place)}/>
-      </div>
-    }
+    for place in Place.all { <Mount place={place}/> }
+    <div class="shutter" class.closed={drill.phase == :lead_in} aria-hidden="true">
+      <span>"Eyes on the panel"</span>
+    </div>
   </div>
 }
 
-view Plate(gauge: Gauge) {
+view Mount(place: Place) {
+  live gauge = drill.panel.at(place)
+  live tag = tag_at(place)
+  live has_needle = drill.phase is :warm_up | :glance | :review(_)
+  live is_flagging = drill.phase == :flagging
+
+  <button
+    class="mount plain"
+    id={place.name}
+    data-tag={@tag?.name}
+    disabled={not @is_flagging}
+    aria-pressed={if @is_flagging { some(drill.flags.has(place)) } else { none }}
+    on.click={drill.pick(place)}
+  >
+    <span class="window">
+      <Dial gauge={@gauge} guide={drill.conditions.guide()} has_needle={@has_needle}/>
+    </span>
+    <Plate instrument={@gauge.instrument}/>
+    if @tag is some(tag) { <span class="tag">{tag.label}</span> }
+  </button>
+}
+
+view Plate(instrument: Instrument) {
   <span class="plate">
-    <span class="name">{gauge.instrument.label}</span>
+    <span class="name">{instrument.label}</span>
     <span class="limits">
-      <b>{gauge.instrument.limits()}</b>" "<span class="unit">{gauge.instrument.unit}</span>
+      <b>{instrument.limits()}</b>" "<span class="unit">{instrument.unit}</span>
     </span>
   </span>
 }

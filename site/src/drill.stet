@@ -1,0 +1,92 @@
+// The drill's state, and each move that the operator or the clock can make in it. A move does
+// nothing outside its own phase, so a late or repeated one is harmless.
+import random { Rng }
+import ./record
+import ./rules/dealer { deal }
+import ./rules/ladder { Conditions }
+import ./rules/logbook { Entry, Evidence }
+import ./rules/marking { Marks, Report, mark }
+import ./rules/panel { Panel }
+import ./rules/place { Place }
+import ./rules/round { Round }
+
+pub type Phase = warm_up | lead_in | glance | flagging | review(Marks)
+
+pub var phase = Phase.warm_up
+pub var round = new_round()
+pub var panel = warm_up_panel()
+pub var flags = List<Place>()
+
+// These are fixed when a panel is dealt, so its review shows it as it was seen.
+pub var conditions = Conditions { level: 1, is_bare: false }
+
+fn fresh_rng() -> Rng { random.new(Random.below(Int.max_value())) }
+
+fn new_round() -> Round {
+  var rng = fresh_rng()
+  Round(edit rng)
+}
+
+fn warm_up_panel() -> Panel {
+  var rng = fresh_rng()
+  deal(edit rng, 1, Evidence.of([]))
+}
+
+// Each phase's button is where the last one's was. So presses are ignored for a moment after a
+// change, or a double click, or a click that just misses the end of a glance, would answer for you.
+action settle() {
+  restart if running
+
+  await sleep(500ms)
+}
+
+fn enter(phase: Phase) {
+  @phase = phase
+  settle()
+}
+
+task keep_time {
+  run while @phase is :lead_in | :glance
+  restart on @phase
+
+  if @phase == :lead_in {
+    await sleep(1200ms)
+    enter(:glance)
+  } else {
+    await sleep(Duration.from_ms(@conditions.glance_ms()))
+    enter(:flagging)
+  }
+}
+
+// Does what the phase's main button says.
+pub fn proceed() {
+  if settle.running { return }
+  match @phase {
+    :warm_up | :review(_) => deal_next()
+    :glance => enter(:flagging)
+    :flagging => finish_panel(Report { flags: @flags })
+    :lead_in => return
+  }
+}
+
+fn deal_next() {
+  if @round.is_over() { @round = new_round() }
+  trouble = @round.next_trouble() else panic("the round is over")
+  var rng = fresh_rng()
+  @panel = deal(edit rng, trouble, record.evidence)
+  @conditions = record.conditions
+  @flags = []
+  enter(:lead_in)
+}
+
+pub fn pick(place: Place) {
+  if @phase != :flagging { return }
+  if @flags.has(place) { @flags.retain(other => other != place) } else { @flags.push(place) }
+}
+
+fn finish_panel(report: Report) {
+  entry = Entry { conditions: @conditions, marks: mark(@panel, report) }
+  @round.record(entry)
+  record.add(entry)
+  enter(:review(entry.marks))
+}

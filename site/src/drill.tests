@@ -1,0 +1,56 @@
+import test_tabs { css, open_tab, wait }
+import ./operator { heading, open_panel, open_troubled_panel, report, trouble_in }
+
+with test_tabs
+
+test "the needles show only for the length of the glance" {
+  tab = open_tab("/")
+  tab.click("Start a round")
+  expect heading(tab) == "Get ready" and tab.count(css(".needle")) == 0
+  wait(1200ms)
+  expect heading(tab) == "Scan the panel" and tab.count(css(".needle")) == 12
+  wait(9950ms)
+  expect tab.count(css(".needle")) == 12
+  wait(100ms)
+  expect heading(tab) == "Which were out of range?" and tab.count(css(".needle")) == 0
+}
+
+test "a flag can be taken back, and the button counts those that are left" {
+  tab = open_tab("/")
+  _ = open_panel(tab)
+  expect tab.is_disabled(css("#a1"))
+  wait(11s)
+  expect tab.is_visible("Nothing was wrong")
+  for place in ["a1", "b2", "c3", "b2"] { tab.click(css("#{place}")) }
+  expect tab.is_visible("Report 2 gauges")
+  expect tab.texts(css("#a1 .tag, #c3 .tag")) == ["Flagged", "Flagged"]
+    and tab.count(css(".tag")) == 2
+}
+
+test "the review tags a miss and a false alarm on the right gauges" {
+  tab = open_tab("/")
+  sights = open_troubled_panel(tab)
+  calm = sights.filter(sight => not sight.is_out())[0]
+  report(tab, [calm])
+  for sight in sights {
+    tags: List<Text> = if sight.is_out() {
+      ["Missed"]
+    } else if sight == calm {
+      ["False alarm"]
+    } else {
+      []
+    }
+
+    expect tab.texts(css("#{sight.place} .tag")) == tags
+  }
+
+  expect heading(tab) == "{trouble_in(sights).size.with_noun("miss", "misses")} and 1 false alarm"
+}
+
+test "a click that just misses the end of the glance doesn't report an empty panel" {
+  tab = open_tab("/")
+  _ = open_panel(tab)
+  wait(10_100ms)
+  tab.click(css(".proceed"))
+  expect heading(tab) == "Which were out of range?"
+}

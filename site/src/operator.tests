@@ -1,0 +1,36 @@
+// The steps that an operator takes, for the page's tests.
+import test_tabs { BrowserTab, css, wait }
+import ./eyes { Sight, only_text, see_panel }
+
+pub fn heading(tab: BrowserTab) -> Text { only_text(tab, ".desk h2") }
+
+// Presses the main button, at a person's pace.
+pub fn proceed(tab: BrowserTab) {
+  wait(550ms)
+  tab.click(css(".proceed"))
+}
+
+// Opens the next panel, and returns what it shows. The glance is still running.
+pub fn open_panel(tab: BrowserTab) -> List<Sight> {
+  proceed(tab)
+  wait(1200ms)
+  see_panel(tab)
+}
+
+// Ends the glance, and reports these gauges.
+pub fn report(tab: BrowserTab, sights: [Sight]) {
+  proceed(tab)
+  for sight in sights { tab.click(css("#{sight.place}")) }
+  proceed(tab)
+}
+
+pub fn trouble_in(sights: [Sight]) -> List<Sight> { sights.filter(sight => sight.is_out()) }
+
+// Passes any panels that have nothing wrong, and opens the first that has trouble.
+pub fn open_troubled_panel(tab: BrowserTab) -> List<Sight> {
+  loop {
+    sights = open_panel(tab)
+    if not trouble_in(sights).is_empty() { return sights }
+    report(tab, [])
+  }
+}

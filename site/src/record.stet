@@ -1,0 +1,21 @@
+// The operator's logbook, which is saved in the browser and shared by its tabs.
+import json { Json }
+import storage
+import ./rules/ladder { Conditions }
+import ./rules/logbook { Entry, Evidence, Logbook }
+
+data Saved { logbook: Logbook = Logbook {}, prefers_bare_dials: Bool = false }
+Saved is Json
+
+live store = storage.slot("gauge-round-glances", Saved {})
+
+pub live standing = @store.value.logbook.standing
+pub live entries = @store.value.logbook.entries
+pub live evidence = Evidence.of(@entries)
+
+pub live conditions = Conditions {
+  level: @standing.level,
+  is_bare: @store.value.prefers_bare_dials,
+}
+
+pub fn add(entry: Entry) { @store.change(saved => saved.logbook.record(entry)) }

@@ -1,0 +1,59 @@
+// The column beside the panel, which says what's happening and has the button that moves on.
+import ../drill
+import ../record
+import ../words { seconds }
+import ./review { Review }
+
+pub view Desk() {
+  <section class="desk" aria-label="Instructions">
+    match drill.phase {
+      :warm_up => <Welcome/>
+      :lead_in | :glance => <Glance/>
+      :flagging => <Flagging/>
+      :review(marks) => {
+        <Review marks={marks}/>
+        <Proceed label="Next panel"/>
+      }
+    }
+  </section>
+}
+
+view Proceed(label: Str) {
+  <button class="primary proceed" autofocus on.click={drill.proceed()}>{label}</button>
+}
+
+view Welcome() {
+  <h2>"One bad reading among a dozen"</h2>
+  <p>
+    "You get {seconds(record.conditions.glance_ms())} with each panel. Then the needles go, and you say which were outside the limits printed under them."
+  </p>
+  <Proceed label="Start a round"/>
+}
+
+view Glance() {
+  is_open = drill.phase == :glance
+  glance_ms = drill.conditions.glance_ms()
+
+  <h2>
+    if is_open { "Scan the panel" } else { "Get ready" }
+  </h2>
+  <p>"You have {seconds(glance_ms)}. Find anything that's out of range, and read it."</p>
+  <div class="fuse">
+    <div class.burning={is_open} style.animation-duration="{glance_ms}ms"></div>
+  </div>
+  if is_open { <Proceed label="I've seen enough"/> }
+}
+
+view Flagging() {
+  count = drill.flags.size
+
+  <h2>"Which were out of range?"</h2>
+  <p>
+    "Pick them on the panel. Some panels have nothing wrong, and a false alarm costs as much as a miss."
+  </p>
+  <Proceed
+    label={
+      if count == 0 { "Nothing was wrong" } else { "Report {count.with_noun("gauge", "gauges")}" }
+    }
+  />
+}
