@@ -1,5 +1,5 @@
 import test_tabs { open_tab }
-import ./eyes { see_panel }
+import ./tests/eyes { see_panel }
 
 with test_tabs
 

@@ -2,15 +2,16 @@
 // nothing outside its own phase, so a late or repeated one is harmless.
 import random { Rng }
 import ./record
+import ./rules/amount { Amount }
 import ./rules/dealer { deal }
 import ./rules/ladder { Conditions }
 import ./rules/logbook { Entry, Evidence }
-import ./rules/marking { Marks, Report, mark }
+import ./rules/marking { Answer, Marks, Report, askable, mark }
 import ./rules/panel { Panel }
 import ./rules/place { Place }
 import ./rules/round { Round }
 
-pub type Phase = warm_up | lead_in | glance | flagging | review(Marks)
+pub type Phase = warm_up | lead_in | glance | flagging | asking(Place) | review(Marks, Answer?)
 
 pub var phase = Phase.warm_up
 pub var round = new_round()
@@ -58,13 +59,14 @@ task keep_time {
   }
 }
 
-// Does what the phase's main button says.
+// Moves on to the next phase. At the question, that means passing on it.
 pub fn proceed() {
   if settle.running { return }
   match @phase {
-    :warm_up | :review(_) => deal_next()
+    :warm_up | :review(_, _) => deal_next()
     :glance => enter(:flagging)
-    :flagging => finish_panel(Report { flags: @flags })
+    :flagging => submit_flags()
+    :asking(_) => answer(none)
     :lead_in => return
   }
 }
@@ -84,9 +86,27 @@ pub fn pick(place: Place) {
   if @flags.has(place) { @flags.retain(other => other != place) } else { @flags.push(place) }
 }
 
-fn finish_panel(report: Report) {
-  entry = Entry { conditions: @conditions, marks: mark(@panel, report) }
+// There's no way back from the question, since it hints at which flag was right.
+fn submit_flags() {
+  var rng = fresh_rng()
+  if rng.choice(askable(@panel, @flags)) is some(place) {
+    enter(:asking(place))
+  } else {
+    finish_panel(none)
+  }
+}
+
+pub fn answer(amount: Amount?) {
+  if @phase is :asking(place) { finish_panel(Answer { place, amount }) }
+}
+
+fn finish_panel(given: Answer?) {
+  entry = Entry {
+    conditions: @conditions,
+    marks: mark(@panel, Report { flags: @flags, answer: given }),
+  }
+
   @round.record(entry)
   record.add(entry)
-  enter(:review(entry.marks))
+  enter(:review(entry.marks, given))
 }

@@ -53,6 +53,11 @@ pub fn Instrument.lowest_allowed(self) -> Amount { @amount_at(@low) }
 pub fn Instrument.highest_allowed(self) -> Amount { @amount_at(@high) }
 pub fn Instrument.end(self) -> Amount { @amount_at(@last) }
 
+// This is none for a number that's off the scale, which is a typing slip and not a misreading.
+pub fn Instrument.on_scale(self, hundredths: Int) -> Amount? {
+  if @start <= hundredths <= @end() { hundredths } else { none }
+}
+
 pub fn Instrument.has_numeral_at(self, tick: Tick) -> Bool { tick % @scale.span == 0 }
 
 // The limits as they're printed under the gauge.

@@ -7,6 +7,7 @@ import ./dial { Dial }
 // What a gauge is ringed and labeled with.
 table Tag     | label: Str {
   flagged     | "Flagged"
+  asked       | "This one"
   caught      | "Caught"
   missed      | "Missed"
   false_alarm | "False alarm"
@@ -15,7 +16,9 @@ table Tag     | label: Str {
 fn tag_at(place: Place) -> Tag? {
   match drill.phase {
     :flagging if drill.flags.has(place) => :flagged
-    :review(marks) => Tag.from_name(marks.findings[Int(place)].outcome.name)
+    :asking(asked) if asked == place => :asked
+    :asking(_) if drill.flags.has(place) => :flagged
+    :review(marks, _) => Tag.from_name(marks.findings[Int(place)].outcome.name)
     else => none
   }
 }
@@ -32,7 +35,7 @@ pub view Board() {
 view Mount(place: Place) {
   live gauge = drill.panel.at(place)
   live tag = tag_at(place)
-  live has_needle = drill.phase is :warm_up | :glance | :review(_)
+  live has_needle = drill.phase is :warm_up | :glance | :review(_, _)
   live is_flagging = drill.phase == :flagging
 
   <button

@@ -2,6 +2,7 @@
 import ../drill
 import ../record
 import ../words { seconds }
+import ./question { Question }
 import ./review { Review }
 
 pub view Desk() {
@@ -10,8 +11,9 @@ pub view Desk() {
       :warm_up => <Welcome/>
       :lead_in | :glance => <Glance/>
       :flagging => <Flagging/>
-      :review(marks) => {
-        <Review marks={marks}/>
+      :asking(place) => <Question gauge={drill.panel.at(place)}/>
+      :review(marks, answer) => {
+        <Review marks={marks} answer={answer}/>
         <Proceed label="Next panel"/>
       }
     }

@@ -4,3 +4,8 @@
 [data-outcome="caught"] { --edge: var(--caught) }
 [data-outcome="missed"] { --edge: var(--missed) }
 [data-outcome="false_alarm"] { --edge: var(--false-alarm) }
+
+.lesson { display: grid; gap: 0.6rem; padding: 0.8rem; border-radius: 12px; background: var(--secondary) }
+.lesson.is-right { background: var(--success-soft) }
+.lesson h3 { margin: 0 0 0.15rem; font-size: 1rem }
+.close-up { height: clamp(7rem, 25dvh, 14rem) }

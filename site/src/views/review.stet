@@ -1,9 +1,11 @@
 // What the operator got right and wrong on the panel that's just been marked.
 import ../drill
-import ../rules/marking { Marks, Outcome }
-import ../words { state_of }
+import ../rules/marking { Answer, Marks, Outcome }
+import ../rules/reading { Verdict }
+import ../words { state_of, verdict_on, working }
+import ./dial { Dial }
 
-pub view Review(marks: Marks) {
+pub view Review(marks: Marks, answer: Answer?) {
   <h2>{headline(marks)}</h2>
   <ul class="findings">
     for outcome in [Outcome.missed, :caught, :false_alarm] {
@@ -16,6 +18,32 @@ pub view Review(marks: Marks) {
       }
     }
   </ul>
+  if answer is some(given) and marks.check is some(check) {
+    <Lesson answer={given} verdict={check.verdict}/>
+  }
+}
+
+view Lesson(answer: Answer, verdict: Verdict) {
+  gauge = drill.panel.at(answer.place)
+  ghost = if verdict is :misread(_) { answer.amount } else { none }
+
+  <div class="lesson" class.is-right={verdict == :right}>
+    <div class="close-up">
+      <Dial gauge={gauge} guide={drill.conditions.guide()} has_needle={true} ghost={ghost}/>
+    </div>
+    <div>
+      <h3>"{gauge.instrument.label}: {verdict_label(verdict)}"</h3>
+      <p>"{working(gauge)} {verdict_on(answer.amount, verdict)}"</p>
+    </div>
+  </div>
+}
+
+fn verdict_label(verdict: Verdict) -> Str {
+  match verdict {
+    :right => "read correctly"
+    :misread(_) => "misread"
+    :unread => "not read"
+  }
 }
 
 table outcome_label(outcome: Outcome) -> Str {
@@ -32,5 +60,10 @@ fn headline(marks: Marks) -> Text {
   if missed > 0 and false_alarms > 0 { return "{misses} and {alarms}" }
   if missed > 0 { return misses }
   if false_alarms > 0 { return alarms }
-  if marks.has(:caught) { "Nothing got past you" } else { "Right, nothing was wrong" }
+  match marks.check?.verdict {
+    none => "Right, nothing was wrong"
+    some(:right) => "Caught, and read correctly"
+    some(:misread(_)) => "Caught, but misread"
+    some(:unread) => "Caught, but not read"
+  }
 }

@@ -1,5 +1,5 @@
 import test_tabs { css, open_tab, wait }
-import ./operator { heading, open_panel, open_troubled_panel, report, trouble_in }
+import ./operator { answer, heading, open_panel, open_troubled_panel, report, trouble_in }
 
 with test_tabs
 
@@ -32,6 +32,7 @@ test "the review tags a miss and a false alarm on the right gauges" {
   sights = open_troubled_panel(tab)
   calm = sights.filter(sight => not sight.is_out())[0]
   report(tab, [calm])
+  answer(tab, calm.value)
   for sight in sights {
     tags: List<Text> = if sight.is_out() {
       ["Missed"]

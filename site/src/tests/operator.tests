@@ -24,6 +24,17 @@ pub fn report(tab: BrowserTab, sights: [Sight]) {
   proceed(tab)
 }
 
+// The gauge that the question is about.
+pub fn asked_about(tab: BrowserTab, sights: [Sight]) -> Sight {
+  sights.first_where(sight => heading(tab) == "What did {sight.name} read?")
+    else panic("there's no question")
+}
+
+pub fn answer(tab: BrowserTab, value: F64) {
+  tab.type(css("#reading"), value.to_fixed(2))
+  tab.press("enter")
+}
+
 pub fn trouble_in(sights: [Sight]) -> List<Sight> { sights.filter(sight => sight.is_out()) }
 
 // Passes any panels that have nothing wrong, and opens the first that has trouble.

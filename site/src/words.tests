@@ -1,0 +1,14 @@
+import ./rules/samples { gauge_at }
+
+expect seconds(10_000) == "10 seconds" and seconds(4500) == "4.5 seconds"
+
+expect state_of(gauge_at(:head_loss, 23)) == "46 kPa, above its limit of 42"
+expect state_of(gauge_at(:chlorine, 3)) == "0.3 mg/L, below its limit of 0.8"
+expect state_of(gauge_at(:sludge, 7)) == "1.75 m, within 1.25 – 3.25"
+
+expect working(gauge_at(:head_loss, 23)) == "Each tick is worth 2, so 3 ticks past 40 is 46."
+expect working(gauge_at(:ph, 26)) == "Each tick is worth 0.2, so 1 tick past 9 is 9.2."
+expect working(gauge_at(:flow, 20)) == "The needle was right on 500."
+
+expect verdict_on(4300, :misread(:tick_worth(100))) == "You said 43, as if each tick were worth 1."
+expect verdict_on(4400, :misread(:one_tick)) == "You said 44, which is one tick off."
