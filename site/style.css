@@ -3,12 +3,14 @@
 @palette { color: #0d7f8c; gray: cool }
 
 :root {
+  --font-size: 16px;
   --font-dial: "DIN Alternate", Bahnschrift, "Roboto Condensed", "Arial Narrow",
     "Liberation Sans Narrow", sans-serif;
   --steel: linear-gradient(160deg, #3b6670, #274a53 55%, #1f3d45);
   --caught: #55d695;
   --missed: #ff8070;
   --false-alarm: #ffc847;
+  --misread: #b79bff;
 }
 
 body { background: light-dark(#eef2f2, #0d1417) }

@@ -18,10 +18,10 @@
   position: relative;
   display: grid;
   grid-template: minmax(0, 1fr) auto / minmax(0, 1fr);
-  justify-items: center;
+  place-items: stretch center;
   gap: 0.6cqw;
   margin: 0.3cqw;
-  padding: 0.6cqw 0.2cqw;
+  padding: 0.8cqw 0.2cqw 1.3cqw;
   height: auto;
   border-radius: 10px;
   color: inherit;
@@ -51,9 +51,12 @@
 
 .tag {
   position: absolute;
-  top: -0.5em;
-  left: -0.2em;
-  padding: 0.1em 0.6em;
+  bottom: -0.5em;
+  left: 50%;
+  z-index: 1;
+  translate: -50% 0;
+  padding: 0 0.7em;
+  white-space: nowrap;
   border-radius: 1em;
   color: #0e181b;
   background: var(--tag);
@@ -61,6 +64,16 @@
   font-weight: 700;
   line-height: 1.4;
 }
+
+.fuse {
+  position: absolute;
+  inset: 0 0 auto;
+  height: clamp(4px, 0.9cqw, 8px);
+  background: #ffd257;
+  animation: burn linear forwards;
+}
+
+@keyframes burn { to { scale: 0 1 } }
 
 /* The shutter closes at once, so that the next panel is never seen early. */
 .shutter {
@@ -85,7 +98,8 @@
   text-transform: uppercase;
 }
 
-.window { width: 100%; min-height: 0 }
+.window { position: relative; width: 100% }
+.window :global(svg) { position: absolute; inset: 0 }
 
 .plate {
   display: grid;

@@ -26,6 +26,9 @@ fn tag_at(place: Place) -> Tag? {
 pub view Board() {
   <div class="board" role="group" aria-label="Panel">
     for place in Place.all { <Mount place={place}/> }
+    if drill.phase == :glance {
+      <div class="fuse" style.animation-duration="{drill.conditions.glance_ms()}ms"></div>
+    }
     <div class="shutter" class.closed={drill.phase == :lead_in} aria-hidden="true">
       <span>"Eyes on the panel"</span>
     </div>

@@ -13,9 +13,3 @@
 .desk :global(h2) { margin: 0; font-size: 1.5rem; line-height: 1.15 }
 .desk :global(p) { margin: 0 }
 .proceed { flex: none; min-height: 3rem; margin-top: auto; font-size: 1.05rem }
-
-.fuse { flex: none; height: 12px; border-radius: 6px; background: var(--secondary); overflow: hidden }
-.fuse div { height: 100%; background: var(--primary); transform-origin: left }
-.fuse .burning { animation: burn linear forwards }
-
-@keyframes burn { to { scale: 0 1 } }

@@ -40,9 +40,6 @@ view Glance() {
     if is_open { "Scan the panel" } else { "Get ready" }
   </h2>
   <p>"You have {seconds(glance_ms)}. Find anything that's out of range, and read it."</p>
-  <div class="fuse">
-    <div class.burning={is_open} style.animation-duration="{glance_ms}ms"></div>
-  </div>
   if is_open { <Proceed label="I've seen enough"/> }
 }
 
