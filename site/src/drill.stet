@@ -11,7 +11,14 @@ import ./rules/panel { Panel }
 import ./rules/place { Place }
 import ./rules/round { Round }
 
-pub type Phase = warm_up | lead_in | glance | flagging | asking(Place) | review(Marks, Answer?)
+pub type Phase =
+  | warm_up
+  | lead_in
+  | glance
+  | flagging
+  | asking(Place)
+  | review(Marks, Answer?)
+  | summary
 
 pub var phase = Phase.warm_up
 pub var round = new_round()
@@ -63,7 +70,8 @@ task keep_time {
 pub fn proceed() {
   if settle.running { return }
   match @phase {
-    :warm_up | :review(_, _) => deal_next()
+    :review(_, _) if @round.is_over() => enter(:summary)
+    :warm_up | :review(_, _) | :summary => deal_next()
     :glance => enter(:flagging)
     :flagging => submit_flags()
     :asking(_) => answer(none)

@@ -1,6 +1,8 @@
 // Wording that several views share.
 import ./rules/amount { Amount, show }
 import ./rules/gauge { Gauge }
+import ./rules/ladder { Conditions, Level, top_level }
+import ./rules/marking { Marks }
 import ./rules/reading { Verdict, numeral_below }
 
 pub fn seconds(ms: Int) -> Text { "{show(ms / 10)} seconds" }
@@ -36,5 +38,49 @@ pub fn verdict_on(answer: Amount?, verdict: Verdict) -> Text {
     :misread(:one_tick) => "{said}, which is one tick off."
     :misread(:wrong_numeral) => "{said}, which is one numeral off."
     else => "{said}."
+  }
+}
+
+// Says what the panel that was played at level `was` has done to the level.
+pub fn level_news(was: Level, now: Conditions, is_halfway: Bool) -> Text {
+  glance = seconds(now.glance_ms())
+  if now.level > was {
+    return "Up to level {now.level}. The glance shortens to {glance}."
+  }
+
+  if now.level < was {
+    return "Down to level {now.level}. The glance lengthens to {glance}."
+  }
+
+  if now.level == top_level { return "You're holding the top level." }
+  if is_halfway {
+    "One more good catch for level {now.level + 1}."
+  } else {
+    "You stay at level {now.level}."
+  }
+}
+
+pub fn level_journey(began: Level, now: Conditions) -> Text {
+  journey = if began == now.level {
+    "began and ended at level {began}"
+  } else {
+    "went from level {began} to level {now.level}"
+  }
+
+  "You {journey}. Your next glance is {seconds(now.glance_ms())}."
+}
+
+pub fn headline(marks: Marks) -> Text {
+  (missed, false_alarms) = (marks.count(:missed), marks.count(:false_alarm))
+  misses = missed.with_noun("miss", "misses")
+  alarms = false_alarms.with_noun("false alarm", "false alarms")
+  if missed > 0 and false_alarms > 0 { return "{misses} and {alarms}" }
+  if missed > 0 { return misses }
+  if false_alarms > 0 { return alarms }
+  match marks.check?.verdict {
+    none => "Right, nothing was wrong"
+    some(:right) => "Caught, and read correctly"
+    some(:misread(_)) => "Caught, but misread"
+    some(:unread) => "Caught, but not read"
   }
 }

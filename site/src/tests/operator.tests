@@ -37,6 +37,17 @@ pub fn answer(tab: BrowserTab, value: F64) {
 
 pub fn trouble_in(sights: [Sight]) -> List<Sight> { sights.filter(sight => sight.is_out()) }
 
+// Plays a panel with no mistakes, and returns what it showed.
+pub fn play_perfectly(tab: BrowserTab) -> List<Sight> {
+  sights = open_panel(tab)
+  trouble = trouble_in(sights)
+  report(tab, trouble)
+  if not trouble.is_empty() { answer(tab, asked_about(tab, trouble).value) }
+  sights
+}
+
+pub fn level(tab: BrowserTab) -> Text { only_text(tab, ".status-strip .level") }
+
 // Passes any panels that have nothing wrong, and opens the first that has trouble.
 pub fn open_troubled_panel(tab: BrowserTab) -> List<Sight> {
   loop {

@@ -1,12 +1,14 @@
 // The column beside the panel, which says what's happening and has the button that moves on.
 import ../drill
 import ../record
-import ../words { seconds }
+import ../words { level_journey, seconds }
 import ./question { Question }
 import ./review { Review }
+import ./status { Status }
 
 pub view Desk() {
   <section class="desk" aria-label="Instructions">
+    <Status/>
     match drill.phase {
       :warm_up => <Welcome/>
       :lead_in | :glance => <Glance/>
@@ -14,8 +16,9 @@ pub view Desk() {
       :asking(place) => <Question gauge={drill.panel.at(place)}/>
       :review(marks, answer) => {
         <Review marks={marks} answer={answer}/>
-        <Proceed label="Next panel"/>
+        <Proceed label={if drill.round.is_over() { "Finish the round" } else { "Next panel" }}/>
       }
+      :summary => <RoundOver/>
     }
   </section>
 }
@@ -55,4 +58,12 @@ view Flagging() {
       if count == 0 { "Nothing was wrong" } else { "Report {count.with_noun("gauge", "gauges")}" }
     }
   />
+}
+
+view RoundOver() {
+  first = drill.round.played.first() else return
+
+  <h2>"Round complete"</h2>
+  <p class="journey">{level_journey(first.conditions.level, record.conditions)}</p>
+  <Proceed label="Start another round"/>
 }

@@ -9,3 +9,4 @@
 .lesson.is-right { background: var(--success-soft) }
 .lesson h3 { margin: 0 0 0.15rem; font-size: 1rem }
 .close-up { height: clamp(7rem, 25dvh, 14rem) }
+.level-news { color: var(--primary-text); font-weight: 600; line-height: 1.3 }

@@ -1,12 +1,16 @@
 // What the operator got right and wrong on the panel that's just been marked.
 import ../drill
+import ../record
 import ../rules/marking { Answer, Marks, Outcome }
 import ../rules/reading { Verdict }
-import ../words { state_of, verdict_on, working }
+import ../words { headline, level_news, state_of, verdict_on, working }
 import ./dial { Dial }
 
 pub view Review(marks: Marks, answer: Answer?) {
   <h2>{headline(marks)}</h2>
+  <p class="level-news">
+    {level_news(drill.conditions.level, record.conditions, record.standing.is_halfway)}
+  </p>
   <ul class="findings">
     for outcome in [Outcome.missed, :caught, :false_alarm] {
       for finding in marks.findings key finding.place {
@@ -51,19 +55,4 @@ table outcome_label(outcome: Outcome) -> Str {
   :missed      => "Missed"
   :false_alarm => "False alarm"
   :quiet       => "In range"
-}
-
-fn headline(marks: Marks) -> Text {
-  (missed, false_alarms) = (marks.count(:missed), marks.count(:false_alarm))
-  misses = missed.with_noun("miss", "misses")
-  alarms = false_alarms.with_noun("false alarm", "false alarms")
-  if missed > 0 and false_alarms > 0 { return "{misses} and {alarms}" }
-  if missed > 0 { return misses }
-  if false_alarms > 0 { return alarms }
-  match marks.check?.verdict {
-    none => "Right, nothing was wrong"
-    some(:right) => "Caught, and read correctly"
-    some(:misread(_)) => "Caught, but misread"
-    some(:unread) => "Caught, but not read"
-  }
 }
