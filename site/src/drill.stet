@@ -12,15 +12,16 @@ import ./rules/place { Place }
 import ./rules/round { Round }
 
 pub type Phase =
-  | warm_up
+  | warm_up(tried: Place?)
   | lead_in
   | glance
+  | interrupted
   | flagging
   | asking(Place)
   | review(Marks, Answer?)
   | summary
 
-pub var phase = Phase.warm_up
+pub var phase = Phase.warm_up(none)
 pub var round = new_round()
 pub var panel = warm_up_panel()
 pub var flags = List<Place>()
@@ -66,12 +67,25 @@ task keep_time {
   }
 }
 
+// A glance that the operator didn't see isn't marked. Nor can it be resumed, since that would be a
+// second look, so another panel takes its place.
+pub fn interrupt() {
+  if @phase is :lead_in | :glance { enter(:interrupted) }
+}
+
+task watch_for_hiding {
+  loop {
+    await Window.wait_for(["visibilitychange"])
+    if not Window.is_visible() { interrupt() }
+  }
+}
+
 // Moves on to the next phase. At the question, that means passing on it.
 pub fn proceed() {
   if settle.running { return }
   match @phase {
     :review(_, _) if @round.is_over() => enter(:summary)
-    :warm_up | :review(_, _) | :summary => deal_next()
+    :warm_up(_) | :interrupted | :review(_, _) | :summary => deal_next()
     :glance => enter(:flagging)
     :flagging => submit_flags()
     :asking(_) => answer(none)
@@ -90,6 +104,7 @@ fn deal_next() {
 }
 
 pub fn pick(place: Place) {
+  if @phase is :warm_up(_) { @phase = :warm_up(place) }
   if @phase != :flagging { return }
   if @flags.has(place) { @flags.retain(other => other != place) } else { @flags.push(place) }
 }

@@ -19,3 +19,7 @@ pub live conditions = Conditions {
 }
 
 pub fn add(entry: Entry) { @store.change(saved => saved.logbook.record(entry)) }
+
+pub fn choose_bare_dials(is_bare: Bool) {
+  @store.change(saved => saved.prefers_bare_dials = is_bare)
+}

@@ -55,3 +55,37 @@ test "a click that just misses the end of the glance doesn't report an empty pan
   tab.click(css(".proceed"))
   expect heading(tab) == "Which were out of range?"
 }
+
+test "a glance that's hidden is replaced by another, and isn't marked" {
+  tab = open_tab("/")
+  first = open_panel(tab)
+  tab.hide()
+  wait(1m)
+  tab.show()
+  expect heading(tab) == "You looked away" and tab.count(css(".needle")) == 0
+  expect open_panel(tab) != first and tab.is_visible("Panel 1 of 8")
+  expect tab.stored(:local, "gauge-round-glances") is none
+}
+
+test "flags are kept while the tab is hidden" {
+  tab = open_tab("/")
+  _ = open_panel(tab)
+  wait(11s)
+  tab.click(css("#a1"))
+  tab.hide()
+  tab.show()
+  expect tab.is_visible("Report 1 gauge")
+}
+
+test "bare dials have no bands and twice the time, and the choice is remembered" {
+  tab = open_tab("/")
+  expect tab.count(css(".band")) == 12
+  tab.click("Bare dials")
+  expect tab.count(css(".band, .limit-mark")) == 0
+  tab.reload()
+  _ = open_panel(tab)
+  wait(19_950ms)
+  expect heading(tab) == "Scan the panel" and tab.count(css(".band, .limit-mark")) == 0
+  wait(100ms)
+  expect heading(tab) == "Which were out of range?"
+}

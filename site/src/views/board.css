@@ -44,7 +44,7 @@
 }
 
 [data-tag="flagged"] { --tag: #8fdcff }
-[data-tag="asked"] { --tag: white }
+[data-tag="asked"], [data-tag="in_range"] { --tag: white }
 [data-tag="caught"] { --tag: var(--caught) }
 [data-tag="missed"] { --tag: var(--missed) }
 [data-tag="false_alarm"] { --tag: var(--false-alarm) }

@@ -1,5 +1,6 @@
 // The steel panel that the gauges are mounted on, as it looks in each phase of the drill.
 import ../drill
+import ../record
 import ../rules/instrument { Instrument }
 import ../rules/place { Place }
 import ./dial { Dial }
@@ -7,6 +8,7 @@ import ./dial { Dial }
 // What a gauge is ringed and labeled with.
 table Tag     | label: Str {
   flagged     | "Flagged"
+  in_range    | "In range"
   asked       | "This one"
   caught      | "Caught"
   missed      | "Missed"
@@ -15,6 +17,11 @@ table Tag     | label: Str {
 
 fn tag_at(place: Place) -> Tag? {
   match drill.phase {
+    :warm_up(some(tried)) if tried == place => if drill.panel.at(place).is_out() {
+      :caught
+    } else {
+      :in_range
+    }
     :flagging if drill.flags.has(place) => :flagged
     :asking(asked) if asked == place => :asked
     :asking(_) if drill.flags.has(place) => :flagged
@@ -29,8 +36,10 @@ pub view Board() {
     if drill.phase == :glance {
       <div class="fuse" style.animation-duration="{drill.conditions.glance_ms()}ms"></div>
     }
-    <div class="shutter" class.closed={drill.phase == :lead_in} aria-hidden="true">
-      <span>"Eyes on the panel"</span>
+    <div class="shutter" class.closed={drill.phase is :lead_in | :interrupted} aria-hidden="true">
+      <span>
+        if drill.phase == :interrupted { "Paused" } else { "Eyes on the panel" }
+      </span>
     </div>
   </div>
 }
@@ -38,19 +47,21 @@ pub view Board() {
 view Mount(place: Place) {
   live gauge = drill.panel.at(place)
   live tag = tag_at(place)
-  live has_needle = drill.phase is :warm_up | :glance | :review(_, _)
+  live has_needle = drill.phase is :warm_up(_) | :glance | :review(_, _)
+  live is_warm_up = drill.phase is :warm_up(_)
+  live guide = if @is_warm_up { record.conditions.guide() } else { drill.conditions.guide() }
   live is_flagging = drill.phase == :flagging
 
   <button
     class="mount plain"
     id={place.name}
     data-tag={@tag?.name}
-    disabled={not @is_flagging}
+    disabled={not (@is_flagging or @is_warm_up)}
     aria-pressed={if @is_flagging { some(drill.flags.has(place)) } else { none }}
     on.click={drill.pick(place)}
   >
     <span class="window">
-      <Dial gauge={@gauge} guide={drill.conditions.guide()} has_needle={@has_needle}/>
+      <Dial gauge={@gauge} guide={@guide} has_needle={@has_needle}/>
     </span>
     <Plate instrument={@gauge.instrument}/>
     if @tag is some(tag) { <span class="tag">{tag.label}</span> }

@@ -13,3 +13,8 @@
 .desk :global(h2) { margin: 0; font-size: 1.5rem; line-height: 1.15 }
 .desk :global(p) { margin: 0 }
 .proceed { flex: none; min-height: 3rem; margin-top: auto; font-size: 1.05rem }
+
+.desk .try-it { min-height: 4.6rem; padding: 0.8rem; border-radius: 10px; background: var(--selected) }
+.option { display: flex; align-items: center; gap: 0.7rem; margin-top: auto }
+.option small { display: block; color: var(--muted-foreground); font-weight: 400 }
+.option + .proceed { margin-top: 0 }

@@ -1,7 +1,8 @@
 // The column beside the panel, which says what's happening and has the button that moves on.
 import ../drill
 import ../record
-import ../words { level_journey, seconds }
+import ../rules/place { Place }
+import ../words { level_journey, seconds, state_of }
 import ./question { Question }
 import ./review { Review }
 import ./status { Status }
@@ -10,8 +11,9 @@ pub view Desk() {
   <section class="desk" aria-label="Instructions">
     <Status/>
     match drill.phase {
-      :warm_up => <Welcome/>
+      :warm_up(tried) => <Welcome tried={tried}/>
       :lead_in | :glance => <Glance/>
+      :interrupted => <Interrupted/>
       :flagging => <Flagging/>
       :asking(place) => <Question gauge={drill.panel.at(place)}/>
       :review(marks, answer) => {
@@ -27,12 +29,45 @@ view Proceed(label: Str) {
   <button class="primary proceed" autofocus on.click={drill.proceed()}>{label}</button>
 }
 
-view Welcome() {
+view Welcome(tried: Place?) {
   <h2>"One bad reading among a dozen"</h2>
   <p>
-    "You get {seconds(record.conditions.glance_ms())} with each panel. Then the needles go, and you say which were outside the limits printed under them."
+    "Each panel shows for a few seconds. Then you say which gauges were outside the limits printed under them, and what one of them read."
   </p>
+  <p class="muted">"The drill learns what you overlook, and puts the trouble there."</p>
+  <p class="try-it" role="status">
+    if tried is some(place) {
+      gauge = drill.panel.at(place)
+      <b>
+        if gauge.is_out() { "That's the one. " } else { "Not that one. " }
+      </b>
+      "{gauge.instrument.label} reads {state_of(gauge)}."
+    } else {
+      <b>"Warm up, with no clock. "</b>
+      "One gauge on this panel is out of range. Can you pick it?"
+    }
+  </p>
+  <BareDials/>
   <Proceed label="Start a round"/>
+}
+
+view BareDials() {
+  <label class="option">
+    <input
+      type="checkbox"
+      role="switch"
+      aria-label="Bare dials"
+      checked={record.conditions.is_bare}
+      on.change={record.choose_bare_dials(checked)}
+    />
+    <span>"Bare dials"<small>"Printed limits only, and twice the time."</small></span>
+  </label>
+}
+
+view Interrupted() {
+  <h2>"You looked away"</h2>
+  <p>"That panel doesn't count. A fresh one will take its place."</p>
+  <Proceed label="Carry on"/>
 }
 
 view Glance() {
@@ -65,5 +100,6 @@ view RoundOver() {
 
   <h2>"Round complete"</h2>
   <p class="journey">{level_journey(first.conditions.level, record.conditions)}</p>
+  <BareDials/>
   <Proceed label="Start another round"/>
 }

@@ -23,7 +23,7 @@ pub view Status() {
         ></i>
       }
     </div>
-    if drill.phase != :warm_up {
+    if drill.phase is not :warm_up(_) {
       <div class="caption">
         <span class="progress">"Panel {panel_number()} of {panels_in_round}"</span>
         <div class="pips" aria-hidden="true">
