@@ -4,6 +4,7 @@
 
 :root {
   --font-size: 16px;
+  --header: 3.5rem;
   --font-dial: "DIN Alternate", Bahnschrift, "Roboto Condensed", "Arial Narrow",
     "Liberation Sans Narrow", sans-serif;
   --steel: linear-gradient(160deg, #3b6670, #274a53 55%, #1f3d45);
@@ -16,12 +17,21 @@
 body { background: light-dark(#eef2f2, #0d1417) }
 
 .frame { max-width: 92rem; margin-inline: auto; padding: 0 clamp(6px, 1.6vw, 24px) 16px }
-.frame > header { display: flex; align-items: center; gap: 0 1.5rem; min-height: 3.75rem }
+.frame > header { display: flex; align-items: center; gap: 0 1.5rem; min-height: var(--header) }
 .frame > header h1 { margin: 0; font-size: 1.15rem }
 
 .station {
   display: grid;
-  grid-template: minmax(0, 1fr) / minmax(0, 1fr) clamp(17rem, 28vw, 24rem);
+  grid-template: minmax(0, 1fr) / minmax(0, 1fr) clamp(17rem, 31vw, 26rem);
   gap: 16px;
-  height: clamp(20rem, 100dvh - 4.75rem, 56rem);
+  height: clamp(17rem, 100dvh - var(--header) - 1rem, 56rem);
+}
+
+/* On a tall screen the instructions go under the panel. */
+@media (orientation: portrait), (width < 40rem) {
+  .station { grid-template: minmax(min(104vw, 62dvh), auto) 1fr / minmax(0, 1fr); gap: 8px; height: auto; min-height: calc(100dvh - var(--header) - 1rem) }
+}
+
+@media (width < 40rem), (height < 30rem) {
+  :root { --font-size: 14px; --header: 2.75rem }
 }

@@ -101,6 +101,9 @@ fn deal_next() {
   @conditions = record.conditions
   @flags = []
   enter(:lead_in)
+
+  // On a phone, reading the last review may have scrolled the panel away.
+  Window.scroll_into_view("board")
 }
 
 pub fn pick(place: Place) {

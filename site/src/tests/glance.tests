@@ -9,8 +9,9 @@ test "the needles show only for the length of the glance" {
   expect heading(tab) == "Get ready" and tab.count(css(".needle")) == 0
   wait(1200ms)
   expect heading(tab) == "Scan the panel" and tab.count(css(".needle")) == 12
+  expect tab.texts(css(".countdown")) == ["10"]
   wait(9950ms)
-  expect tab.count(css(".needle")) == 12
+  expect tab.count(css(".needle")) == 12 and tab.texts(css(".countdown")) == ["1"]
   wait(100ms)
   expect heading(tab) == "Which were out of range?" and tab.count(css(".needle")) == 0
 }
@@ -88,4 +89,18 @@ test "bare dials have no bands and twice the time, and the choice is remembered"
   expect heading(tab) == "Scan the panel" and tab.count(css(".band, .limit-mark")) == 0
   wait(100ms)
   expect heading(tab) == "Which were out of range?"
+}
+
+test "a panel can be flagged and reported with the keys alone" {
+  tab = open_tab("/")
+  tab.press("enter")
+  wait(2s)
+  tab.press("q")
+  wait(10s)
+  expect tab.count(css(".tag")) == 0
+  for letter in ["r", "s", "z", "s"] { tab.press(letter) }
+  expect tab.texts(css("#a4 .tag, #c1 .tag")) == ["Flagged", "Flagged"]
+    and tab.count(css(".tag")) == 2
+  tab.press("enter")
+  expect tab.is_focused(css("#reading"))
 }

@@ -34,7 +34,11 @@
 .mount:disabled { cursor: default }
 .mount:focus-visible { outline: 3px solid white; outline-offset: 0 }
 
-@media (hover: hover) {
+.key { display: none; position: absolute; top: 0.6cqw; left: 0.8cqw }
+.key :global(kbd kbd) { border-color: #ffffff55; color: #eef6f6; background: #0e181b }
+
+@media (hover: hover) and (width >= 48rem) {
+  .key { display: block }
   .mount:enabled:hover:not([data-tag]) { background: #ffffff1c }
 }
 
@@ -119,5 +123,12 @@
 
 @container (width < 480px) {
   .plate { width: 100%; padding-inline: 0 }
-  .unit { display: block }
+  .unit { display: none }
+}
+
+/* On a phone that's on its side, a plate of one line leaves the dials room to be read. */
+@media (orientation: landscape) and (height < 30rem) {
+  .board { padding: 4px }
+  .plate { display: flex; justify-content: center; align-items: baseline; gap: 0.4em; font-size: 10px }
+  .unit { display: none }
 }

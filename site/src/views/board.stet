@@ -1,5 +1,7 @@
 // The steel panel that the gauges are mounted on, as it looks in each phase of the drill.
+import widgets/shortcuts { KeyCaps }
 import ../drill
+import ../keys { key_for }
 import ../record
 import ../rules/instrument { Instrument }
 import ../rules/place { Place }
@@ -31,7 +33,7 @@ fn tag_at(place: Place) -> Tag? {
 }
 
 pub view Board() {
-  <div class="board" role="group" aria-label="Panel">
+  <div id="board" class="board" role="group" aria-label="Panel">
     for place in Place.all { <Mount place={place}/> }
     if drill.phase == :glance {
       <div class="fuse" style.animation-duration="{drill.conditions.glance_ms()}ms"></div>
@@ -64,6 +66,7 @@ view Mount(place: Place) {
       <Dial gauge={@gauge} guide={@guide} has_needle={@has_needle}/>
     </span>
     <Plate instrument={@gauge.instrument}/>
+    if @is_flagging { <span class="key"><KeyCaps keys={key_for(place)}/></span> }
     if @tag is some(tag) { <span class="tag">{tag.label}</span> }
   </button>
 }

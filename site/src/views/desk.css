@@ -1,9 +1,10 @@
 .desk {
+  --inset: 1.25rem;
   display: flex;
   flex-direction: column;
-  gap: 0.85rem;
+  gap: 0.75rem;
   min-height: 0;
-  padding: 1.25rem;
+  padding: var(--inset) var(--inset) 0;
   border: 1px solid var(--border);
   border-radius: 16px;
   background: var(--card);
@@ -12,9 +13,39 @@
 
 .desk :global(h2) { margin: 0; font-size: 1.5rem; line-height: 1.15 }
 .desk :global(p) { margin: 0 }
-.proceed { flex: none; min-height: 3rem; margin-top: auto; font-size: 1.05rem }
 
-.desk .try-it { min-height: 4.6rem; padding: 0.8rem; border-radius: 10px; background: var(--selected) }
+/* The buttons stay in reach, however long the text above them is. */
+.desk :global(.dock) {
+  position: sticky;
+  bottom: 0;
+  display: flex;
+  gap: 0.5rem;
+  margin-top: auto;
+  padding-block: 0.6rem var(--inset);
+  background: linear-gradient(transparent, var(--card) 0.5rem);
+}
+
+.desk :global(.dock button) { flex: 1; min-height: 3rem; font-size: 1.05rem }
+
+.try-it { min-height: 4.6rem; padding: 0.8rem; border-radius: 10px; background: var(--selected); flex: none }
+.desk .countdown {
+  display: grid;
+  flex: 1;
+  place-items: center;
+  color: var(--muted-foreground);
+  font: 700 clamp(2rem, 14vmin, 8rem) / 1 var(--font-dial);
+}
+
 .option { display: flex; align-items: center; gap: 0.7rem; margin-top: auto }
 .option small { display: block; color: var(--muted-foreground); font-weight: 400 }
-.option + .proceed { margin-top: 0 }
+.desk .option + .dock { margin-top: 0 }
+
+@media (width < 40rem), (height < 30rem) {
+  .desk { --inset: 0.7rem; gap: 0.45rem }
+  .desk :global(h2) { font-size: 1.15rem }
+  .desk :global(.dock button) { min-height: 2.75rem; font-size: 1rem }
+}
+
+@media (orientation: portrait), (width < 40rem) {
+  .desk { overflow: visible }
+}

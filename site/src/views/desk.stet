@@ -26,15 +26,13 @@ pub view Desk() {
 }
 
 view Proceed(label: Str) {
-  <button class="primary proceed" autofocus on.click={drill.proceed()}>{label}</button>
+  <div class="dock">
+    <button class="primary proceed" autofocus on.click={drill.proceed()}>{label}</button>
+  </div>
 }
 
 view Welcome(tried: Place?) {
   <h2>"One bad reading among a dozen"</h2>
-  <p>
-    "Each panel shows for a few seconds. Then you say which gauges were outside the limits printed under them, and what one of them read."
-  </p>
-  <p class="muted">"The drill learns what you overlook, and puts the trouble there."</p>
   <p class="try-it" role="status">
     if tried is some(place) {
       gauge = drill.panel.at(place)
@@ -47,6 +45,10 @@ view Welcome(tried: Place?) {
       "One gauge on this panel is out of range. Can you pick it?"
     }
   </p>
+  <p>
+    "Each panel shows for a few seconds. Then you say which gauges were outside the limits printed under them, and what one of them read."
+  </p>
+  <p class="muted">"The drill learns what you overlook, and puts the trouble there."</p>
   <BareDials/>
   <Proceed label="Start a round"/>
 }
@@ -78,7 +80,23 @@ view Glance() {
     if is_open { "Scan the panel" } else { "Get ready" }
   </h2>
   <p>"You have {seconds(glance_ms)}. Find anything that's out of range, and read it."</p>
-  if is_open { <Proceed label="I've seen enough"/> }
+  if is_open {
+    <Countdown glance_ms={glance_ms}/>
+    <Proceed label="I've seen enough"/>
+  }
+}
+
+view Countdown(glance_ms: Int) {
+  var left_ms = glance_ms
+
+  task count {
+    while @left_ms > 0 {
+      await sleep(500ms)
+      @left_ms -= 500
+    }
+  }
+
+  <p class="countdown" role="timer">"{@left_ms.ceil_div(1000)}"</p>
 }
 
 view Flagging() {
@@ -88,6 +106,7 @@ view Flagging() {
   <p>
     "Pick them on the panel. Some panels have nothing wrong, and a false alarm costs as much as a miss."
   </p>
+  <p class="muted wide-only">"Or press the letters on the gauges, and then Enter."</p>
   <Proceed
     label={
       if count == 0 { "Nothing was wrong" } else { "Report {count.with_noun("gauge", "gauges")}" }

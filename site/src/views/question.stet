@@ -42,7 +42,7 @@ pub view Question(gauge: Gauge) {
         <small>"The needle was exactly on a tick."</small>
       }
     </div>
-    <div class="choices">
+    <div class="dock">
       <button type="button" on.click={drill.proceed()}>"I didn't read it"</button>
       <button class="primary">"Check"</button>
     </div>

@@ -12,3 +12,9 @@
 .pip[data-grade="sharp"], .pip[data-grade="all_clear"] { background: var(--caught) }
 .pip[data-grade="noticed"] { background: var(--misread) }
 .pip[data-grade="faulty"] { background: var(--missed) }
+
+@media (width < 40rem), (height < 30rem) {
+  .status-strip { gap: 0.15rem; padding-bottom: 0.4rem }
+  .caption span { font-size: 0.8rem }
+  .rung { height: 5px }
+}
