@@ -1,15 +1,52 @@
+// A panel scanning drill for water plant operators.
+import widgets/tabs { Panel, Tabs }
 import ./drill
 import ./keys
+import ./views/blind_spots { BlindSpots }
 import ./views/board { Board }
 import ./views/desk { Desk }
 import ./views/summary { Summary }
 
+table Screen  | label: Str {
+  drill       | "Drill"
+  blind_spots | "Blind spots"
+}
+
+var screen = Screen.drill
+
+fn show(screen: Screen) {
+  if screen != :drill { drill.interrupt() }
+  @screen = screen
+}
+
 view Page() {
-  <div class="frame" on.keydown={keys.press(event)}>
-    <header><h1>"Gauge Round Glances"</h1></header>
-    <main class="station">
-      if drill.phase == :summary { <Summary/> } else { <Board/> }
-      <Desk/>
+  <div class="frame" on.keydown={if @screen == :drill { keys.press(event) }}>
+    <header>
+      <h1><img src="/icon.svg" alt=""/>"Gauge Round Glances"</h1>
+      <Tabs
+        id="screens"
+        aria-label="Screens"
+        items={Screen.all}
+        selected={@screen}
+        on.select={show(value)}
+      >
+        view label(screen) { {screen.label} }
+      </Tabs>
+    </header>
+    <main>
+      <Panel id="screens">
+        match @screen {
+          :drill => <Station/>
+          :blind_spots => <BlindSpots on.practice={show(:drill)}/>
+        }
+      </Panel>
     </main>
+  </div>
+}
+
+view Station() {
+  <div class="station">
+    if drill.phase == :summary { <Summary/> } else { <Board/> }
+    <Desk on.open_report={show(:blind_spots)}/>
   </div>
 }

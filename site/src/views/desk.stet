@@ -3,11 +3,12 @@ import ../drill
 import ../record
 import ../rules/place { Place }
 import ../words { level_journey, seconds, state_of }
+import ./advice { Advice }
 import ./question { Question }
 import ./review { Review }
 import ./status { Status }
 
-pub view Desk() {
+pub view Desk(on.open_report) {
   <section class="desk" aria-label="Instructions">
     <Status/>
     match drill.phase {
@@ -20,7 +21,7 @@ pub view Desk() {
         <Review marks={marks} answer={answer}/>
         <Proceed label={if drill.round.is_over() { "Finish the round" } else { "Next panel" }}/>
       }
-      :summary => <RoundOver/>
+      :summary => <RoundOver on.open_report={on.open_report()}/>
     }
   </section>
 }
@@ -114,11 +115,13 @@ view Flagging() {
   />
 }
 
-view RoundOver() {
+view RoundOver(on.open_report) {
   first = drill.round.played.first() else return
 
   <h2>"Round complete"</h2>
   <p class="journey">{level_journey(first.conditions.level, record.conditions)}</p>
+  <Advice/>
+  <p><button class="link" on.click={on.open_report()}>"See the map of your blind spots"</button></p>
   <BareDials/>
   <Proceed label="Start another round"/>
 }

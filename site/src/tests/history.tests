@@ -1,0 +1,37 @@
+// A made-up history, whose figures are few enough to work out by hand.
+import json { Json }
+import test_tabs { BrowserTab, open_tab }
+import ../rules/ladder { Conditions, Level, Standing }
+import ../rules/logbook { Entry, Logbook }
+import ../rules/marking { Answer }
+import ../rules/samples { entry, head_loss_read_as }
+
+data Stored { logbook: Logbook }
+Stored is Json
+
+pub fn open_with(logbook: Logbook) -> BrowserTab {
+  tab = open_tab("/")
+  tab.store(:local, "gauge-round-glances", json.encode(Stored { logbook }))
+  tab.reload()
+  tab
+}
+
+fn at(level: Level, played: Entry) -> Entry {
+  Entry { ..played, conditions: Conditions { level, is_bare: false } }
+}
+
+// On these panels Chlorine is at a1, Head loss at b1, Oxygen at b2 and Sludge bed at c4.
+pub fn seven_panels() -> Logbook {
+  Logbook {
+    standing: Standing { level: 2 },
+    entries: [
+      at(1, entry([:c4, :a1], [:a1], answer: Answer { place: :a1, amount: 200 })),
+      at(1, head_loss_read_as(4300)),
+      at(2, head_loss_read_as(4400)),
+      at(3, head_loss_read_as(4600)),
+      at(5, entry([:c4, :b2], [])),
+      at(4, entry([:c4], [:c4, :a1], answer: Answer { place: :c4, amount: none })),
+      at(3, entry([], [:a1, :b2], answer: Answer { place: :a1, amount: 160 })),
+    ],
+  }
+}

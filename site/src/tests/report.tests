@@ -1,0 +1,81 @@
+import test_tabs { BrowserTab, css, open_tab, wait }
+import ./eyes { only_text, places }
+import ./history { open_with, seven_panels }
+import ./operator { heading, open_panel, open_troubled_panel, report, trouble_in }
+
+with test_tabs
+
+fn open_report() -> BrowserTab {
+  tab = open_with(seven_panels())
+  tab.click("Blind spots")
+  tab
+}
+
+test "with no panels played, the report leads back to the drill" {
+  tab = open_tab("/")
+  tab.click("Blind spots")
+  expect tab.is_visible("Nothing to show yet")
+  tab.click("Go to the drill")
+  expect tab.is_visible("Start a round")
+}
+
+test "the totals and the advice keep misses, misreadings and false alarms apart" {
+  tab = open_report()
+  expect tab.is_visible("From your last 7 panels")
+  expect tab.texts(css(".totals dd")) == ["5 of 8", "3", "2 of 5", "3"]
+  expect tab.texts(css(".advice li")) == [
+    "Look at the bottom right corner. You missed trouble there 2 times in 3.",
+    "Watch the Sludge bed dial. You missed it 2 times in 3.",
+    "Ticks worth two trip you up. You misread them 2 times in 3.",
+  ]
+}
+
+test "the map has each place's misses, and each zone's" {
+  tab = open_report()
+  expect tab.texts(css(".map text")) == ["0%", "0%", "100%", "67%"]
+  expect tab.texts(css("#spot-a1 small, #spot-a2 small, #spot-b2 small, #spot-c4 small"))
+    == ["missed 0 of 1", "not tested", "missed 1 of 1", "missed 2 of 3"]
+  expect tab.attribute(css("#spot-c4 .share"), "stroke-dasharray") == "67 100"
+  expect tab.texts(css(".zones dd")) == ["missed 2 of 4", "missed 0 of 3", "missed 1 of 1"]
+}
+
+test "each scale has its misreadings, without the reading that was passed on" {
+  tab = open_report()
+  expect tab.texts(css(".scales p")) == [
+    "Misread 0 of 2",
+    "Misread 2 of 3, 1 by mistaking a tick's worth",
+    "Not tested yet",
+    "Not tested yet",
+  ]
+  expect (tab.attribute(css("#scale-twos .bar div"), "style") else "").contains("67%")
+  expect tab.texts(css("#scale-fives text")) == ["0", "5", "10", "15", "20"]
+  expect only_text(tab, ".about-scales").ends_with("You passed on 1 more.")
+}
+
+test "a miss in the drill shows at the same place on the map" {
+  tab = open_tab("/")
+  missed = trouble_in(open_troubled_panel(tab)).map(sight => sight.place)
+  report(tab, [])
+  tab.click("Blind spots")
+  for place in places {
+    expect only_text(tab, "#spot-{place} small")
+      == if missed.has(place) { "missed 1 of 1" } else { "not tested" }
+  }
+}
+
+test "opening the report gives up a glance, but not the flags that follow one" {
+  tab = open_tab("/")
+  _ = open_panel(tab)
+  tab.click("Blind spots")
+  wait(1m)
+  tab.click("Drill")
+  expect heading(tab) == "You looked away"
+
+  _ = open_panel(tab)
+  wait(11s)
+  tab.press("q")
+  tab.click("Blind spots")
+  tab.press("w")
+  tab.click("Drill")
+  expect tab.is_visible("Report 1 gauge")
+}

@@ -1,0 +1,46 @@
+// What the drill has learned about the operator.
+import ../record
+import ./advice { Advice }
+import ./places { PlaceMap }
+import ./scales { ScaleList }
+import ./totals { Totals }
+
+pub view BlindSpots(on.practice) {
+  <div class="report">
+    if record.entries.is_empty() {
+      <section class="nothing-yet">
+        <h2>"Nothing to show yet"</h2>
+        <p>
+          "Scan a few panels, and this page will map the corners, dials and scales that you overlook."
+        </p>
+        <button class="primary" on.click={on.practice()}>"Go to the drill"</button>
+      </section>
+    } else {
+      <Findings/>
+    }
+  </div>
+}
+
+view Findings() {
+  evidence = record.evidence
+  unread = evidence.unread_count()
+
+  <h2>"From your last {record.entries.size.with_noun("panel", "panels")}"</h2>
+  <Totals evidence={evidence}/>
+  <Advice/>
+  <div class="pair">
+    <section>
+      <h3>"Where trouble gets past you"</h3>
+      <p>"The share of bad readings that you never noticed, at each place on the panel."</p>
+      <PlaceMap evidence={evidence}/>
+    </section>
+    <section>
+      <h3>"Scales that you misread"</h3>
+      <p class="about-scales">
+        "Only gauges that you flagged are counted here."
+        if unread > 0 { " You passed on {unread} more." }
+      </p>
+      <ScaleList evidence={evidence}/>
+    </section>
+  </div>
+}
