@@ -1,11 +1,15 @@
 // A panel scanning drill for water plant operators.
+import widgets/dialog
 import widgets/tabs { Panel, Tabs }
 import ./drill
 import ./keys
+import ./record
 import ./views/blind_spots { BlindSpots }
 import ./views/board { Board }
 import ./views/desk { Desk }
 import ./views/summary { Summary }
+
+claim before record.erase() { dialog.confirm returned true }
 
 table Screen  | label: Str {
   drill       | "Drill"
@@ -41,6 +45,7 @@ view Page() {
         }
       </Panel>
     </main>
+    <dialog.ConfirmDialog/>
   </div>
 }
 

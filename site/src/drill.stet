@@ -67,6 +67,12 @@ task keep_time {
   }
 }
 
+pub fn start_over() {
+  @round = new_round()
+  @panel = warm_up_panel()
+  enter(:warm_up(none))
+}
+
 // A glance that the operator didn't see isn't marked. Nor can it be resumed, since that would be a
 // second look, so another panel takes its place.
 pub fn interrupt() {

@@ -23,3 +23,5 @@ pub fn add(entry: Entry) { @store.change(saved => saved.logbook.record(entry)) }
 pub fn choose_bare_dials(is_bare: Bool) {
   @store.change(saved => saved.prefers_bare_dials = is_bare)
 }
+
+pub fn erase() { @store.change(saved => saved.logbook = Logbook {}) }

@@ -1,7 +1,7 @@
 import test_tabs { BrowserTab, css, open_tab, wait }
 import ./eyes { only_text, places }
 import ./history { open_with, seven_panels }
-import ./operator { heading, open_panel, open_troubled_panel, report, trouble_in }
+import ./operator { heading, level, open_panel, open_troubled_panel, report, trouble_in }
 
 with test_tabs
 
@@ -78,4 +78,47 @@ test "opening the report gives up a glance, but not the flags that follow one" {
   tab.press("w")
   tab.click("Drill")
   expect tab.is_visible("Report 1 gauge")
+}
+
+test "the table has each dial's record, with the most missed first" {
+  tab = open_report()
+  expect tab.count(css("tbody tr")) == 12
+  rows = [1, 2, 3, 7].map(row => tab.texts(css("tbody tr:nth-child({row}) :is(th, td)")).join("|"))
+  expect rows == [
+    "Sludge bed|0.25 m|3|2|0|0|0",
+    "Oxygen|0.2 mg/L|1|1|0|0|1",
+    "Chlorine|0.1 mg/L|1|0|2|0|2",
+    "Head loss|2 kPa|3|0|3|2|0",
+  ]
+}
+
+test "the chart has a bar for each panel, as high as its level and colored by its result" {
+  tab = open_report()
+  heights = [10, 10, 20, 30, 50, 40, 30]
+  grades = ["faulty", "noticed", "noticed", "sharp", "faulty", "faulty", "faulty"]
+  expect tab.count(css(".chart li")) == 7
+  for index in 0..7 {
+    bar = css(".chart li:nth-child({index + 1})")
+    expect (tab.attribute(bar, "style") else "").contains(" {heights[index]}%")
+    expect tab.attribute(bar, "data-grade") == grades[index]
+  }
+
+  expect tab.attribute(css(".chart li:nth-child(5)"), "title") == "Level 5, 6 seconds: 2 misses"
+}
+
+test "erasing needs a yes, and ends the round that was under way" {
+  tab = open_with(seven_panels())
+  _ = open_panel(tab)
+  report(tab, [])
+  tab.click("Blind spots")
+  tab.click("Erase my record")
+  tab.click("Cancel")
+  expect tab.is_visible("From your last 8 panels")
+
+  tab.click("Erase my record")
+  tab.click("Erase")
+  tab.click("Go to the drill")
+  expect level(tab) == "Level 1" and tab.is_visible("Start a round")
+  _ = open_panel(tab)
+  expect tab.is_visible("Panel 1 of 8")
 }

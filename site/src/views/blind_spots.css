@@ -16,3 +16,4 @@ h3 { margin: 0; font-size: 1.15rem }
 section > p { margin: -0.6rem 0 0; color: var(--muted-foreground) }
 
 .nothing-yet { align-items: center; gap: 1.2rem; padding-block: 5rem; text-align: center }
+footer { display: flex; align-items: center; justify-content: space-between; gap: 1rem }

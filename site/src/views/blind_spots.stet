@@ -1,6 +1,10 @@
 // What the drill has learned about the operator.
+import widgets/dialog
+import ../drill
 import ../record
 import ./advice { Advice }
+import ./dial_table { DialTable }
+import ./level_chart { LevelChart }
 import ./places { PlaceMap }
 import ./scales { ScaleList }
 import ./totals { Totals }
@@ -43,4 +47,27 @@ view Findings() {
       <ScaleList evidence={evidence}/>
     </section>
   </div>
+  <section>
+    <h3>"Your level, panel by panel"</h3>
+    <p>"Two good catches shorten the glance. A miss or a false alarm lengthens it."</p>
+    <LevelChart entries={record.entries}/>
+  </section>
+  <section>
+    <h3>"Dial by dial"</h3>
+    <DialTable evidence={evidence}/>
+  </section>
+  <footer>
+    <span class="muted">"Your record is kept only in this browser."</span>
+    <button on.click={ask_to_erase()}>"Erase my record"</button>
+  </footer>
+}
+
+action ask_to_erase() {
+  skip if running
+
+  detail = "You'll go back to level 1, and the drill will forget your blind spots."
+  if await dialog.confirm("Erase your record?", detail: detail, accept: "Erase", is_destructive: true) {
+    record.erase()
+    drill.start_over()
+  }
 }
