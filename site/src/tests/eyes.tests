@@ -6,7 +6,7 @@ pub const places: List<Text> = [
   "a1", "a2", "a3", "a4", "b1", "b2", "b3", "b4", "c1", "c2", "c3", "c4",
 ]
 
-pub data Sight { place: Text, name: Text, value: F64, low: F64, high: F64, tick_worth: F64 }
+pub data Sight { place: Text, name: Text, value: F64, low: F64, high: F64 }
 
 pub fn Sight.is_out(self) -> Bool { @value < @low or @value > @high }
 
@@ -14,32 +14,48 @@ pub fn see_panel(tab: BrowserTab) -> List<Sight> { places.map(place => see(tab, 
 
 pub fn see(tab: BrowserTab, place: Str) -> Sight {
   limits = only_text(tab, "#{place} .limits b").split_text(" – ").list()
-  numerals = tab.texts(css("#{place} .numeral")).map(text => number(text))
   Sight {
     place,
     name: only_text(tab, "#{place} .name"),
     value: value_under(tab, "#{place}", ".needle"),
     low: number(limits[0]),
     high: number(limits[1]),
-    tick_worth: (numerals[numerals.size - 1] - numerals[0])
-      / F64(tab.count(css("#{place} .tick")) - 1),
   }
 }
 
-// The value that a pointer indicates, going by where the dial's first and last numerals are.
+// The value of the tick that a pointer is on. The numerals' centers are drawn to two decimals, so
+// the pointer is allowed a two-hundredth of a tick, and no more.
 pub fn value_under(tab: BrowserTab, dial: Str, pointer: Str) -> F64 {
-  (motion, rest) = attribute(tab, "{dial} {pointer}", "transform").cut('(')
-  arguments = (rest else "").replace(")", "").split(' ').list().map(word => number(word))
   (first, last) = (numeral(tab, dial, "first"), numeral(tab, dial, "last"))
-  share = if motion == "rotate" {
+  steps = F64(tab.count(css("{dial} .tick")) - 1)
+  ticks = share_of_scale(tab, "{dial} {pointer}", first, last) * steps
+  if (ticks - ticks.round()).abs() > 0.005 {
+    panic("{dial} {pointer} is between ticks, at {ticks}")
+  }
+
+  ((first.value + ticks.round() / steps * (last.value - first.value)) * 100.0).round() / 100.0
+}
+
+// The values at which a gauge's painted band begins and ends.
+pub fn band_of(tab: BrowserTab, dial: Str) -> (F64, F64) {
+  (first, last) = (numeral(tab, dial, "first"), numeral(tab, dial, "last"))
+  dashes =
+    attribute(tab, "{dial} .band", "stroke-dasharray").split(' ').list().map(word => number(word))
+  per_unit = (last.value - first.value) / number(attribute(tab, "{dial} .band", "pathLength"))
+  (first.value + dashes[1] * per_unit, first.value + (dashes[1] + dashes[2]) * per_unit)
+}
+
+// How far a pointer is from the first numeral to the last.
+fn share_of_scale(tab: BrowserTab, pointer: Str, first: Numeral, last: Numeral) -> F64 {
+  (motion, rest) = attribute(tab, pointer, "transform").cut('(')
+  arguments = (rest else "").replace(")", "").split(' ').list().map(word => number(word))
+  if motion == "rotate" {
     (from, to) = (bearing(first, arguments), bearing(last, arguments))
     (arguments[0] - from) / (to - from)
   } else {
-    tip_y = number(attribute(tab, "{dial} {pointer}", "d").split(' ').list()[1]) + arguments[1]
+    tip_y = number(attribute(tab, pointer, "d").split(' ').list()[1]) + arguments[1]
     (tip_y - first.y) / (last.y - first.y)
   }
-
-  first.value + share * (last.value - first.value)
 }
 
 data Numeral { value: F64, x: F64, y: F64 }

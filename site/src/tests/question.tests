@@ -24,9 +24,8 @@ test "a wrong answer is drawn beside the true needle, and the gauge still counts
   answer(tab, sight.high)
   expect heading(tab) == "Caught, but misread"
   expect only_text(tab, "#{sight.place} .tag") == "Caught"
-  expect (value_under(tab, ".lesson", ".wrong-needle") - sight.high).abs()
-    < sight.tick_worth / 100.0
-  expect (value_under(tab, ".lesson", ".needle") - sight.value).abs() < sight.tick_worth / 100.0
+  expect value_under(tab, ".lesson", ".wrong-needle") == sight.high
+  expect value_under(tab, ".lesson", ".needle") == sight.value
 }
 
 test "an answer that's blank, off the scale or not a number isn't marked" {

@@ -66,7 +66,12 @@ action ask_to_erase() {
   skip if running
 
   detail = "You'll go back to level 1, and the drill will forget your blind spots."
-  if await dialog.confirm("Erase your record?", detail: detail, accept: "Erase", is_destructive: true) {
+  if await dialog.confirm(
+    "Erase your record?",
+    detail: detail,
+    accept: "Erase",
+    is_destructive: true,
+  ) {
     record.erase()
     drill.start_over()
   }

@@ -4,7 +4,7 @@ import ../rules/gauge { Gauge }
 import ../rules/geometry { needle_offset, offset, travel }
 import ../rules/instrument { Face, Instrument }
 import ../rules/ladder { Guide }
-import ./faces { artwork, carry, numeral_center, pivot_y }
+import ./faces { artwork, carry, numeral_center, pivot_y, track }
 
 // A needle that's hidden isn't drawn at all. `ghost` adds a dashed one, for a wrong answer.
 pub view Dial(gauge: Gauge, guide: Guide, has_needle: Bool, ghost: Amount? = none) {
@@ -72,7 +72,7 @@ view Band(instrument: Instrument) {
 
   <path
     class="band"
-    d={artwork(instrument.face).track}
+    d={track(instrument.face)}
     pathLength={length}
     stroke-dasharray="0 {from} {to - from} {length}"
   />

@@ -5,7 +5,16 @@ import ../rules/amount { show }
 import ../rules/instrument { Instrument }
 import ../rules/logbook { Evidence }
 
-data Line { dial: Text, tick: Text, out_of_range: Int, missed: Int, asked: Int, misread: Int, false_alarms: Int }
+data Line {
+  dial: Text,
+  tick: Text,
+  out_of_range: Int,
+  missed: Int,
+  asked: Int,
+  misread: Int,
+  false_alarms: Int,
+}
+
 Line is fields.Fields
 
 fn line_for(instrument: Instrument, evidence: Evidence) -> Line {

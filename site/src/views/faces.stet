@@ -3,27 +3,24 @@ import ../rules/geometry { travel }
 import ../rules/instrument { Face }
 
 // Each path is drawn at the top of a round dial, or at the foot of an upright one, and `carry`
-// moves it along the scale. The track is the line that the ticks stand on, from low to high.
-pub data Artwork { track: Str, tick: Str, long_tick: Str, limit_mark: Str, needle: Str }
+// moves it along the scale.
+pub data Artwork { tick: Str, long_tick: Str, limit_mark: Str, needle: Str }
 
 pub fn artwork(face: Face) -> Artwork {
   match face {
     :round => Artwork {
-      track: "M42.02 157.98 A82 82 0 1 1 157.98 157.98",
       tick: "M100 12 v11",
       long_tick: "M100 12 v17",
       limit_mark: "M100 17 l-7 -14 h14 z",
       needle: "M100 16 l1 8 l3.5 94 h-9 l3.5 -94 z",
     }
     :fan => Artwork {
-      track: "M17.48 100.05 A102 102 0 0 1 182.52 100.05",
       tick: "M100 52 v11",
       long_tick: "M100 52 v17",
       limit_mark: "M100 55 l-7 -14 h14 z",
       needle: "M100 55 l1 8 l3 97 h-8 l3 -97 z",
     }
     :upright => Artwork {
-      track: "M99 178 V22",
       tick: "M105 178 h-12",
       long_tick: "M105 178 h-21",
       limit_mark: "M105 178 l13 -6.5 v13 z",
@@ -45,7 +42,18 @@ pub fn carry(face: Face, offset: Int) -> Text {
 // Numerals stay level, so they're given a center in place of a transform.
 pub fn numeral_center(face: Face, offset: Int) -> (F64, F64) {
   if face == :upright { return (67.0, 178.0 - F64(offset) / 100.0) }
-  radius = if face == :fan { 78.0 } else { 55.0 }
+  point_on_arc(face, offset, if face == :fan { 78.0 } else { 55.0 })
+}
+
+// The line that runs through the ticks, from the low end of the scale to the high one.
+pub fn track(face: Face) -> Text {
+  if face == :upright { return "M99 178 v{-F64(travel(face)) / 100.0}" }
+  (radius, long_way) = if face == :fan { (102.0, 0) } else { (82.0, 1) }
+  (from, to) = (point_on_arc(face, 0, radius), point_on_arc(face, travel(face), radius))
+  "M{from.0} {from.1} A{radius} {radius} 0 {long_way} 1 {to.0} {to.1}"
+}
+
+fn point_on_arc(face: Face, offset: Int, radius: F64) -> (F64, F64) {
   radians = degrees(face, offset).to_radians()
   (100.0 + radius * radians.sin(), pivot_y(face) - radius * radians.cos())
 }

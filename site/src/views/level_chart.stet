@@ -5,7 +5,9 @@ import ../words { headline, seconds }
 
 pub view LevelChart(entries: [Entry]) {
   <div class="chart">
-    <div class="axis" aria-hidden="true"><span>"Level {top_level}"</span><span>"Level {top_level / 2}"</span></div>
+    <div class="axis" aria-hidden="true">
+      <span>"Level {top_level}"</span><span>"Level {top_level / 2}"</span>
+    </div>
     <ol aria-label="Panels, oldest first">
       for index, entry in entries key index {
         label = "Level {entry.conditions.level}, {seconds(entry.conditions.glance_ms())}: {headline(entry.marks)}"

@@ -1,0 +1,68 @@
+import test_tabs { css, open_tab, wait }
+import ../rules/logbook { Logbook }
+import ../rules/place { Place }
+import ../rules/samples { entry }
+import ./history { open_with }
+import ./operator { level, open_panel, play_perfectly, report, trouble_in }
+
+with test_tabs
+
+test "two tabs that are each partway through a panel both add to the record" {
+  (first, second) = (open_tab("/"), open_tab("/"))
+  missed = trouble_in(open_panel(first)).size + trouble_in(open_panel(second)).size
+  report(second, [])
+  report(first, [])
+  second.click("Blind spots")
+  expect second.is_visible("From your last 2 panels")
+  expect second.texts(css(".totals .missed dd")) == ["{missed}"]
+}
+
+test "a double click on the last button records the panel once, and leaves the review up" {
+  tab = open_tab("/")
+  _ = open_panel(tab)
+  wait(11s)
+  tab.click(css(".proceed"))
+  tab.click(css(".proceed"))
+  expect tab.is_visible("Next panel")
+  tab.click("Blind spots")
+  expect tab.is_visible("From your last 1 panel")
+}
+
+test "a saved record that's damaged is set aside, and the drill starts afresh" {
+  tab = open_tab("/")
+  tab.store(:local, "gauge-round-glances", each("\{", `{"logbook":{"standing":{"level":99}}}`))
+  tab.reload()
+  expect level(tab) == "Level 1"
+  _ = play_perfectly(tab)
+  tab.click("Blind spots")
+  expect tab.is_visible("From your last 1 panel")
+}
+
+test "the page deals trouble to the corner that the saved record says is neglected" {
+  set_time_limit(120s)
+  others = Place.all.filter(place => place != :c4)
+  var entries = List.filled(10, entry([:c4], []))
+  for place in others { entries += List.filled(10, entry([place], [place])) }
+  tab = open_with(Logbook { entries })
+
+  // Reloading gets a fresh deal without adding to the record. By chance alone, about one in
+  // nine of the panels that have trouble would have it there.
+  var troubled = 0, in_corner = 0
+  while troubled < 16 {
+    trouble = trouble_in(open_panel(tab))
+    if not trouble.is_empty() { troubled += 1 }
+    in_corner += trouble.count(sight => sight.place == "c4")
+    tab.reload()
+  }
+
+  expect in_corner >= 6
+}
+
+test "random clicks, keys and reloads never break the page" {
+  set_time_limit(120s)
+  tab = open_tab("/")
+  for _ in 0..25 {
+    tab.run_random_steps(4)
+    wait(2s)
+  }
+}
