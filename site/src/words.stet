@@ -1,11 +1,17 @@
 // Wording that several views share.
 import ./rules/amount { Amount, show }
 import ./rules/gauge { Gauge }
-import ./rules/ladder { Conditions, Level, top_level }
+import ./rules/ladder { Conditions, Guide, Level, top_level }
 import ./rules/marking { Marks }
 import ./rules/reading { Verdict, numeral_below }
 
 pub fn seconds(ms: Int) -> Text { "{show(ms / 10)} seconds" }
+
+pub table guide_hint(guide: Guide) -> Str {
+  :band  => "A needle in the green band is in range."
+  :marks => "From level 6 there's no band, just a blue mark at each limit."
+  :bare  => "Go by the limits printed under each gauge."
+}
 
 // Says where a needle stood, as in "46 kPa, above its limit of 42".
 pub fn state_of(gauge: Gauge) -> Text {

@@ -12,3 +12,12 @@ expect working(gauge_at(:flow, 20)) == "The needle was right on 500."
 
 expect verdict_on(4300, :misread(:tick_worth(100))) == "You said 43, as if each tick were worth 1."
 expect verdict_on(4400, :misread(:one_tick)) == "You said 44, which is one tick off."
+
+test "the news after a panel says what the level did" {
+  now = Conditions { level: 7, is_bare: false }
+  expect level_news(6, now, false) == "Up to level 7. The glance shortens to 4.5 seconds."
+  expect level_news(7, now, true) == "One more good catch for level 8."
+  expect level_news(7, now, false) == "You stay at level 7."
+  expect level_news(10, Conditions { level: 10, is_bare: false }, true)
+    == "You're holding the top level."
+}

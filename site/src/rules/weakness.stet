@@ -1,7 +1,7 @@
 // Picks out the place, the dial and the scale that most need practice.
 import ./instrument { Instrument, Scale }
 import ./logbook { Evidence }
-import ./place { Place }
+import ./place { Place, Zone }
 import ./tally { Tally }
 
 pub data Weakness<T> { subject: T, tally: Tally }
@@ -15,6 +15,10 @@ fn worst<T: Copy + Owned>(candidates: [Weakness<T>]) -> Weakness<T>? {
 
 pub fn weakest_place(evidence: Evidence) -> Weakness<Place>? {
   worst(Place.all.map(subject => Weakness { subject, tally: evidence.noticing_at(subject) }))
+}
+
+pub fn weakest_zone(evidence: Evidence) -> Weakness<Zone>? {
+  worst(Zone.all.map(subject => Weakness { subject, tally: evidence.noticing_in(subject) }))
 }
 
 pub fn weakest_instrument(evidence: Evidence) -> Weakness<Instrument>? {

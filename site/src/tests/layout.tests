@@ -1,5 +1,6 @@
 import test_tabs { css, open_tab }
-import ./operator { open_panel }
+import ./history { open_with, seven_panels }
+import ./operator { answer, asked_about, open_panel, report }
 
 with test_tabs
 
@@ -12,5 +13,26 @@ test "the whole panel is on the screen during a glance, in four columns" {
   board = tab.bounding_box(css(".board"))
   expect board.y >= 0.0 and board.y + board.height <= F64(height)
   expect tab.bounding_box(css("#a1")).y == tab.bounding_box(css("#a4")).y
+  expect not tab.overflows_horizontally(css("html"))
+}
+
+test "on a phone, the next panel comes back into view after a long review" {
+  set_time_limit(120s)
+  tab = open_tab("/")
+  tab.resize(360, 560)
+  sights = open_panel(tab)
+  report(tab, sights)
+  answer(tab, asked_about(tab, sights).value)
+  tab.hover(css(".lesson h3"))
+  expect tab.bounding_box(css(".board")).y < 0.0
+  _ = open_panel(tab)
+  expect tab.bounding_box(css(".board")).y >= 0.0
+}
+
+test "the report fits the width of a phone" {
+  set_time_limit(120s)
+  tab = open_with(seven_panels())
+  tab.resize(360, 640)
+  tab.click("Blind spots")
   expect not tab.overflows_horizontally(css("html"))
 }

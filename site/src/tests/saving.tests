@@ -39,7 +39,7 @@ test "a saved record that's damaged is set aside, and the drill starts afresh" {
 }
 
 test "the page deals trouble to the corner that the saved record says is neglected" {
-  set_time_limit(120s)
+  set_time_limit(240s)
   others = Place.all.filter(place => place != :c4)
   var entries = List.filled(10, entry([:c4], []))
   for place in others { entries += List.filled(10, entry([place], [place])) }

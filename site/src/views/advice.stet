@@ -1,9 +1,10 @@
 // The operator's weaknesses, in words.
 import ../record
-import ../rules/weakness { weakest_instrument, weakest_place, weakest_scale }
+import ../rules/weakness { weakest_instrument, weakest_place, weakest_scale, weakest_zone }
 
 pub view Advice() {
   live place = weakest_place(record.evidence)
+  live zone = weakest_zone(record.evidence)
   live instrument = weakest_instrument(record.evidence)
   live scale = weakest_scale(record.evidence)
 
@@ -11,6 +12,11 @@ pub view Advice() {
     if @place is some(weak) {
       <li>
         <b>"Look at the {weak.subject.label}."</b>
+        " You missed trouble there {weak.tally.lapses} times in {weak.tally.chances()}."
+      </li>
+    } else if @zone is some(weak) {
+      <li>
+        <b>"Look at the {weak.subject.label.lower_ascii()} of the panel."</b>
         " You missed trouble there {weak.tally.lapses} times in {weak.tally.chances()}."
       </li>
     }
@@ -26,9 +32,9 @@ pub view Advice() {
         " You misread them {weak.tally.lapses} times in {weak.tally.chances()}."
       </li>
     }
-    if @place is none and @instrument is none and @scale is none {
+    if @place is none and @zone is none and @instrument is none and @scale is none {
       <li class="clear">
-        <b>"No blind spot stands out."</b>
+        <b>"No blind spot stands out yet."</b>
         " It takes repeated slips in one place, dial or scale to make one."
       </li>
     }

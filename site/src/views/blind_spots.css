@@ -2,6 +2,7 @@
 .pair { display: grid; grid-template-columns: repeat(auto-fit, minmax(min(24rem, 100%), 1fr)); gap: 14px }
 
 section {
+  --background: var(--card);
   display: flex;
   flex-direction: column;
   gap: 0.8rem;
@@ -17,3 +18,4 @@ section > p { margin: -0.6rem 0 0; color: var(--muted-foreground) }
 
 .nothing-yet { align-items: center; gap: 1.2rem; padding-block: 5rem; text-align: center }
 footer { display: flex; align-items: center; justify-content: space-between; gap: 1rem }
+footer button { flex: none; border: 1px solid var(--input) }

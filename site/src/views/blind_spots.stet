@@ -54,6 +54,7 @@ view Findings() {
   </section>
   <section>
     <h3>"Dial by dial"</h3>
+    <p class="narrow-only">"Scroll the table sideways for more."</p>
     <DialTable evidence={evidence}/>
   </section>
   <footer>

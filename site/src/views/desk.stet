@@ -2,7 +2,7 @@
 import ../drill
 import ../record
 import ../rules/place { Place }
-import ../words { level_journey, seconds, state_of }
+import ../words { guide_hint, level_journey, seconds, state_of }
 import ./advice { Advice }
 import ./question { Question }
 import ./review { Review }
@@ -81,6 +81,7 @@ view Glance() {
     if is_open { "Scan the panel" } else { "Get ready" }
   </h2>
   <p>"You have {seconds(glance_ms)}. Find anything that's out of range, and read it."</p>
+  <p class="muted">{guide_hint(drill.conditions.guide())}</p>
   if is_open {
     <Countdown glance_ms={glance_ms}/>
     <Proceed label="I've seen enough"/>

@@ -13,7 +13,7 @@ ol {
   list-style: none;
 }
 
-li { flex: 0 1 1.6rem; margin: 0; border-radius: 3px 3px 0 0; background: var(--fill) }
+li { flex: 0 1 3rem; margin: 0; border-radius: 3px 3px 0 0; background: var(--fill) }
 
 [data-grade="sharp"], [data-grade="all_clear"] { --fill: var(--caught) }
 [data-grade="noticed"] { --fill: var(--misread) }

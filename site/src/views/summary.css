@@ -31,6 +31,9 @@ small { color: #b5c8cc }
 .miniature [data-outcome="false_alarm"] { background: var(--false-alarm) }
 .miniature .misread { box-shadow: 0 0 0 1px #12232a, 0 0 0 4px var(--misread) }
 
-@media (width < 40rem) {
-  ol { grid-template-columns: 1fr 1fr; gap: 8px }
+@media (width < 40rem), (height < 30rem) {
+  ol { gap: 6px }
+  li { grid-template-rows: auto auto 1fr; gap: 0.3rem; padding: 0.4rem }
+  small, .verdict { font-size: 0.7rem }
+  .miniature { gap: 4px }
 }

@@ -17,7 +17,9 @@ pub view Summary() {
 
 view Miniature(number: Int, entry: Entry) {
   <li>
-    <small>"Panel {number} · {seconds(entry.conditions.glance_ms())}"</small>
+    <small>
+      "Panel {number}"<span class="wide-only">" · {seconds(entry.conditions.glance_ms())}"</span>
+    </small>
     <div class="miniature" aria-hidden="true">
       for finding in entry.marks.findings key finding.place {
         is_misread = entry.marks.check is some(check)
