@@ -17,8 +17,24 @@
 body { background: light-dark(#eef2f2, #0d1417) }
 
 .frame { max-width: 92rem; margin-inline: auto; padding: 0 clamp(6px, 1.6vw, 24px) 16px }
-.frame > header { display: flex; align-items: center; justify-content: space-between; gap: 0.5rem; height: var(--header) }
-.frame h1 { display: flex; align-items: center; gap: 0.4em; margin: 0; font-size: clamp(0.85rem, 3.8vw, 1.2rem); white-space: nowrap }
+
+.frame > header {
+  display: flex;
+  align-items: center;
+  justify-content: space-between;
+  gap: 0.5rem;
+  height: var(--header);
+}
+
+.frame h1 {
+  display: flex;
+  align-items: center;
+  gap: 0.4em;
+  margin: 0;
+  font-size: clamp(0.85rem, 3.8vw, 1.2rem);
+  white-space: nowrap;
+}
+
 .frame h1 img { width: 1.5em }
 .frame [role="tablist"] { flex: none; margin: 0 }
 .frame main, .frame [role="tabpanel"] { margin: 0; padding: 0 }
@@ -32,7 +48,12 @@ body { background: light-dark(#eef2f2, #0d1417) }
 
 /* On a tall screen the instructions go under the panel. */
 @media (orientation: portrait), (width < 40rem) {
-  .station { grid-template: minmax(min(104vw, 62dvh), auto) 1fr / minmax(0, 1fr); gap: 8px; height: auto; min-height: calc(100dvh - var(--header) - 1rem) }
+  .station {
+    grid-template: minmax(min(104vw, 62dvh), auto) 1fr / minmax(0, 1fr);
+    gap: 8px;
+    height: auto;
+    min-height: calc(100dvh - var(--header) - 1rem);
+  }
 }
 
 @media (width < 40rem), (height < 30rem) {

@@ -13,7 +13,7 @@ pub type Round { plan: List<TroubleCount>, pub readonly played: List<Entry> }
 pub fn Round.new(edit rng: Rng) -> Round {
   claim result.played.is_empty()
 
-  // Two of the panels are left to chance, so that the last can't be known by counting the others.
+  // Two of the panels are left to chance, so that rounds differ in how much trouble they have.
   var plan: List<TroubleCount> = [0, 1, 1, 1, 1, 2, rng.below(2), rng.below(4)]
   rng.shuffle(edit plan)
   Round { plan, played: [] }

@@ -49,6 +49,24 @@ test "the review tags a miss and a false alarm on the right gauges" {
   expect heading(tab) == "{trouble_in(sights).size.with_noun("miss", "misses")} and 1 false alarm"
 }
 
+test "the review lists what each missed gauge read, and which limit it was past" {
+  tab = open_tab("/")
+  trouble = trouble_in(open_troubled_panel(tab))
+  report(tab, [])
+  lines = tab.texts(css(".findings li"))
+  expect lines.size == trouble.size
+  for index, sight in trouble {
+    (side, limit) = if sight.value > sight.high {
+      ("above", sight.high)
+    } else {
+      ("below", sight.low)
+    }
+
+    expect lines[index].starts_with("Missed: {sight.name} read {sight.value} ")
+    expect lines[index].ends_with(", {side} its limit of {limit}.")
+  }
+}
+
 test "a click that just misses the end of the glance doesn't report an empty panel" {
   tab = open_tab("/")
   _ = open_panel(tab)

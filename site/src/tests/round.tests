@@ -18,6 +18,8 @@ test "a perfect round has a panel with nothing wrong, and climbs a level for eve
       == if trouble.is_empty() { "Right, nothing was wrong" } else { "Caught, and read correctly" }
     expect only_text(tab, ".progress") == "Panel {number} of 8"
     expect level(tab) == "Level {1 + troubled / 2}"
+    expect (tab.count(css(".lit")), tab.count(css(".half-lit"))) == (1 + troubled / 2, troubled % 2)
+    expect tab.count(css(".pip[data-grade=sharp]")) == troubled
   }
 
   proceed(tab)
@@ -65,6 +67,28 @@ test "the summary's miniatures show where each miss was" {
   for (panel, dot) in missed {
     expect tab.attribute(css(".summary li:nth-child({panel}) i:nth-child({dot})"), "data-outcome")
       == "missed"
+  }
+}
+
+test "the summary rings each gauge that was misread, and no other" {
+  set_time_limit(120s)
+  tab = open_tab("/")
+  var misread = List<(Int, Int)>()
+  for number in 1..=8 {
+    sights = open_panel(tab)
+    report(tab, trouble_in(sights))
+    if trouble_in(sights).is_empty() { continue }
+    asked = asked_about(tab, sights)
+    answer(tab, if number <= 4 { asked.high } else { asked.value })
+    if number <= 4 {
+      misread.push((number, (sights.find(asked) else panic("it's on the panel")) + 1))
+    }
+  }
+
+  proceed(tab)
+  expect tab.count(css(".miniature .misread")) == misread.size
+  for (panel, dot) in misread {
+    expect tab.count(css(".summary li:nth-child({panel}) .misread:nth-child({dot})")) == 1
   }
 }
 

@@ -1,5 +1,17 @@
-.report { display: grid; grid-template-columns: minmax(0, 1fr); gap: 14px; max-width: 72rem; margin-inline: auto; padding-block: 0.5rem 2rem }
-.pair { display: grid; grid-template-columns: repeat(auto-fit, minmax(min(24rem, 100%), 1fr)); gap: 14px }
+.report {
+  display: grid;
+  grid-template-columns: minmax(0, 1fr);
+  gap: 14px;
+  max-width: 72rem;
+  margin-inline: auto;
+  padding-block: 0.5rem 2rem;
+}
+
+.pair {
+  display: grid;
+  grid-template-columns: repeat(auto-fit, minmax(min(24rem, 100%), 1fr));
+  gap: 14px;
+}
 
 section {
   --background: var(--card);

@@ -129,6 +129,12 @@
 /* On a phone that's on its side, a plate of one line leaves the dials room to be read. */
 @media (orientation: landscape) and (height < 30rem) {
   .board { padding: 4px }
-  .plate { display: flex; justify-content: center; align-items: baseline; gap: 0.4em; font-size: 10px }
+  .plate {
+    display: flex;
+    justify-content: center;
+    align-items: baseline;
+    gap: 0.4em;
+    font-size: 10px;
+  }
   .unit { display: none }
 }

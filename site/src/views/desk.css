@@ -27,7 +27,14 @@
 
 .desk :global(.dock button) { flex: 1; min-height: 3rem; font-size: 1.05rem }
 
-.try-it { min-height: 4.6rem; padding: 0.8rem; border-radius: 10px; background: var(--selected); flex: none }
+.try-it {
+  min-height: 4.6rem;
+  padding: 0.8rem;
+  border-radius: 10px;
+  background: var(--selected);
+  flex: none;
+}
+
 .desk .countdown {
   display: grid;
   flex: 1;

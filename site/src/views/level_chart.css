@@ -1,5 +1,19 @@
-.chart { display: grid; grid-template-columns: auto minmax(0, 1fr); gap: 0.6rem; height: 9rem; margin-top: 0.5rem }
-.axis { display: grid; grid-template-rows: 1fr 1fr; color: var(--muted-foreground); font-size: 0.8rem; text-align: right }
+.chart {
+  display: grid;
+  grid-template-columns: auto minmax(0, 1fr);
+  gap: 0.6rem;
+  height: 9rem;
+  margin-top: 0.5rem;
+}
+
+.axis {
+  display: grid;
+  grid-template-rows: 1fr 1fr;
+  color: var(--muted-foreground);
+  font-size: 0.8rem;
+  text-align: right;
+}
+
 .axis span { translate: 0 -0.75em }
 
 ol {
@@ -19,5 +33,21 @@ li { flex: 0 1 3rem; margin: 0; border-radius: 3px 3px 0 0; background: var(--fi
 [data-grade="noticed"] { --fill: var(--misread) }
 [data-grade="faulty"] { --fill: var(--missed) }
 
-.legend { display: flex; flex-wrap: wrap; gap: 0.2rem 1.2rem; margin: 0; color: var(--muted-foreground); font-size: 0.9rem }
-.legend span::before { content: ""; display: inline-block; width: 0.75em; height: 0.75em; margin-right: 0.4em; border-radius: 3px; background: var(--fill) }
+.legend {
+  display: flex;
+  flex-wrap: wrap;
+  gap: 0.2rem 1.2rem;
+  margin: 0;
+  color: var(--muted-foreground);
+  font-size: 0.9rem;
+}
+
+.legend span::before {
+  content: "";
+  display: inline-block;
+  width: 0.75em;
+  height: 0.75em;
+  margin-right: 0.4em;
+  border-radius: 3px;
+  background: var(--fill);
+}

@@ -19,7 +19,14 @@ small { color: inherit; font-size: clamp(0.66rem, 2.6vw, 0.85rem) }
 .ring { fill: #12232a; stroke: #ffffff30; stroke-width: 3.5 }
 .ring.tested { stroke: var(--caught) }
 .share { fill: var(--missed); stroke: var(--missed); stroke-width: 4 }
-text { fill: white; font-size: 9px; font-weight: 700; text-anchor: middle; dominant-baseline: central }
+
+text {
+  fill: white;
+  font-size: 9px;
+  font-weight: 700;
+  text-anchor: middle;
+  dominant-baseline: central;
+}
 
 .zones { display: flex; justify-content: space-around; gap: 0.5rem; margin: 0; text-align: center }
 dt { color: var(--foreground); font-weight: 600 }

@@ -1,4 +1,10 @@
-.status-strip { display: grid; gap: 0.45rem; padding-bottom: 0.85rem; border-bottom: 1px solid var(--border) }
+.status-strip {
+  display: grid;
+  gap: 0.45rem;
+  padding-bottom: 0.85rem;
+  border-bottom: 1px solid var(--border);
+}
+
 .caption { display: flex; align-items: center; justify-content: space-between; gap: 0.5rem }
 .caption span { color: var(--muted-foreground); font-size: 0.9rem }
 
