@@ -124,6 +124,7 @@
 @container (width < 480px) {
   .plate { width: 100%; padding-inline: 0 }
   .unit { display: none }
+  .mount { padding-bottom: 9px }
 }
 
 /* On a phone that's on its side, a plate of one line leaves the dials room to be read. */
