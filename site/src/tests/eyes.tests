@@ -1,6 +1,7 @@
 // Reads a panel from its drawing alone, as an operator would. Nothing here uses the page's rules or
 // its geometry, so a slip in those can't hide itself.
 import test_tabs { BrowserTab, css }
+import ./shapes { Point, corners_of, number, numbers, transformed }
 
 pub const places: List<Text> = [
   "a1", "a2", "a3", "a4", "b1", "b2", "b3", "b4", "c1", "c2", "c3", "c4",
@@ -23,58 +24,77 @@ pub fn see(tab: BrowserTab, place: Str) -> Sight {
   }
 }
 
-// The value of the tick that a pointer is on. The numerals' centers are drawn to two decimals, so
-// the pointer is allowed a two-hundredth of a tick, and no more.
-pub fn value_under(tab: BrowserTab, dial: Str, pointer: Str) -> F64 {
-  (first, last) = (numeral(tab, dial, "first"), numeral(tab, dial, "last"))
-  steps = F64(tab.count(css("{dial} .tick")) - 1)
-  ticks = share_of_scale(tab, "{dial} {pointer}", first, last) * steps
+pub data Numeral { value: F64, center: Point }
+
+// A dial's scale, going by the numerals at its ends. An upright one has no hub.
+pub data Ruler { hub: Point?, first: Numeral, last: Numeral, steps: F64 }
+
+pub fn ruler_of(tab: BrowserTab, dial: Str) -> Ruler {
+  has_hub = tab.count(css("{dial} .hub")) > 0
+  Ruler {
+    hub: if has_hub { point(tab, "{dial} .hub", "cx", "cy") } else { none },
+    first: numeral(tab, "{dial} text:first-of-type"),
+    last: numeral(tab, "{dial} text:last-of-type"),
+    steps: F64(tab.count(css("{dial} .tick")) - 1),
+  }
+}
+
+fn Ruler.along(self, point: Point) -> F64 {
+  if @hub is some(hub) { point.bearing_from(hub) } else { point.y }
+}
+
+// How far a point is across the scale. This grows from the hub to the rim, or from left to right.
+pub fn Ruler.across(self, point: Point) -> F64 {
+  if @hub is some(hub) { point.distance_to(hub) } else { point.x }
+}
+
+// The value of the tick that a point is in line with. The numerals' centers are drawn to two
+// decimals, so the point is allowed a two-hundredth of a tick, and no more.
+pub fn Ruler.value_at(self, point: Point) -> F64 {
+  (from, to) = (@along(@first.center), @along(@last.center))
+  ticks = (@along(point) - from) / (to - from) * @steps
   if (ticks - ticks.round()).abs() > 0.005 {
-    panic("{dial} {pointer} is between ticks, at {ticks}")
+    panic("({point.x}, {point.y}) is between ticks, at {ticks}")
   }
 
-  ((first.value + ticks.round() / steps * (last.value - first.value)) * 100.0).round() / 100.0
+  ((@first.value + ticks.round() / @steps * (@last.value - @first.value)) * 100.0).round() / 100.0
+}
+
+// A needle points out from its hub. A limit mark, and the needle of an upright dial, point in.
+pub fn Ruler.tip_of(self, corners: [Point], is_needle: Bool) -> Point {
+  outward = if is_needle and @hub is not none { 1.0 } else { -1.0 }
+  corners.max_by(corner => @across(corner) * outward) else panic("nothing is drawn")
+}
+
+// The value at the tip of a needle or a limit mark.
+pub fn value_under(tab: BrowserTab, dial: Str, pointer: Str) -> F64 {
+  ruler = ruler_of(tab, dial)
+  ruler.value_at(ruler.tip_of(outline(tab, "{dial} {pointer}"), pointer.ends_with("needle")))
+}
+
+// A path's corners, where they end up on the dial.
+pub fn outline(tab: BrowserTab, selector: Str) -> List<Point> {
+  transform = attribute(tab, selector, "transform")
+  corners_of(attribute(tab, selector, "d")).map(corner => transformed(corner, transform))
 }
 
 // The values at which a gauge's painted band begins and ends.
 pub fn band_of(tab: BrowserTab, dial: Str) -> (F64, F64) {
-  (first, last) = (numeral(tab, dial, "first"), numeral(tab, dial, "last"))
-  dashes =
-    attribute(tab, "{dial} .band", "stroke-dasharray").split(' ').list().map(word => number(word))
+  Ruler { first, last, .. } = ruler_of(tab, dial)
+  dashes = numbers(attribute(tab, "{dial} .band", "stroke-dasharray"))
   per_unit = (last.value - first.value) / number(attribute(tab, "{dial} .band", "pathLength"))
   (first.value + dashes[1] * per_unit, first.value + (dashes[1] + dashes[2]) * per_unit)
 }
 
-// How far a pointer is from the first numeral to the last.
-fn share_of_scale(tab: BrowserTab, pointer: Str, first: Numeral, last: Numeral) -> F64 {
-  (motion, rest) = attribute(tab, pointer, "transform").cut('(')
-  arguments = (rest else "").replace(")", "").split(' ').list().map(word => number(word))
-  if motion == "rotate" {
-    (from, to) = (bearing(first, arguments), bearing(last, arguments))
-    (arguments[0] - from) / (to - from)
-  } else {
-    tip_y = number(attribute(tab, pointer, "d").split(' ').list()[1]) + arguments[1]
-    (tip_y - first.y) / (last.y - first.y)
-  }
+pub fn numeral(tab: BrowserTab, selector: Str) -> Numeral {
+  Numeral { value: number(only_text(tab, selector)), center: point(tab, selector, "x", "y") }
 }
 
-data Numeral { value: F64, x: F64, y: F64 }
-
-fn numeral(tab: BrowserTab, dial: Str, which: Str) -> Numeral {
-  selector = "{dial} text:{which}-of-type"
-  Numeral {
-    value: number(only_text(tab, selector)),
-    x: number(attribute(tab, selector, "x")),
-    y: number(attribute(tab, selector, "y")),
-  }
+fn point(tab: BrowserTab, selector: Str, x: Str, y: Str) -> Point {
+  Point { x: number(attribute(tab, selector, x)), y: number(attribute(tab, selector, y)) }
 }
 
-// The degrees clockwise from straight up, around the center of a rotation.
-fn bearing(numeral: Numeral, rotation: [F64]) -> F64 {
-  (numeral.x - rotation[1]).atan2(rotation[2] - numeral.y).to_degrees()
-}
-
-fn attribute(tab: BrowserTab, selector: Str, name: Str) -> Text {
+pub fn attribute(tab: BrowserTab, selector: Str, name: Str) -> Text {
   tab.attribute(css(selector), name) else panic("{selector} has no {name}")
 }
 
@@ -82,5 +102,3 @@ pub fn only_text(tab: BrowserTab, selector: Str) -> Text {
   [text] = tab.texts(css(selector)) else panic("{selector} doesn't match just one element")
   text
 }
-
-pub fn number(text: Str) -> F64 { text.to_float() else panic("{text} isn't a number") }

@@ -1,0 +1,80 @@
+// Works out where an SVG shape lands, from its attributes and by SVG's own rules. Anything that it
+// doesn't understand is a panic, so that new artwork can't be misread in silence.
+pub data Point { x: F64, y: F64 }
+
+pub fn Point.distance_to(self, other: Point) -> F64 { (other.x - @x).hypot(other.y - @y) }
+
+// The degrees clockwise from straight up.
+pub fn Point.bearing_from(self, center: Point) -> F64 {
+  (@x - center.x).atan2(center.y - @y).to_degrees()
+}
+
+fn Point.plus(self, x: F64, y: F64) -> Point { Point { x: @x + x, y: @y + y } }
+
+fn Point.turned_about(self, center: Point, degrees: F64) -> Point {
+  (x, y, angle) = (@x - center.x, @y - center.y, degrees.to_radians())
+  center.plus(x * angle.cos() - y * angle.sin(), x * angle.sin() + y * angle.cos())
+}
+
+pub fn mean_of(points: [Point]) -> Point {
+  var total = Point { x: 0.0, y: 0.0 }
+  for point in points { total = total.plus(point.x, point.y) }
+  Point { x: total.x / F64(points.size), y: total.y / F64(points.size) }
+}
+
+pub fn number(text: Str) -> F64 { text.to_float() else panic("{text} isn't a number") }
+
+pub fn numbers(text: Str) -> List<F64> { text.words().list().map(word => number(word)) }
+
+data Command { letter: u8, arguments: List<F64> = [] }
+
+fn commands_of(path: Str) -> List<Command> {
+  var commands = List<Command>()
+  for word in path.words() {
+    is_command = word[0] is 'a'..='z' | 'A'..='Z'
+    if is_command { commands.push(Command { letter: word[0] }) }
+    commands[commands.size - 1].arguments += numbers(if is_command { word[1..] } else { word })
+  }
+
+  commands
+}
+
+// The corners of a path that's made of straight lines.
+pub fn corners_of(path: Str) -> List<Point> {
+  var corners = List<Point>()
+  for command in commands_of(path) {
+    match (command.letter, command.arguments[..], corners.last()) {
+      ('M', [x, y], none) => corners.push(Point { x, y })
+      ('l', [x, y], some(pen)) => corners.push(pen.plus(x, y))
+      ('h', [x], some(pen)) => corners.push(pen.plus(x, 0.0))
+      ('v', [y], some(pen)) => corners.push(pen.plus(0.0, y))
+      ('z', [], _) => continue
+      else => panic("can't follow {path}")
+    }
+  }
+
+  corners
+}
+
+pub fn transformed(point: Point, transform: Str) -> Point {
+  (name, rest) = transform.cut('(')
+  arguments = numbers(rest?.strip_suffix(")") else "")
+  match (name, arguments[..]) {
+    ("translate", [x, y]) => point.plus(x, y)
+    ("rotate", [degrees, x, y]) => point.turned_about(Point { x, y }, degrees)
+    else => panic("can't apply {transform}")
+  }
+}
+
+fn is_near(point: Point, x: F64, y: F64) -> Bool { point.distance_to(Point { x, y }) < 1e-9 }
+
+test "a path's corners follow its relative steps" {
+  expect corners_of("M10 20 l-1 2.5 h4 v-3 z").map(point => (point.x, point.y))
+    == [(10.0, 20.0), (9.0, 22.5), (13.0, 22.5), (13.0, 19.5)]
+}
+
+test "a rotation is clockwise, about the center that it names" {
+  top = Point { x: 100.0, y: 20.0 }
+  expect is_near(transformed(top, "rotate(90 100 50)"), 130.0, 50.0)
+  expect is_near(transformed(top, "translate(0 -5)"), 100.0, 15.0)
+}
