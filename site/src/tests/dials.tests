@@ -1,17 +1,34 @@
-import test_tabs { css, open_tab }
+import test_tabs { BrowserTab, css, open_tab }
 import ../rules/ladder { Standing }
 import ../rules/logbook { Logbook }
-import ./eyes { band_of, numeral, only_text, outline, places, ruler_of, see_panel, value_under }
+import ./eyes {
+  Ruler, band_of, band_points, numeral, only_text, outline, places, ruler_of, see_panel,
+  value_under,
+}
 import ./history { open_with }
 import ./shapes { mean_of, number }
 
 with test_tabs
 
+// How far across the scale the two ends of a short tick are.
+fn reach_of_ticks(tab: BrowserTab, dial: Str, ruler: Ruler) -> (F64, F64) {
+  ends = outline(tab, "{dial} .long:nth-of-type(-n+2) + .tick").map(end => ruler.across(end))
+  (min(ends[0], ends[1]), max(ends[0], ends[1]))
+}
+
 test "each band runs between the limits that are printed under it" {
   tab = open_tab("/")
   for sight in see_panel(tab) {
-    (from, to) = band_of(tab, "#{sight.place}")
-    expect (from - sight.low).abs() < 0.0001 and (to - sight.high).abs() < 0.0001
+    expect band_of(tab, "#{sight.place}") == (sight.low, sight.high)
+  }
+}
+
+test "each band lies on the ticks all the way along" {
+  tab = open_tab("/")
+  for place in places {
+    ruler = ruler_of(tab, "#{place}")
+    (near, far) = reach_of_ticks(tab, "#{place}", ruler)
+    expect band_points(tab, "#{place}").all(point => near <= ruler.across(point) <= far)
   }
 }
 
@@ -61,11 +78,11 @@ test "needles and limit marks reach the ticks, and point straight at them" {
   tab = open_with(Logbook { standing: Standing { level: 6 } })
   for place in places {
     ruler = ruler_of(tab, "#{place}")
-    short_tick = outline(tab, "#{place} path:nth-of-type(2)").map(end => ruler.across(end)).sorted()
+    (near, far) = reach_of_ticks(tab, "#{place}", ruler)
     for pointer in [".needle", ".tick + .limit-mark", ".limit-mark + .limit-mark"] {
       corners = outline(tab, "#{place} {pointer}")
       tip = ruler.tip_of(corners, pointer == ".needle")
-      expect short_tick[0] <= ruler.across(tip) <= short_tick[1]
+      expect near <= ruler.across(tip) <= far
       expect ruler.value_at(mean_of(corners)) == ruler.value_at(tip)
     }
   }

@@ -1,7 +1,7 @@
 // Reads a panel from its drawing alone, as an operator would. Nothing here uses the page's rules or
 // its geometry, so a slip in those can't hide itself.
 import test_tabs { BrowserTab, css }
-import ./shapes { Point, corners_of, number, numbers, transformed }
+import ./shapes { Point, corners_of, number, numbers, point_along, transformed }
 
 pub const places: List<Text> = [
   "a1", "a2", "a3", "a4", "b1", "b2", "b3", "b4", "c1", "c2", "c3", "c4",
@@ -78,12 +78,20 @@ pub fn outline(tab: BrowserTab, selector: Str) -> List<Point> {
   corners_of(attribute(tab, selector, "d")).map(corner => transformed(corner, transform))
 }
 
+// Points along a gauge's painted band, from one end of it to the other. The band is the one dash of
+// its path that has any length.
+pub fn band_points(tab: BrowserTab, dial: Str) -> List<Point> {
+  (path, length) = (attribute(tab, "{dial} .band", "d"), number(attribute(tab, "{dial} .band", "pathLength")))
+  dashes = numbers(attribute(tab, "{dial} .band", "stroke-dasharray"))
+  [lead, gap, dash, rest] = dashes else panic("{dial} has an odd pattern of dashes")
+  if lead > 0.0 or gap + dash + rest < length { panic("{dial} has more than one band") }
+  List.filled_by(41, step => point_along(path, (gap + dash * F64(step) / 40.0) / length))
+}
+
 // The values at which a gauge's painted band begins and ends.
 pub fn band_of(tab: BrowserTab, dial: Str) -> (F64, F64) {
-  Ruler { first, last, .. } = ruler_of(tab, dial)
-  dashes = numbers(attribute(tab, "{dial} .band", "stroke-dasharray"))
-  per_unit = (last.value - first.value) / number(attribute(tab, "{dial} .band", "pathLength"))
-  (first.value + dashes[1] * per_unit, first.value + (dashes[1] + dashes[2]) * per_unit)
+  (ruler, points) = (ruler_of(tab, dial), band_points(tab, dial))
+  (ruler.value_at(points[0]), ruler.value_at(points[points.size - 1]))
 }
 
 pub fn numeral(tab: BrowserTab, selector: Str) -> Numeral {

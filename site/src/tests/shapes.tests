@@ -56,6 +56,39 @@ pub fn corners_of(path: Str) -> List<Point> {
   corners
 }
 
+// The point that's this share of the way along a path of one line or one circular arc.
+pub fn point_along(path: Str, share: F64) -> Point {
+  [start, stroke] = commands_of(path) else panic("{path} isn't a single stroke")
+  match (start.letter, start.arguments[..], stroke.letter, stroke.arguments[..]) {
+    ('M', [x, y], 'v', [down]) => Point { x, y: y + down * share }
+    ('M', [x, y], 'A', [radius, other_radius, _, long, clockwise, to_x, to_y])
+        if radius == other_radius => {
+      (from, to) = (Point { x, y }, Point { x: to_x, y: to_y })
+      along_arc(from, to, radius, long == 1.0, clockwise == 1.0, share)
+    }
+    else => panic("can't follow {path}")
+  }
+}
+
+// Two circles of this radius pass through both ends, and the two flags choose one of their four
+// arcs.
+fn along_arc(
+  from: Point,
+  to: Point,
+  radius: F64,
+  is_long: Bool,
+  is_clockwise: Bool,
+  share: F64,
+) -> Point {
+  chord = from.distance_to(to)
+  short_way = 2.0 * (chord / 2.0 / radius).asin().to_degrees()
+  sweep =
+    (if is_long { 360.0 - short_way } else { short_way }) * (if is_clockwise { 1.0 } else { -1.0 })
+  toward_end = from.plus((to.x - from.x) * radius / chord, (to.y - from.y) * radius / chord)
+  center = toward_end.turned_about(from, 90.0 * sweep / sweep.abs() - sweep / 2.0)
+  from.turned_about(center, sweep * share)
+}
+
 pub fn transformed(point: Point, transform: Str) -> Point {
   (name, rest) = transform.cut('(')
   arguments = numbers(rest?.strip_suffix(")") else "")
@@ -77,4 +110,12 @@ test "a rotation is clockwise, about the center that it names" {
   top = Point { x: 100.0, y: 20.0 }
   expect is_near(transformed(top, "rotate(90 100 50)"), 130.0, 50.0)
   expect is_near(transformed(top, "translate(0 -5)"), 100.0, 15.0)
+}
+
+test "an arc's flags choose its circle and its direction" {
+  // The circles through both ends have their centers at (3, 4) and (3, -4).
+  (flags, middle_y) = each(("0 1", -1.0), ("1 1", -9.0), ("0 0", 1.0), ("1 0", 9.0))
+  path = "M0 0 A5 5 0 {flags} 6 0"
+  expect is_near(point_along(path, 0.5), 3.0, middle_y)
+    and is_near(point_along(path, 1.0), 6.0, 0.0)
 }
