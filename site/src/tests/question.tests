@@ -1,6 +1,12 @@
 import test_tabs { BrowserTab, css, open_tab, role, wait }
-import ./eyes { Sight, only_text, value_under }
-import ./operator { answer, asked_about, heading, open_troubled_panel, report, trouble_in }
+import ../rules/instrument { Instrument }
+import ../rules/ladder { Standing }
+import ../rules/logbook { Logbook }
+import ./eyes { Sight, band_of, only_text, ruler_of, value_under }
+import ./history { open_with }
+import ./operator {
+  answer, asked_about, heading, open_panel, open_troubled_panel, proceed, report, trouble_in,
+}
 
 with test_tabs
 
@@ -16,6 +22,41 @@ test "the value that the needle was drawn at is the right answer" {
   expect tab.count(css(".needle")) == 0 and only_text(tab, "#{sight.place} .tag") == "This one"
   answer(tab, sight.value)
   expect heading(tab) == "Caught, and read correctly" and tab.count(css(".wrong-needle")) == 0
+}
+
+fn expect_same_scale(tab: BrowserTab, close_up: Str, sight: Sight) {
+  expect ruler_of(tab, close_up) == ruler_of(tab, "#{sight.place}")
+  expect tab.texts(css("{close_up} .numeral")) == tab.texts(css("#{sight.place} .numeral"))
+  expect band_of(tab, close_up) == (sight.low, sight.high)
+}
+
+test "the question and the lesson show the scale and the unit of the gauge that's asked about" {
+  set_time_limit(120s)
+  tab = open_tab("/")
+  for index, instrument in Instrument.all {
+    if index == 8 { proceed(tab) }  // This passes the summary.
+    sight =
+      open_panel(tab).first_where(it => it.name == instrument.label) else panic("it's missing")
+    report(tab, [sight])
+    expect heading(tab) == "What did {sight.name} read?"
+    expect only_text(tab, ".entry label") == "Reading, in {instrument.unit}"
+    expect_same_scale(tab, "form", sight)
+
+    answer(tab, sight.value)
+    expect only_text(tab, ".lesson h3") == "{sight.name}: read correctly"
+    expect value_under(tab, ".lesson", ".needle") == sight.value
+    expect_same_scale(tab, ".lesson", sight)
+  }
+}
+
+test "the question has the panel's limit marks, and doesn't give the reading away" {
+  tab = open_with(Logbook { standing: Standing { level: 9 } })
+  sight = reach_question(tab)
+  expect tab.count(css(".band")) == 0
+  expect value_under(tab, "form", ".tick + .limit-mark") == sight.low
+  expect value_under(tab, "form", ".limit-mark + .limit-mark") == sight.high
+  expect tab.count(css(".dial[aria-label='Needle hidden']")) == 13
+    and tab.value(css("#reading")) == ""
 }
 
 test "a wrong answer is drawn beside the true needle, and the gauge still counts as caught" {
@@ -40,6 +81,17 @@ test "an answer that's blank, off the scale or not a number isn't marked" {
 
   answer(tab, sight.value)
   expect heading(tab) == "Caught, and read correctly"
+}
+
+test "an answer isn't rounded to the reading, or taken from what was typed before" {
+  tab = open_tab("/")
+  sight = reach_question(tab)
+  for typed in [(sight.value + 0.001).to_fixed(3), "{sight.value}x", ""] {
+    tab.type(css("#reading"), sight.value.to_fixed(2))
+    tab.type(css("#reading"), typed)
+    tab.press("enter")
+    expect heading(tab) == "What did {sight.name} read?"
+  }
 }
 
 test "the question can be passed, even with something typed, but not by a double click" {
