@@ -28,10 +28,16 @@ pub data Conditions { level: Level, is_bare: Bool }
 
 // Bare dials get twice the time, since each one's limits have to be read as well.
 pub fn Conditions.glance_ms(self) -> Int {
+  // From 10 seconds, each level takes off a second as far as level 6, and then half a second.
+  spec usual = 10_000 - 1000 * (min(@level, 6) - 1) - 500 * max(@level - 6, 0)
+  claim result == if @is_bare { 2 * usual } else { usual }
+
   usual_glance_ms(@level) * (if @is_bare { 2 } else { 1 })
 }
 
 pub fn Conditions.guide(self) -> Guide {
+  claim (result == :bare) == @is_bare and (result == :marks) == (not @is_bare and @level >= 6)
+
   if @is_bare { :bare } else if @level <= 5 { :band } else { :marks }
 }
 

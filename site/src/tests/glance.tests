@@ -1,4 +1,8 @@
 import test_tabs { css, open_tab, wait }
+import ../rules/ladder { Level, Standing }
+import ../rules/logbook { Logbook }
+import ./eyes { attribute, only_text, places }
+import ./history { open_with }
 import ./operator { answer, heading, open_panel, open_troubled_panel, report, trouble_in }
 
 with test_tabs
@@ -14,6 +18,34 @@ test "the needles show only for the length of the glance" {
   expect tab.count(css(".needle")) == 12 and tab.texts(css(".countdown")) == ["1"]
   wait(100ms)
   expect heading(tab) == "Which were out of range?" and tab.count(css(".needle")) == 0
+}
+
+test "each level's glance lasts as long as the page says it will" {
+  set_time_limit(120s)
+  level: Level = each(1..=10)
+  usual_ms = [10_000, 9000, 8000, 7000, 6000, 5000, 4500, 4000, 3500, 3000][level - 1]
+  is_bare = each(false, true)
+  ms = if is_bare { usual_ms * 2 } else { usual_ms }
+  tab = open_with(Logbook { standing: Standing { level } })
+  if is_bare { tab.click("Bare dials") }
+  expect tab.is_visible("{F64(ms) / 1000.0} seconds a glance")
+
+  tab.click("Start a round")
+  wait(1200ms)
+  expect only_text(tab, ".desk h2 + p").starts_with("You have {F64(ms) / 1000.0} seconds.")
+  expect tab.count(css(".band")) == if is_bare or level > 5 { 0 } else { 12 }
+  expect tab.count(css(".limit-mark")) == if is_bare or level <= 5 { 0 } else { 24 }
+  wait(Duration.from_ms(ms - 50))
+  expect tab.count(css(".needle")) == 12
+  wait(100ms)
+  expect tab.count(css(".needle")) == 0
+}
+
+test "the timer's bar burns for the length of the glance" {
+  tab = open_with(Logbook { standing: Standing { level: 7 } })
+  tab.click("Start a round")
+  wait(1200ms)
+  expect attribute(tab, ".fuse", "style").contains(" 4500ms")
 }
 
 test "a flag can be taken back, and the button counts those that are left" {
@@ -107,6 +139,16 @@ test "bare dials have no bands and twice the time, and the choice is remembered"
   expect heading(tab) == "Scan the panel" and tab.count(css(".band, .limit-mark")) == 0
   wait(100ms)
   expect heading(tab) == "Which were out of range?"
+}
+
+test "each key flags the gauge that's in its own row and column" {
+  tab = open_tab("/")
+  _ = open_panel(tab)
+  wait(11s)
+  for index, letter in "q w e r a s d f z x c v".words().list() {
+    tab.press(letter)
+    expect tab.count(css("#{places[index]} .tag")) == 1 and tab.count(css(".tag")) == index + 1
+  }
 }
 
 test "a panel can be flagged and reported with the keys alone" {
