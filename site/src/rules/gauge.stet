@@ -13,6 +13,10 @@ pub type Gauge { pub readonly instrument: Instrument, pub readonly tick: Tick }
 // a limit to judge.
 pub fn Gauge.at(instrument: Instrument, tick: Int) -> Gauge? {
   claim if result is some(gauge) { gauge.instrument == instrument and gauge.tick == tick }
+  claim (result is not none)
+    == (0 <= tick <= instrument.last
+      and (tick - instrument.low).abs() >= 2
+      and (tick - instrument.high).abs() >= 2)
 
   if not (0 <= tick <= instrument.last) { return none }
   if margin(instrument, tick) < least_margin { return none }

@@ -55,6 +55,9 @@ pub fn Instrument.end(self) -> Amount { @amount_at(@last) }
 
 // This is none for a number that's off the scale, which is a typing slip and not a misreading.
 pub fn Instrument.on_scale(self, hundredths: Int) -> Amount? {
+  claim (result is none) == (hundredths < @start or hundredths > @start + @last * @step)
+  claim if result is some(amount) { amount == hundredths }
+
   if @start <= hundredths <= @end() { hundredths } else { none }
 }
 

@@ -73,6 +73,27 @@ pub fn Standing.after(self, marks: Marks) -> Standing {
   }
 }
 
+// This is README.md's table, in terms of what the panel showed and what the operator said.
+pub proof fn the_level_follows_the_table(standing: Standing, panel: Panel, report: Report) {
+  spec is_flagged_right = every place: Place { report.flags.has(place) == panel.at(place).is_out() }
+  spec is_read_right = report.answer is some(answer)
+    and report.flags.has(answer.place)
+    and answer.amount == some(panel.at(answer.place).reading())
+  spec next = standing.after(mark(panel, report))
+
+  claim if not is_flagged_right { next == Standing { level: max(standing.level - 1, 1) } }
+  claim if is_flagged_right and report.flags.is_empty() { next == standing }
+  claim if is_flagged_right and not report.flags.is_empty() and not is_read_right {
+    next == Standing { level: standing.level }
+  }
+
+  claim if is_flagged_right and is_read_right {
+    half_steps(next) == min(half_steps(standing) + 1, 21)
+  }
+}
+
+spec fn half_steps(standing: Standing) -> Int { 2 * standing.level + Int(standing.is_halfway) }
+
 pub proof fn flagging_everything_earns_nothing(standing: Standing, panel: Panel, report: Report) {
   require every place: Place { report.flags.has(place) }
 

@@ -47,6 +47,14 @@ pub fn mark(panel: Panel, report: Report) -> Marks {
   claim (result.check is not none)
     == (report.answer is some(answer) and report.flags.has(answer.place))
 
+  // The answer is judged against the gauge that was asked about, and is put down to that one.
+  claim if result.check is some(check) and report.answer is some(answer) {
+    gauge = panel.at(answer.place)
+    check.instrument == gauge.instrument
+      and (check.verdict == :right) == (answer.amount == some(gauge.reading()))
+      and (check.verdict == :unread) == (answer.amount is none)
+  }
+
   Marks {
     findings: Place.all.map(place => find(panel, place, report.flags.has(place))),
     check: check_answer(panel, report),

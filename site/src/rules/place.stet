@@ -20,3 +20,10 @@ pub table Place | label: Str                      | zone: Zone {
   c3            | "bottom row, second from right" | :edge
   c4            | "bottom right corner"           | :corner
 }
+
+// A corner is on two sides of the panel, an edge on one, and the middle on none.
+claim every place: Place {
+  (row, column) = (Int(place) / 4, Int(place) % 4)
+  sides = Int(row == 0 or row == 2) + Int(column == 0 or column == 3)
+  (place.zone == :corner) == (sides == 2) and (place.zone == :middle) == (sides == 0)
+}

@@ -81,7 +81,8 @@ pub fn outline(tab: BrowserTab, selector: Str) -> List<Point> {
 // Points along a gauge's painted band, from one end of it to the other. The band is the one dash of
 // its path that has any length.
 pub fn band_points(tab: BrowserTab, dial: Str) -> List<Point> {
-  (path, length) = (attribute(tab, "{dial} .band", "d"), number(attribute(tab, "{dial} .band", "pathLength")))
+  (path, length) =
+    (attribute(tab, "{dial} .band", "d"), number(attribute(tab, "{dial} .band", "pathLength")))
   dashes = numbers(attribute(tab, "{dial} .band", "stroke-dasharray"))
   [lead, gap, dash, rest] = dashes else panic("{dial} has an odd pattern of dashes")
   if lead > 0.0 or gap + dash + rest < length { panic("{dial} has more than one band") }
