@@ -1,9 +1,12 @@
 // An operator's level and recent panels, and what can be counted from them.
 import ./instrument { Instrument, Scale }
 import ./ladder { Conditions, Standing }
-import ./marking { Check, Finding, Marks, Outcome }
+import ./marking { Answer, Check, Finding, Marks, Outcome, Report, mark }
+import ./panel { Panel }
 import ./place { Place, Zone }
 import ./tally { Tally }
+
+part counting
 
 // Older panels are forgotten, so that a weakness that's been mended stops being drilled.
 pub const panels_kept = 120
@@ -13,7 +16,10 @@ pub data Logbook { standing: Standing = Standing {}, entries: List<Entry> = [] }
 
 pub fn Logbook.record(edit self, entry: Entry) {
   claim @standing == (old @standing).after(entry.marks)
-  claim @entries.last() == entry and @entries.size == min(old @entries.size + 1, panels_kept)
+  claim @entries.last() == entry and @entries.size == min(old @entries.size + 1, 120)
+
+  // It's the oldest panels that are forgotten, and the rest are left as they were.
+  claim @entries == (old @entries + [entry])[old @entries.size + 1 - @entries.size..]
 
   @standing = @standing.after(entry.marks)
   @entries.push(entry)
@@ -54,22 +60,43 @@ pub fn Evidence.all_noticing(self) -> Tally { noticing(@findings) }
 pub fn Evidence.all_reading(self) -> Tally { reading(@checks) }
 
 pub fn Evidence.noticing_at(self, place: Place) -> Tally {
+  claim result.lapses == @findings.count(it => it.place == place and it.outcome == :missed)
+  claim result.successes == @findings.count(it => it.place == place and it.outcome == :caught)
+
   noticing(@findings.filter(finding => finding.place == place))
 }
 
 pub fn Evidence.noticing_in(self, zone: Zone) -> Tally {
+  claim result.lapses == @findings.count(it => it.place.zone == zone and it.outcome == :missed)
+  claim result.successes == @findings.count(it => it.place.zone == zone and it.outcome == :caught)
+
   noticing(@findings.filter(finding => finding.place.zone == zone))
 }
 
 pub fn Evidence.noticing_of(self, instrument: Instrument) -> Tally {
+  claim result.lapses
+    == @findings.count(it => it.instrument == instrument and it.outcome == :missed)
+  claim result.successes
+    == @findings.count(it => it.instrument == instrument and it.outcome == :caught)
+
   noticing(@findings.filter(finding => finding.instrument == instrument))
 }
 
 pub fn Evidence.reading_of(self, instrument: Instrument) -> Tally {
+  claim result.lapses
+    == @checks.count(it => it.instrument == instrument and it.verdict is :misread(_))
+  claim result.successes
+    == @checks.count(it => it.instrument == instrument and it.verdict == :right)
+
   reading(@checks.filter(check => check.instrument == instrument))
 }
 
 pub fn Evidence.reading_on(self, scale: Scale) -> Tally {
+  claim result.lapses
+    == @checks.count(it => it.instrument.scale == scale and it.verdict is :misread(_))
+  claim result.successes
+    == @checks.count(it => it.instrument.scale == scale and it.verdict == :right)
+
   reading(@checks.filter(check => check.instrument.scale == scale))
 }
 

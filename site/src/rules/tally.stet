@@ -5,6 +5,11 @@ pub fn Tally.chances(self) -> Int { @lapses + @successes }
 
 // The share that went wrong, to the nearest percent. It's none until there's been a chance.
 pub fn Tally.lapse_percent(self) -> Int? {
+  claim (result is none) == (@lapses == 0 and @successes == 0)
+  claim if result is some(percent) {
+    (percent * (@lapses + @successes) - 100 * @lapses).abs() * 2 <= @lapses + @successes
+  }
+
   if @chances() == 0 { return none }
   (@lapses * 200 + @chances()) / (@chances() * 2)
 }
