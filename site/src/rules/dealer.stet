@@ -1,6 +1,7 @@
 // Makes up panels, and leans their trouble toward what the operator has been overlooking.
 import random { Rng }
 import ./gauge { Gauge }
+import ./hat { draw_order }
 import ./instrument { Instrument }
 import ./logbook { Evidence }
 import ./panel { Panel, TroubleCount }
@@ -29,16 +30,8 @@ pub fn deal(edit rng: Rng, trouble: TroubleCount, evidence: Evidence) -> Panel {
 }
 
 // An instrument needs practice if it goes unnoticed, or if scales like its own are misread.
-fn concern_for(instrument: Instrument, evidence: Evidence) -> Int {
+fn concern_for(instrument: Instrument, evidence: Evidence) -> Size {
   evidence.noticing_of(instrument).concern() + evidence.reading_on(instrument.scale).concern()
-}
-
-// Returns each position in `weights` once, as if they were drawn from a hat that favors the heavy
-// ones. Each gets a random waiting time that shrinks with its weight, and the earliest goes first.
-fn draw_order(edit rng: Rng, weights: [Int]) -> List<Int> {
-  var waits = List<F64>()
-  for weight in weights { waits.push(-(1.0 - rng.float()).ln() / F64(weight)) }
-  List.filled_by(weights.size, position => position).sorted_by(position => waits[position])
 }
 
 fn set_needle(edit rng: Rng, instrument: Instrument, is_out: Bool) -> Gauge {

@@ -17,7 +17,7 @@ pub fn Tally.lapse_percent(self) -> Int? {
 // How much practice this calls for. It's the rate of lapses as a percentage, counting two imagined
 // chances with half a lapse between them, so that one slip doesn't look like a habit. The 5 keeps
 // the strongest spots in play.
-pub fn Tally.concern(self) -> Int {
+pub fn Tally.concern(self) -> Size {
   claim 5 <= result <= 105
 
   5 + (@lapses * 100 + 50) / (@chances() + 2)
