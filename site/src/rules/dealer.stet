@@ -1,7 +1,7 @@
 // Makes up panels, and leans their trouble toward what the operator has been overlooking.
 import random { Rng }
 import ./gauge { Gauge }
-import ./hat { draw_order }
+import ./hat { draw_order, has_a_turn, is_order }
 import ./instrument { Instrument }
 import ./logbook { Evidence }
 import ./panel { Panel, TroubleCount }
@@ -9,23 +9,121 @@ import ./place { Place }
 
 pub fn deal(edit rng: Rng, trouble: TroubleCount, evidence: Evidence) -> Panel {
   claim result.trouble_count() == trouble
+  claim every instrument: Instrument { result.gauges.any(gauge => gauge.instrument == instrument) }
 
-  places = draw_order(edit rng, Place.all.map(place => evidence.noticing_at(place).concern()))
-  var instruments = draw_order(edit rng, Instrument.all.map(it => concern_for(it, evidence)))
-
-  // The first few of each order get the trouble. The rest are mixed again, or a weak dial would
-  // tend to sit in a weak place even when all is well.
-  rng.shuffle(edit instruments[trouble..])
-
-  var placed = List<(Int, Gauge)>()
-  for turn in 0..12 {
-    invariant placed.size == turn and placed.count(pair => pair.1.is_out()) == min(turn, trouble)
-
-    gauge = set_needle(edit rng, Instrument.all[instruments[turn]], turn < trouble)
-    placed.push((places[turn], gauge))
+  // The trouble is at the first places to be drawn, from a hat with each place's concern in
+  // tickets.
+  claim any draw_order(_, tickets) returned order {
+    tickets.size == 12 and order.size == 12 and every place: Place {
+      tickets[Int(place)] == evidence.noticing_at(place).concern()
+        and result.at(place).is_out() == order[..trouble].has(Int(place))
+    }
   }
 
+  // Likewise, it's on the first dials to be drawn. A dial has tickets for its own misses, and for
+  // the misreadings of every scale like its own.
+  claim any draw_order(_, tickets) returned order {
+    tickets.size == 12
+      and order.size == 12
+      and (every dial: Instrument {
+        tickets[Int(dial)]
+          == evidence.noticing_of(dial).concern() + evidence.reading_on(dial.scale).concern()
+      })
+      and every gauge in result.gauges {
+        gauge.is_out() == order[..trouble].has(Int(gauge.instrument))
+      }
+  }
+
+  place_tickets = Place.all.map(place => evidence.noticing_at(place).concern())
+  dial_tickets = Instrument.all.map(it => concern_for(it, evidence))
+  places = draw_order(edit rng, place_tickets)
+  dials = draw_order(edit rng, dial_tickets)
+  panel = arrange(set_needles(edit rng, dials, trouble), places)
+  prove every place: Place {
+    place_tickets[Int(place)] == evidence.noticing_at(place).concern()
+  }
+
+  prove every dial: Instrument {
+    dial_tickets[Int(dial)]
+      == evidence.noticing_of(dial).concern() + evidence.reading_on(dial.scale).concern()
+  }
+
+  prove every place: Place {
+    places.find(Int(place)) is some(turn) and panel.at(place).is_out() == (turn < trouble)
+  } by {
+    has_a_turn(places, Int(place))
+  }
+
+  prove every place: Place {
+    panel.at(place).is_out() == places[..trouble].has(Int(place))
+  }
+
+  prove every gauge in panel.gauges {
+    gauge.is_out() == dials[..trouble].has(Int(gauge.instrument))
+  }
+
+  panel
+}
+
+// Returns a gauge for each dial, with trouble on the first few, which stay first.
+fn set_needles(edit rng: Rng, dials: [Int], trouble: TroubleCount) -> List<Gauge> {
+  proved require is_order(dials, 12)
+  claim result.size == 12 and result.count(gauge => gauge.is_out()) == trouble
+  claim every turn in 0..12 { result[turn].is_out() == (turn < trouble) }
+  claim every gauge in result {
+    gauge.is_out() == dials[..trouble].has(Int(gauge.instrument))
+  }
+
+  claim every dial: Instrument { result.any(gauge => gauge.instrument == dial) }
+
+  // The rest are mixed again, or a weak dial would tend to sit in a weak place even when all is
+  // well.
+  var mixed: List<Int> = copy dials
+  rng.shuffle(edit mixed[trouble..])
+  prove mixed[..trouble] == dials[..trouble] and is_permutation(mixed[trouble..], dials[trouble..])
+  prove is_permutation(mixed, dials)
+  prove is_order(mixed, 12) by {
+    permutation_distinct(mixed, dials, n => n)
+    permutation_has_same_items(mixed, dials)
+  }
+
+  var gauges = List<Gauge>()
+  for turn in 0..12 {
+    invariant gauges.size == turn and gauges.count(gauge => gauge.is_out()) == min(turn, trouble)
+    invariant every i in 0..turn {
+      Int(gauges[i].instrument) == mixed[i] and gauges[i].is_out() == (i < trouble)
+    }
+
+    gauges.push(set_needle(edit rng, Instrument.all[mixed[turn]], turn < trouble))
+  }
+
+  prove every dial: Instrument {
+    mixed.find(Int(dial)) is some(turn) and gauges[turn].instrument == dial
+  } by {
+    has_a_turn(mixed, Int(dial))
+  }
+
+  gauges
+}
+
+// Mounts each gauge at the place that was drawn in its turn.
+fn arrange(gauges: [Gauge], places: [Int]) -> Panel {
+  proved require gauges.size == 12 and is_order(places, 12)
+  claim every turn in 0..12 { result.gauges[places[turn]] == gauges[turn] }
+  claim is_permutation(result.gauges, gauges)
+  claim result.trouble_count() == gauges.count(gauge => gauge.is_out())
+
+  var placed = List.filled_by(12, turn => (places[turn], gauges[turn]))
+  spec unsorted = placed
   placed.sort_by(pair => pair.0)
+  prove placed.all_distinct(pair => pair.0) by {
+    permutation_distinct(placed, unsorted, pair => pair.0)
+  }
+
+  prove every i in 0..12 { 0 <= placed[i].0 < 12 }
+  prove every i in 1..12 { placed[i - 1].0 < placed[i].0 }
+  prove every i in 0..12 { placed[i].0 == i }
+  prove unsorted.map(pair => pair.1) == gauges
   Panel(placed.map(pair => pair.1))
 }
 

@@ -48,3 +48,25 @@ test "misreading one scale brings more trouble on the others like it" {
   dealt = trouble_dealt_after(List.filled(6, head_loss_read_as(4300)))
   expect dealt.count(it => it.1 is :ph | :oxygen) > 1350
 }
+
+test "a weak dial isn't drawn to a weak place when all is well" {
+  var rng = random.new(7), together = 0
+  evidence = Evidence.of(List.filled(20, entry([:c1], [])))
+  for _ in 0..6000 {
+    if deal(edit rng, 0, evidence).at(:c1).instrument == :pressure { together += 1 }
+  }
+
+  expect 420 < together < 580
+}
+
+test "needles land on every fair tick, in range and on both sides of it" {
+  var rng = random.new(7), ticks = Set<Int>()
+  for _ in 0..1000 {
+    for gauge in deal(edit rng, 3, Evidence.of([])).gauges {
+      if gauge.instrument == :head_loss { ticks.add(gauge.tick) }
+    }
+  }
+
+  expect List.filled_by(31, tick => tick).filter(tick => not ticks.has(tick))
+    == [6, 7, 8, 20, 21, 22]
+}

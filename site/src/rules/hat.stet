@@ -42,6 +42,11 @@ pub spec fn is_order(order: [Int], size: Int) -> Bool {
     and every i in 0..size { 0 <= order[i] < size and not order[..i].has(order[i]) }
 }
 
+pub proof fn has_a_turn(order: [Int], position: Int) {
+  require is_order(order, order.size) and 0 <= position < order.size
+  claim order.find(position) is some(turn) and order[turn] == position
+}
+
 spec fn is_left(hat: [Size], shares: [Size], drawn: [Int]) -> Bool {
   hat.size == shares.size and every i in 0..shares.size {
     hat[i] == if drawn.has(i) { 0 } else { shares[i] }
