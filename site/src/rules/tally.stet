@@ -23,6 +23,25 @@ pub fn Tally.concern(self) -> Size {
   5 + (@lapses * 100 + 50) / (@chances() + 2)
 }
 
+// The dealer gives each place its concern in tickets, so these say which way the trouble leans.
+pub proof fn neglect_is_never_rewarded(worse: Tally, better: Tally) {
+  require worse.lapses >= better.lapses and worse.successes <= better.successes
+  claim worse.concern() >= better.concern()
+}
+
+// `clean` has never gone wrong, and may never have been tried.
+pub proof fn neglect_gets_more_practice(neglected: Tally, clean: Tally) {
+  require neglected.lapses > 0 and clean.lapses == 0
+  claim if neglected.lapses * 4 >= neglected.chances() and clean.successes > 0 {
+    neglected.concern() > clean.concern()
+  }
+
+  claim if neglected.lapses >= neglected.successes { neglected.concern() > clean.concern() }
+  claim if neglected.lapses >= 2 and neglected.successes == 0 {
+    neglected.concern() > 2 * clean.concern()
+  }
+}
+
 expect Tally { lapses: 0, successes: 0 }.lapse_percent() is none
 expect Tally { lapses: 2, successes: 1 }.lapse_percent() == 67
 expect Tally { lapses: 0, successes: 0 }.concern() == 30
