@@ -1,44 +1,37 @@
-// The drill's state, and each move that the operator or the clock can make in it. A move does
-// nothing outside its own phase, so a late or repeated one is harmless.
+// Runs the session on the page: it keeps the time, and saves each panel that's marked.
 import random { Rng }
 import ./record
 import ./rules/amount { Amount }
-import ./rules/dealer { deal }
-import ./rules/ladder { Conditions }
-import ./rules/logbook { Entry, Evidence }
-import ./rules/marking { Answer, Marks, Report, askable, mark }
-import ./rules/panel { Panel }
 import ./rules/place { Place }
-import ./rules/round { Round }
+import ./rules/session { Move, Session }
 
-pub type Phase =
-  | warm_up(tried: Place?)
-  | lead_in
-  | glance
-  | interrupted
-  | flagging
-  | asking(Place)
-  | review(Marks, Answer?)
-  | summary
+var session = new_session()
 
-pub var phase = Phase.warm_up(none)
-pub var round = new_round()
-pub var panel = warm_up_panel()
-pub var flags = List<Place>()
-
-// These are fixed when a panel is dealt, so its review shows it as it was seen.
-pub var conditions = Conditions { level: 1, is_bare: false }
+pub live phase = @session.phase
+pub live round = @session.round
+pub live panel = @session.panel
+pub live flags = @session.flags
+pub live conditions = @session.conditions
 
 fn fresh_rng() -> Rng { random.new(Random.below(Int.max_value())) }
 
-fn new_round() -> Round {
+fn new_session() -> Session {
   var rng = fresh_rng()
-  Round(edit rng)
+  Session(edit rng)
 }
 
-fn warm_up_panel() -> Panel {
+fn make(move: Move) {
+  was = copy @phase
   var rng = fresh_rng()
-  deal(edit rng, 1, Evidence.of([]))
+  if @session.make(move, edit rng, record.evidence, record.conditions) is some(entry) {
+    record.add(entry)
+  }
+
+  if @phase == was or move is :pick(_) { return }
+  settle()
+
+  // On a phone, reading the last review may have scrolled the panel away.
+  if @phase == :lead_in { Window.scroll_into_view("board") }
 }
 
 // Each phase's button is where the last one's was. So presses are ignored for a moment after a
@@ -49,34 +42,12 @@ action settle() {
   await sleep(500ms)
 }
 
-fn enter(phase: Phase) {
-  @phase = phase
-  settle()
-}
-
 task keep_time {
   run while @phase is :lead_in | :glance
   restart on @phase
 
-  if @phase == :lead_in {
-    await sleep(1200ms)
-    enter(:glance)
-  } else {
-    await sleep(Duration.from_ms(@conditions.glance_ms()))
-    enter(:flagging)
-  }
-}
-
-pub fn start_over() {
-  @round = new_round()
-  @panel = warm_up_panel()
-  enter(:warm_up(none))
-}
-
-// A glance that the operator didn't see isn't marked. Nor can it be resumed, since that would be a
-// second look, so another panel takes its place.
-pub fn interrupt() {
-  if @phase is :lead_in | :glance { enter(:interrupted) }
+  await sleep(if @phase == :lead_in { 1200ms } else { Duration.from_ms(@conditions.glance_ms()) })
+  make(:time_up)
 }
 
 task watch_for_hiding {
@@ -86,59 +57,11 @@ task watch_for_hiding {
   }
 }
 
-// Moves on to the next phase. At the question, that means passing on it.
 pub fn proceed() {
-  if settle.running { return }
-  match @phase {
-    :review(_, _) if @round.is_over() => enter(:summary)
-    :warm_up(_) | :interrupted | :review(_, _) | :summary => deal_next()
-    :glance => enter(:flagging)
-    :flagging => submit_flags()
-    :asking(_) => answer(none)
-    :lead_in => return
-  }
+  if not settle.running { make(:proceed) }
 }
 
-fn deal_next() {
-  if @round.is_over() { @round = new_round() }
-  trouble = @round.next_trouble() else panic("the round is over")
-  var rng = fresh_rng()
-  @panel = deal(edit rng, trouble, record.evidence)
-  @conditions = record.conditions
-  @flags = []
-  enter(:lead_in)
-
-  // On a phone, reading the last review may have scrolled the panel away.
-  Window.scroll_into_view("board")
-}
-
-pub fn pick(place: Place) {
-  if @phase is :warm_up(_) { @phase = :warm_up(place) }
-  if @phase != :flagging { return }
-  if @flags.has(place) { @flags.retain(other => other != place) } else { @flags.push(place) }
-}
-
-// There's no way back from the question, since it hints at which flag was right.
-fn submit_flags() {
-  var rng = fresh_rng()
-  if rng.choice(askable(@panel, @flags)) is some(place) {
-    enter(:asking(place))
-  } else {
-    finish_panel(none)
-  }
-}
-
-pub fn answer(amount: Amount?) {
-  if @phase is :asking(place) { finish_panel(Answer { place, amount }) }
-}
-
-fn finish_panel(given: Answer?) {
-  entry = Entry {
-    conditions: @conditions,
-    marks: mark(@panel, Report { flags: @flags, answer: given }),
-  }
-
-  @round.record(entry)
-  record.add(entry)
-  enter(:review(entry.marks, given))
-}
+pub fn interrupt() { make(:look_away) }
+pub fn pick(place: Place) { make(:pick(place)) }
+pub fn answer(amount: Amount) { make(:answer(amount)) }
+pub fn start_over() { make(:start_over) }
