@@ -5,7 +5,7 @@ import ./panel { TroubleCount }
 
 pub const panels_in_round = 8
 
-pub type Round { plan: List<TroubleCount>, pub readonly played: List<Entry> }
+pub type Round { pub readonly plan: List<TroubleCount>, pub readonly played: List<Entry> }
   claim @played.size <= @plan.size == panels_in_round
   // Some panels have nothing wrong, but most have something.
   claim 1 <= @plan.count(trouble => trouble == 0) <= 3
@@ -26,6 +26,7 @@ pub fn Round.is_over(self) -> Bool { @played.size == panels_in_round }
 
 pub fn Round.record(edit self, entry: Entry) {
   require not @is_over()
+  claim @played == old @played + [entry] and @plan == old @plan
 
   @played.push(entry)
 }

@@ -31,8 +31,45 @@ pub type Session {
   pub readonly flags: List<Place>,
   pub readonly conditions: Conditions,
 }
+  // The panel in play has just the trouble that the round planned for it.
+  claim if is_in_play(@phase) {
+    @round.next_trouble() is some(planned) and planned == @panel.trouble_count()
+  }
+  claim every i, entry in @round.played { was_clean(entry) == (@round.plan[i] == 0) }
+  claim if @phase is :lead_in | :glance { @flags.is_empty() }
+  claim if @phase is :asking(place) { askable(@panel, @flags).has(place) }
+  // The review shows the marks of this panel and these flags.
+  claim if @phase is :review(marks, answer) {
+    marks == mark(@panel, Report { flags: @flags, answer })
+  }
+  claim every pub method { is_fair_step(old self, self) }
+
+spec fn was_clean(entry: Entry) -> Bool {
+  not entry.marks.has(:caught) and not entry.marks.has(:missed)
+}
+
+spec fn is_in_play(phase: Phase) -> Bool { phase is :lead_in | :glance | :flagging | :asking(_) }
+
+// The only way to a review is through a lead-in, a glance and the flagging, in that order. The
+// panel stays the same all the way, and nothing leads back, so each one is shown once and marked
+// once.
+spec fn is_fair_step(was: Session, now: Session) -> Bool {
+  is_same_panel = now.panel == was.panel and now.conditions == was.conditions
+  is_same_report = is_same_panel and now.flags == was.flags
+  match now.phase {
+    :warm_up(_) | :interrupted | :summary => true
+    :lead_in => not is_in_play(was.phase) or (was.phase == :lead_in and is_same_panel)
+    :glance => was.phase is :lead_in | :glance and is_same_panel
+    :flagging => was.phase is :glance | :flagging and is_same_panel
+    :asking(_) => (was.phase == :flagging or was.phase == now.phase) and is_same_report
+    :review(_, _) =>
+      (was.phase is :flagging | :asking(_) or was.phase == now.phase) and is_same_report
+  }
+}
 
 pub fn Session.new(edit rng: Rng) -> Session {
+  claim result.phase == :warm_up(none) and result.round.played.is_empty()
+
   Session {
     phase: :warm_up(none),
     round: Round(edit rng),
@@ -51,6 +88,48 @@ pub fn Session.make(
   evidence: Evidence,
   next: Conditions,
 ) -> Entry? {
+  spec was = old self
+  spec is_unanswered = was.phase == :flagging and was.flags.is_empty() and move == :proceed
+  spec is_answered = was.phase is :asking(_) and move is :proceed | :answer(_)
+
+  // There's an entry just when the operator finishes a panel, and it's of what they saw and said.
+  claim (result is not none) == (is_unanswered or is_answered)
+  claim (result is not none) == (@phase is :review(_, _) and was.phase is not :review(_, _))
+  claim if result is some(entry) {
+    report = Report { flags: was.flags, answer: answer_given(was.phase, move) }
+    entry.marks == mark(was.panel, report)
+      and entry.conditions == was.conditions
+      and @phase == :review(entry.marks, report.answer)
+      and @round.played == was.round.played + [entry]
+      and @round.plan == was.round.plan
+  }
+
+  // A pick flags or clears its own gauge, and nothing else touches the flags of a panel in play.
+  claim if is_in_play(was.phase) and move != :start_over {
+    every place: Place {
+      is_picked = was.phase == :flagging and move == :pick(place)
+      @flags.has(place) == (was.flags.has(place) != is_picked)
+    }
+  }
+
+  // A glance that's looked away from is given up, and only the clock opens one.
+  claim if was.phase is :lead_in | :glance and move == :look_away { @phase == :interrupted }
+  claim if was.phase == :lead_in { (@phase == :glance) == (move == :time_up) }
+  claim if was.phase == :glance { (@phase == :flagging) == (move is :time_up | :proceed) }
+
+  // The operator can always go on, once the glance has opened.
+  claim if move == :proceed and was.phase != :lead_in { @phase != was.phase }
+
+  // Each panel is freshly dealt from the evidence, and a round's plan is followed to its end.
+  claim if @phase == :lead_in and was.phase != :lead_in {
+    @conditions == next
+      and any deal(_, _, given) returned dealt { given == evidence and dealt == @panel }
+  }
+
+  claim if result is none and move != :start_over and not was.round.is_over() {
+    @round == was.round
+  }
+
   match (copy @phase, move) {
     (_, :start_over) => self = Session(edit rng)
     (:warm_up(_), :pick(place)) => @phase = :warm_up(place)
@@ -78,6 +157,20 @@ pub fn Session.make(
   none
 }
 
+spec fn answer_given(phase: Phase, move: Move) -> Answer? {
+  match (phase, move) {
+    (:asking(place), :answer(amount)) => Answer { place, amount }
+    (:asking(place), _) => Answer { place, amount: none }
+    else => none
+  }
+}
+
+pub proof fn some_panels_have_nothing_wrong(session: Session) {
+  require session.round.is_over()
+  claim session.round.played.size == 8
+    and 1 <= session.round.played.count(entry => was_clean(entry)) <= 3
+}
+
 fn Session.deal_next(edit self, edit rng: Rng, evidence: Evidence, conditions: Conditions) {
   if @round.is_over() { @round = Round(edit rng) }
   trouble = @round.next_trouble() else panic("the round is over")
@@ -88,15 +181,24 @@ fn Session.deal_next(edit self, edit rng: Rng, evidence: Evidence, conditions: C
 }
 
 fn Session.toggle(edit self, place: Place) {
+  proved require @phase == :flagging
+
   if @flags.has(place) { @flags.retain(other => other != place) } else { @flags.push(place) }
 }
 
 fn Session.finish_panel(edit self, given: Answer?) -> Entry {
+  proved require @phase is :flagging | :asking(_)
+
   entry = Entry {
     conditions: @conditions,
     marks: mark(@panel, Report { flags: @flags, answer: given }),
   }
 
+  prove every i in 0..12 {
+    (entry.marks.findings[i].outcome is :caught | :missed) == @panel.at(Place.all[i]).is_out()
+  }
+
+  prove was_clean(entry) == (@panel.trouble_count() == 0)
   @round.record(entry)
   @phase = :review(entry.marks, given)
   entry

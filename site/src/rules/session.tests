@@ -1,0 +1,38 @@
+fn play(edit session: Session, moves: [Move]) -> List<Entry> {
+  var rng = random.new(3), entries = List<Entry>()
+  for move in moves {
+    next = Conditions { level: 4, is_bare: false }
+    if session.make(move, edit rng, Evidence.of([]), next) is some(entry) { entries.push(entry) }
+  }
+
+  entries
+}
+
+fn new_session(seed: Int) -> Session {
+  var rng = random.new(seed)
+  Session(edit rng)
+}
+
+test "late and repeated moves don't mark a panel again, or change its flags" {
+  var session = new_session(1)
+  early: List<Move> = [:proceed, :pick(:a2), :answer(0), :time_up, :pick(:a3), :time_up, :time_up]
+  flagging: List<Move> = [:pick(:b1), :pick(:c4), :look_away, :pick(:b1), :answer(0), :proceed]
+  late: List<Move> = [:pick(:a1), :time_up, :answer(0), :answer(100), :pick(:a1), :time_up]
+  [entry] = play(edit session, early + flagging + late) else panic("one panel was played")
+  flagged = entry.marks.findings.filter(finding => finding.outcome is :caught | :false_alarm)
+  expect flagged.map(finding => finding.place) == [:c4] and entry.conditions.level == 4
+}
+
+test "whatever the moves, no more panels are marked than were shown" (
+  seed: Int,
+  steps: List<(Move, Bool)>,
+) {
+  var session = new_session(seed), shown = 0, marked = 0
+  for (wild, is_wild) in steps + steps + steps {
+    was = session.phase
+    move = if is_wild { wild } else if was == :lead_in { Move.time_up } else { Move.proceed }
+    marked += play(edit session, [move]).size
+    if session.phase == :glance and was != :glance { shown += 1 }
+    expect marked <= shown
+  }
+}
