@@ -4,12 +4,21 @@ import widgets/tabs { Panel, Tabs }
 import ./drill
 import ./keys
 import ./record
+import ./rules/logbook { Logbook }
+import ./rules/session { Marked, Session }
 import ./views/blind_spots { BlindSpots }
 import ./views/board { Board }
 import ./views/desk { Desk }
 import ./views/summary { Summary }
 
 claim before record.erase() { dialog.confirm returned true }
+
+// The saved level changes only by the marks that a move has just returned, or by erasing it.
+claim before Logbook.record(_, entry) { Marked.hand_over returned entry }
+claim never uses Marked.hand_over except [record.add]
+claim never uses Logbook.record except [record.add]
+claim never uses Session.make except [drill.advance]
+claim never uses Storage.set except [record.add, record.choose_bare_dials, record.erase]
 
 table Screen  | label: Str {
   drill       | "Drill"

@@ -3,7 +3,7 @@ import random { Rng }
 import ./record
 import ./rules/amount { Amount }
 import ./rules/place { Place }
-import ./rules/session { Move, Session }
+import ./rules/session { Marked, Move, Session }
 
 var session = new_session()
 
@@ -20,13 +20,20 @@ fn new_session() -> Session {
   Session(edit rng)
 }
 
-fn make(move: Move) {
-  was = copy @phase
-  var rng = fresh_rng()
-  if @session.make(move, edit rng, record.evidence, record.conditions) is some(entry) {
-    record.add(entry)
+// A new panel is dealt from the saved record, and is shown for the saved level's glance.
+fn advance(move: Move) -> Marked? {
+  claim Session.make.calls.size == 1
+  claim before Session.make(_, given, _, evidence, next) {
+    given == move and evidence == old record.evidence and next == old record.conditions
   }
 
+  var rng = fresh_rng()
+  @session.make(move, edit rng, record.evidence, record.conditions)
+}
+
+fn make(move: Move) {
+  was = copy @phase
+  if take advance(move) is some(marked) { record.add(take marked) }
   if @phase == was or move is :pick(_) { return }
   settle()
 

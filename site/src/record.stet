@@ -2,7 +2,8 @@
 import json { Json }
 import storage
 import ./rules/ladder { Conditions }
-import ./rules/logbook { Entry, Evidence, Logbook }
+import ./rules/logbook { Evidence, Logbook }
+import ./rules/session { Marked }
 
 data Saved { logbook: Logbook = Logbook {}, prefers_bare_dials: Bool = false }
 Saved is Json
@@ -18,7 +19,14 @@ pub live conditions = Conditions {
   is_bare: @store.value.prefers_bare_dials,
 }
 
-pub fn add(entry: Entry) { @store.change(saved => saved.logbook.record(entry)) }
+pub fn add(take marked: Marked) {
+  entry = marked.hand_over()
+  @store.change(saved => {
+    claim Logbook.record.calls.size == 1
+
+    saved.logbook.record(entry)
+  })
+}
 
 pub fn choose_bare_dials(is_bare: Bool) {
   @store.change(saved => saved.prefers_bare_dials = is_bare)

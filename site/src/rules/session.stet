@@ -23,6 +23,17 @@ pub type Phase =
 // `proceed` moves on to the next phase. At the question, that means passing on it.
 pub type Move = proceed | time_up | look_away | pick(Place) | answer(Amount) | start_over
 
+// A panel's entry, on its way to the logbook. Only a move can make one, and it can't be copied or
+// dropped, so each is handed over exactly once.
+pub unique type Marked { pub readonly entry: Entry } must finish
+
+pub fn Marked.hand_over(take self) -> Entry {
+  claim result == @entry
+
+  Marked { entry } = take self
+  entry
+}
+
 // The conditions are fixed when a panel is dealt, so its review shows it as it was seen.
 pub type Session {
   pub readonly phase: Phase,
@@ -87,7 +98,7 @@ pub fn Session.make(
   edit rng: Rng,
   evidence: Evidence,
   next: Conditions,
-) -> Entry? {
+) -> Marked? {
   spec was = old self
   spec is_unanswered = was.phase == :flagging and was.flags.is_empty() and move == :proceed
   spec is_answered = was.phase is :asking(_) and move is :proceed | :answer(_)
@@ -95,7 +106,8 @@ pub fn Session.make(
   // There's an entry just when the operator finishes a panel, and it's of what they saw and said.
   claim (result is not none) == (is_unanswered or is_answered)
   claim (result is not none) == (@phase is :review(_, _) and was.phase is not :review(_, _))
-  claim if result is some(entry) {
+  claim if result is some(marked) {
+    entry = marked.entry
     report = Report { flags: was.flags, answer: answer_given(was.phase, move) }
     entry.marks == mark(was.panel, report)
       and entry.conditions == was.conditions
@@ -186,7 +198,7 @@ fn Session.toggle(edit self, place: Place) {
   if @flags.has(place) { @flags.retain(other => other != place) } else { @flags.push(place) }
 }
 
-fn Session.finish_panel(edit self, given: Answer?) -> Entry {
+fn Session.finish_panel(edit self, given: Answer?) -> Marked {
   proved require @phase is :flagging | :asking(_)
 
   entry = Entry {
@@ -201,5 +213,5 @@ fn Session.finish_panel(edit self, given: Answer?) -> Entry {
   prove was_clean(entry) == (@panel.trouble_count() == 0)
   @round.record(entry)
   @phase = :review(entry.marks, given)
-  entry
+  Marked { entry }
 }

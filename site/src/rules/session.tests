@@ -2,7 +2,9 @@ fn play(edit session: Session, moves: [Move]) -> List<Entry> {
   var rng = random.new(3), entries = List<Entry>()
   for move in moves {
     next = Conditions { level: 4, is_bare: false }
-    if session.make(move, edit rng, Evidence.of([]), next) is some(entry) { entries.push(entry) }
+    if session.make(move, edit rng, Evidence.of([]), next) is some(marked) {
+      entries.push(marked.hand_over())
+    }
   }
 
   entries
