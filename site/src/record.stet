@@ -5,7 +5,7 @@ import ./rules/ladder { Conditions }
 import ./rules/logbook { Evidence, Logbook }
 import ./rules/session { Marked }
 
-data Saved { logbook: Logbook = Logbook {}, prefers_bare_dials: Bool = false }
+data Saved { logbook: Logbook = Logbook(), prefers_bare_dials: Bool = false }
 Saved is Json
 
 live store = storage.slot("gauge-round-glances", Saved {})
@@ -23,13 +23,18 @@ pub fn add(take marked: Marked) {
   entry = marked.hand_over()
   @store.change(saved => {
     claim Logbook.record.calls.size == 1
+    claim Logbook.new never called
 
     saved.logbook.record(entry)
   })
 }
 
 pub fn choose_bare_dials(is_bare: Bool) {
-  @store.change(saved => saved.prefers_bare_dials = is_bare)
+  @store.change(saved => {
+    claim Logbook.new never called
+
+    saved.prefers_bare_dials = is_bare
+  })
 }
 
-pub fn erase() { @store.change(saved => saved.logbook = Logbook {}) }
+pub fn erase() { @store.change(saved => saved.logbook = Logbook()) }

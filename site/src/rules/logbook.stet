@@ -1,4 +1,5 @@
 // An operator's level and recent panels, and what can be counted from them.
+import json { Json }
 import ./instrument { Instrument, Scale }
 import ./ladder { Conditions, Standing }
 import ./marking { Answer, Check, Finding, Marks, Outcome, Report, mark }
@@ -12,7 +13,20 @@ part counting
 pub const panels_kept = 120
 
 pub data Entry { conditions: Conditions, marks: Marks }
-pub data Logbook { standing: Standing = Standing {}, entries: List<Entry> = [] }
+
+// Other files can only read this, so `record` is the one way to change a level.
+pub type Logbook {
+  pub readonly standing: Standing = Standing {},
+  pub readonly entries: List<Entry> = [],
+}
+
+pub Logbook is Json
+
+pub fn Logbook.new() -> Logbook {
+  claim result.standing == Standing { level: 1, is_halfway: false } and result.entries.is_empty()
+
+  Logbook {}
+}
 
 pub fn Logbook.record(edit self, entry: Entry) {
   claim @standing == (old @standing).after(entry.marks)

@@ -1,11 +1,10 @@
 import test_tabs { BrowserTab, css, open_tab }
 import ../rules/ladder { Standing }
-import ../rules/logbook { Logbook }
 import ./eyes {
   Ruler, band_of, band_points, numeral, only_text, outline, places, ruler_of, see_panel,
   value_under,
 }
-import ./history { open_with }
+import ./history { History, open_with }
 import ./shapes { mean_of, number }
 
 with test_tabs
@@ -33,7 +32,7 @@ test "each band lies on the ticks all the way along" {
 }
 
 test "from level 6 there's a mark at each limit, in place of the band" {
-  tab = open_with(Logbook { standing: Standing { level: 6 } })
+  tab = open_with(History { standing: Standing { level: 6 } })
   expect tab.count(css(".band")) == 0
   for sight in see_panel(tab) {
     expect value_under(tab, "#{sight.place}", ".tick + .limit-mark") == sight.low
@@ -43,7 +42,7 @@ test "from level 6 there's a mark at each limit, in place of the band" {
 
 test "the ticks are evenly spaced, and the numerals are at the long ones" {
   set_time_limit(120s)
-  tab = open_with(Logbook { standing: Standing { level: 6 } })
+  tab = open_with(History { standing: Standing { level: 6 } })
   for place in places {
     dial = "#{place}"
     ruler = ruler_of(tab, dial)
@@ -75,7 +74,7 @@ test "each numeral is in line with its own value" {
 }
 
 test "needles and limit marks reach the ticks, and point straight at them" {
-  tab = open_with(Logbook { standing: Standing { level: 6 } })
+  tab = open_with(History { standing: Standing { level: 6 } })
   for place in places {
     ruler = ruler_of(tab, "#{place}")
     (near, far) = reach_of_ticks(tab, "#{place}", ruler)

@@ -1,8 +1,7 @@
 import test_tabs { css, open_tab, wait }
 import ../rules/ladder { Level, Standing }
-import ../rules/logbook { Logbook }
 import ./eyes { attribute, only_text, places }
-import ./history { open_with }
+import ./history { History, open_with }
 import ./operator { answer, heading, open_panel, open_troubled_panel, report, trouble_in }
 
 with test_tabs
@@ -26,7 +25,7 @@ test "each level's glance lasts as long as the page says it will" {
   usual_ms = [10_000, 9000, 8000, 7000, 6000, 5000, 4500, 4000, 3500, 3000][level - 1]
   is_bare = each(false, true)
   ms = if is_bare { usual_ms * 2 } else { usual_ms }
-  tab = open_with(Logbook { standing: Standing { level } })
+  tab = open_with(History { standing: Standing { level } })
   if is_bare { tab.click("Bare dials") }
   expect tab.is_visible("{F64(ms) / 1000.0} seconds a glance")
 
@@ -42,7 +41,7 @@ test "each level's glance lasts as long as the page says it will" {
 }
 
 test "the timer's bar burns for the length of the glance" {
-  tab = open_with(Logbook { standing: Standing { level: 7 } })
+  tab = open_with(History { standing: Standing { level: 7 } })
   tab.click("Start a round")
   wait(1200ms)
   expect attribute(tab, ".fuse", "style").contains(" 4500ms")

@@ -2,14 +2,17 @@
 import json { Json }
 import test_tabs { BrowserTab, open_tab }
 import ../rules/ladder { Conditions, Level, Standing }
-import ../rules/logbook { Entry, Logbook }
+import ../rules/logbook { Entry }
 import ../rules/marking { Answer }
 import ../rules/samples { entry, head_loss_read_as }
 
-data Stored { logbook: Logbook }
+// This is saved just as a logbook is, and unlike one it can be made up.
+pub data History { standing: Standing = Standing {}, entries: List<Entry> = [] }
+
+data Stored { logbook: History }
 Stored is Json
 
-pub fn open_with(logbook: Logbook) -> BrowserTab {
+pub fn open_with(logbook: History) -> BrowserTab {
   tab = open_tab("/")
   tab.store(:local, "gauge-round-glances", json.encode(Stored { logbook }))
   tab.reload()
@@ -21,8 +24,8 @@ fn at(level: Level, played: Entry) -> Entry {
 }
 
 // On these panels Chlorine is at a1, Head loss at b1, Oxygen at b2 and Sludge bed at c4.
-pub fn seven_panels() -> Logbook {
-  Logbook {
+pub fn seven_panels() -> History {
+  History {
     standing: Standing { level: 2 },
     entries: [
       at(1, entry([:c4, :a1], [:a1], answer: Answer { place: :a1, amount: 200 })),

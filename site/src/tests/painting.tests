@@ -2,9 +2,8 @@
 // style sheet can't move or hide one unnoticed.
 import test_tabs { BrowserTab, css, open_tab }
 import ../rules/ladder { Standing }
-import ../rules/logbook { Logbook }
 import ./eyes { attribute, numeral, outline, places }
-import ./history { open_with, seven_panels }
+import ./history { History, open_with, seven_panels }
 import ./shapes { Point, point_along }
 
 with test_tabs
@@ -39,7 +38,7 @@ fn Frame.fits(self, points: [Point]) -> Bool {
 
 test "the needles, limit marks and numerals are painted where their attributes say" {
   set_time_limit(120s)
-  tab = open_with(Logbook { standing: Standing { level: 6 } })
+  tab = open_with(History { standing: Standing { level: 6 } })
   tab.resize(1600, 1000)
   for place in places {
     dial = "#{place}"

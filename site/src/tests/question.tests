@@ -1,9 +1,8 @@
 import test_tabs { BrowserTab, css, open_tab, role, wait }
 import ../rules/instrument { Instrument }
 import ../rules/ladder { Standing }
-import ../rules/logbook { Logbook }
 import ./eyes { Sight, band_of, only_text, ruler_of, value_under }
-import ./history { open_with }
+import ./history { History, open_with }
 import ./operator {
   answer, asked_about, heading, open_panel, open_troubled_panel, proceed, report, trouble_in,
 }
@@ -50,7 +49,7 @@ test "the question and the lesson show the scale and the unit of the gauge that'
 }
 
 test "the question has the panel's limit marks, and doesn't give the reading away" {
-  tab = open_with(Logbook { standing: Standing { level: 9 } })
+  tab = open_with(History { standing: Standing { level: 9 } })
   sight = reach_question(tab)
   expect tab.count(css(".band")) == 0
   expect value_under(tab, "form", ".tick + .limit-mark") == sight.low

@@ -1,8 +1,7 @@
 import test_tabs { BrowserTab, css, open_tab, wait }
-import ../rules/logbook { Logbook }
 import ../rules/samples { entry }
 import ./eyes { only_text, places }
-import ./history { open_with, seven_panels }
+import ./history { History, open_with, seven_panels }
 import ./operator { heading, level, open_panel, open_troubled_panel, report, trouble_in }
 
 with test_tabs
@@ -33,7 +32,7 @@ test "the totals and the advice keep misses, misreadings and false alarms apart"
 }
 
 test "misses in different corners add up to advice about the corners" {
-  tab = open_with(Logbook { entries: [entry([:a1], []), entry([:c4, :a2], [:a2])] })
+  tab = open_with(History { entries: [entry([:a1], []), entry([:c4, :a2], [:a2])] })
   tab.click("Blind spots")
   expect tab.texts(css(".advice li"))
     == ["Look at the corners of the panel. You missed trouble there 2 times in 2."]

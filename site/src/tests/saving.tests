@@ -1,8 +1,7 @@
 import test_tabs { css, open_tab, wait }
-import ../rules/logbook { Logbook }
 import ../rules/place { Place }
 import ../rules/samples { entry }
-import ./history { open_with }
+import ./history { History, open_with }
 import ./operator { level, open_panel, play_perfectly, report, trouble_in }
 
 with test_tabs
@@ -43,7 +42,7 @@ test "the page deals trouble to the corner that the saved record says is neglect
   others = Place.all.filter(place => place != :c4)
   var entries = List.filled(10, entry([:c4], []))
   for place in others { entries += List.filled(10, entry([place], [place])) }
-  tab = open_with(Logbook { entries })
+  tab = open_with(History { entries })
 
   // Reloading gets a fresh deal without adding to the record. By chance alone, about one in
   // nine of the panels that have trouble would have it there.
