@@ -1,7 +1,7 @@
 // The operator's logbook, which is saved in the browser and shared by its tabs.
 import json { Json }
 import storage
-import ./rules/ladder { Conditions }
+import ./rules/ladder { Conditions, Standing }
 import ./rules/logbook { Evidence, Logbook }
 import ./rules/session { Marked }
 
@@ -19,13 +19,18 @@ pub live conditions = Conditions {
   is_bare: @store.value.prefers_bare_dials,
 }
 
+// What this tab's latest panel did to the standing. Another tab may move it before or after that.
+pub var latest_step = (Standing {}, Standing {})
+
 pub fn add(take marked: Marked) {
   entry = marked.hand_over()
-  @store.change(saved => {
+  @latest_step = @store.change(saved => {
     claim Logbook.record.calls.size == 1
     claim Logbook.new never called
 
+    was = saved.logbook.standing
     saved.logbook.record(entry)
+    (was, saved.logbook.standing)
   })
 }
 

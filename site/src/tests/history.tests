@@ -12,9 +12,14 @@ pub data History { standing: Standing = Standing {}, entries: List<Entry> = [] }
 data Stored { logbook: History }
 Stored is Json
 
+// The page hears of this as it would of another tab's save.
+pub fn save(tab: BrowserTab, logbook: History) {
+  tab.store(:local, "gauge-round-glances", json.encode(Stored { logbook }))
+}
+
 pub fn open_with(logbook: History) -> BrowserTab {
   tab = open_tab("/")
-  tab.store(:local, "gauge-round-glances", json.encode(Stored { logbook }))
+  save(tab, logbook)
   tab.reload()
   tab
 }

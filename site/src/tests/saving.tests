@@ -1,8 +1,9 @@
 import test_tabs { css, open_tab, wait }
+import ../rules/ladder { Standing }
 import ../rules/place { Place }
 import ../rules/samples { entry }
-import ./history { History, open_with }
-import ./operator { level, open_panel, play_perfectly, report, trouble_in }
+import ./history { History, open_with, save }
+import ./operator { answer, asked_about, level, open_panel, play_perfectly, report, trouble_in }
 
 with test_tabs
 
@@ -64,4 +65,27 @@ test "random clicks, keys and reloads never break the page" {
     tab.run_random_steps(4)
     wait(2s)
   }
+}
+
+test "a review says what its own panel did to the level, whatever another tab does" {
+  tab = open_tab("/")
+  sights = open_panel(tab)
+  save(tab, History { standing: Standing { level: 4 } })
+  report(tab, sights)
+  answer(tab, asked_about(tab, sights).value)
+  news: List<Text> = ["Down to level 3. The glance lengthens to 8 seconds."]
+  expect tab.texts(css(".level-news")) == news
+
+  save(tab, History { standing: Standing { level: 6 } })
+  expect level(tab) == "Level 6" and tab.texts(css(".level-news")) == news
+}
+
+test "when storage is full, the review and the level agree" {
+  tab = open_with(History { standing: Standing { level: 4 } })
+  tab.set_storage_full(true)
+  sights = open_panel(tab)
+  report(tab, sights)
+  answer(tab, asked_about(tab, sights).value)
+  expect level(tab) == "Level 3"
+  expect tab.texts(css(".level-news")) == ["Down to level 3. The glance lengthens to 8 seconds."]
 }

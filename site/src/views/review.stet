@@ -1,16 +1,18 @@
 // What the operator got right and wrong on the panel that's just been marked.
 import ../drill
 import ../record
+import ../rules/ladder { Conditions }
 import ../rules/marking { Answer, Marks, Outcome }
 import ../rules/reading { Verdict }
 import ../words { headline, level_news, state_of, verdict_on, working }
 import ./dial { Dial }
 
 pub view Review(marks: Marks, answer: Answer?) {
+  (was, now) = record.latest_step
+  next = Conditions { ..record.conditions, level: now.level }
+
   <h2>{headline(marks)}</h2>
-  <p class="level-news">
-    {level_news(drill.conditions.level, record.conditions, record.standing.is_halfway)}
-  </p>
+  <p class="level-news">{level_news(was.level, next, now.is_halfway)}</p>
   <ul class="findings">
     for outcome in [Outcome.missed, :caught, :false_alarm] {
       for finding in marks.findings key finding.place {
