@@ -2,7 +2,7 @@ import test_tabs { css, open_tab, wait }
 import ../rules/ladder { Standing }
 import ../rules/place { Place }
 import ../rules/samples { entry }
-import ./history { History, open_with, save }
+import ./history { History, open_with, save, seven_panels }
 import ./operator { answer, asked_about, level, open_panel, play_perfectly, report, trouble_in }
 
 with test_tabs
@@ -88,4 +88,20 @@ test "when storage is full, the review and the level agree" {
   answer(tab, asked_about(tab, sights).value)
   expect level(tab) == "Level 3"
   expect tab.texts(css(".level-news")) == ["Down to level 3. The glance lengthens to 8 seconds."]
+}
+
+test "the choice of bare dials and the record leave each other alone" {
+  tab = open_with(seven_panels())
+  tab.click("Bare dials")
+  tab.reload()
+  expect level(tab) == "Level 2"
+  _ = open_panel(tab)
+  report(tab, [])
+  tab.click("Blind spots")
+  expect tab.is_visible("From your last 8 panels")
+  expect tab.attribute(css(".chart li:nth-child(8)"), "title")?.starts_with("Level 2, 18 seconds")
+    == true
+
+  tab.reload()
+  expect tab.is_checked("Bare dials")
 }

@@ -1,0 +1,134 @@
+// Plays random turns through the page, beside a plain model of README.md's rules. The model
+// knows only what's drawn and what was clicked.
+import random { Rng }
+import test_tabs { BrowserTab, css, wait }
+import ../rules/ladder { Level, Standing }
+import ./eyes { Sight, only_text, places }
+import ./history { History, open_with }
+import ./operator { answer, asked_about, level, open_panel, proceed, trouble_in }
+
+with test_tabs
+
+type Flagging = the_trouble | one_too_few | one_too_many | everything | nothing
+type Reading = right | wrong | passed
+type Detour = straight_on | change_of_mind | visit_the_report | reload_midway | reload_after
+data Turn { flagging: Flagging, reading: Reading, detour: Detour }
+
+data Model {
+  level: Int,
+  is_halfway: Bool = false,
+  panels: Int = 0,
+  caught: List<Text> = [],
+  missed: List<Text> = [],
+  false_alarms: Int = 0,
+  readings: Int = 0,
+  misread: Int = 0,
+}
+
+fn Model.add(edit self, sights: [Sight], flags: [Sight], reading: Reading) {
+  @panels += 1
+  for sight in trouble_in(sights) {
+    if flags.has(sight) { @caught.push(sight.place) } else { @missed.push(sight.place) }
+  }
+
+  @false_alarms += flags.count(sight => not sight.is_out())
+  if not flags.is_empty() and reading != :passed { @readings += 1 }
+  if not flags.is_empty() and reading == :wrong { @misread += 1 }
+
+  if sights.any(sight => sight.is_out() != flags.has(sight)) {
+    @level = max(@level - 1, 1)
+    @is_halfway = false
+  } else if flags.is_empty() {
+    return
+  } else if reading != :right {
+    @is_halfway = false
+  } else if @is_halfway and @level < 10 {
+    @level += 1
+    @is_halfway = false
+  } else {
+    @is_halfway = true
+  }
+}
+
+fn choose(sights: [Sight], flagging: Flagging) -> List<Sight> {
+  trouble = trouble_in(sights)
+  match flagging {
+    :the_trouble => trouble
+    :one_too_few => trouble.filter(sight => sight != trouble[0])
+    :one_too_many => trouble + sights.filter(sight => not sight.is_out())[..1]
+    :everything => sights
+    :nothing => []
+  }
+}
+
+fn play(tab: BrowserTab, turn: Turn, edit model: Model) {
+  sights = open_panel(tab)
+  flags = choose(sights, turn.flagging)
+  proceed(tab)
+  for sight in flags { tab.click(css("#{sight.place}")) }
+  match turn.detour {
+    :change_of_mind => for _ in 0..2 { tab.click(css("#b2")) }
+    :visit_the_report => for screen in ["Blind spots", "Drill"] { tab.click(screen) }
+    :reload_midway => return tab.reload()
+    else => {}
+  }
+
+  proceed(tab)
+  if not flags.is_empty() {
+    asked = asked_about(tab, if trouble_in(flags).is_empty() { flags } else { trouble_in(flags) })
+    wait(1s)
+    match turn.reading {
+      :right => answer(tab, asked.value)
+      :wrong => answer(tab, asked.high)
+      :passed => tab.click("I didn't read it")
+    }
+  }
+
+  model.add(sights, flags, turn.reading)
+  if turn.detour == :reload_after { tab.reload() }
+}
+
+fn expect_report(tab: BrowserTab, model: Model) {
+  tab.click("Blind spots")
+  expect only_text(tab, ".report > h2")
+    == "From your last {model.panels.with_noun("panel", "panels")}"
+  expect tab.texts(css(".totals dd")) == [
+    "{model.caught.size} of {model.caught.size + model.missed.size}",
+    "{model.missed.size}",
+    "{model.misread} of {model.readings}",
+    "{model.false_alarms}",
+  ]
+
+  for place in places {
+    (missed, caught) =
+      (model.missed.count(it => it == place), model.caught.count(it => it == place))
+    expect only_text(tab, "#spot-{place} small")
+      == if missed + caught == 0 { "not tested" } else { "missed {missed} of {missed + caught}" }
+  }
+}
+
+// Half the turns are played well, so that the level climbs as well as falls.
+fn random_turn(edit rng: Rng) -> Turn {
+  detour = Detour.all[rng.below(Detour.all.size)]
+  if rng.chance(0.5) {
+    return Turn { flagging: :the_trouble, reading: :right, detour }
+  }
+
+  flagging = Flagging.all[rng.below(Flagging.all.size)]
+  Turn { flagging, reading: Reading.all[rng.below(Reading.all.size)], detour }
+}
+
+// A panel takes about a second to read, so this plays five seeded rounds and not hundreds.
+test "the level and the report agree with a plain model" {
+  set_time_limit(240s)
+  start: Level = each(1, 3, 5, 9, 10)
+  tab = open_with(History { standing: Standing { level: start } })
+  var rng = random.new(start), model = Model { level: start }
+  for _ in 0..8 {
+    play(tab, random_turn(edit rng), edit model)
+    expect level(tab) == "Level {model.level}"
+    expect tab.count(css(".half-lit")) == Int(model.is_halfway and model.level < 10)
+  }
+
+  expect_report(tab, model)
+}
