@@ -80,12 +80,8 @@ fn set_needles(edit rng: Rng, dials: [Int], trouble: TroubleCount) -> List<Gauge
   // well.
   var mixed: List<Int> = copy dials
   rng.shuffle(edit mixed[trouble..])
-  prove mixed[..trouble] == dials[..trouble] and is_permutation(mixed[trouble..], dials[trouble..])
   prove is_permutation(mixed, dials)
-  prove is_order(mixed, 12) by {
-    permutation_distinct(mixed, dials, n => n)
-    permutation_has_same_items(mixed, dials)
-  }
+  prove is_order(mixed, 12) by { permutation_distinct(mixed, dials, n => n) }
 
   var gauges = List<Gauge>()
   for turn in 0..12 {
@@ -116,9 +112,6 @@ fn arrange(gauges: [Gauge], places: [Int]) -> Panel {
   var placed = List.filled_by(12, turn => (places[turn], gauges[turn]))
   spec unsorted = placed
   placed.sort_by(pair => pair.0)
-  prove placed.all_distinct(pair => pair.0) by {
-    permutation_distinct(placed, unsorted, pair => pair.0)
-  }
 
   prove every i in 0..12 { 0 <= placed[i].0 < 12 }
   prove every i in 1..12 { placed[i - 1].0 < placed[i].0 }

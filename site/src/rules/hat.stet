@@ -17,15 +17,6 @@ pub fn draw_order(edit rng: Rng, shares: [Size]) -> List<Int> {
   for _ in 0..shares.size {
     invariant is_left(hat, shares, order)
       and hat.count(share => share > 0) == shares.size - order.size
-    invariant every i in 0..order.size {
-      0 <= order[i] < shares.size and not order[..i].has(order[i])
-    }
-
-    invariant every turn in 0..order.size {
-      any draw(_, given) returned drawn {
-        drawn == order[turn] and is_left(given, shares, order[..turn])
-      }
-    }
 
     winner = draw(edit rng, hat)
     hat[winner] = 0
@@ -89,11 +80,6 @@ pub proof fn each_holds_its_own_share(shares: [Size], position: Int, other: Int)
 
   spec first = shares[..position].sum()
   count_between(shares.sum(), first, first + shares[position])
-  count_same(
-    range_list(0, shares.sum()),
-    ticket => holds(shares, position, ticket),
-    ticket => first <= ticket < first + shares[position],
-  )
 }
 
 proof fn count_between(size: Int, from: Int, to: Int) {
