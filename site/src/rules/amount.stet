@@ -11,3 +11,7 @@ pub fn show(amount: Amount) -> Text {
 }
 
 expect [0, 5, 25, 720, 4000, 60_000].map(n => show(n)) == ["0", "0.05", "0.25", "7.2", "40", "600"]
+
+test "every amount is printed as its own value" {
+  for amount in 0..=100_000 { expect show(amount).to_float() == F64(amount) / 100.0 }
+}
