@@ -113,6 +113,7 @@ fn arrange(gauges: [Gauge], places: [Int]) -> Panel {
   spec unsorted = placed
   placed.sort_by(pair => pair.0)
 
+  // Twelve different places in ascending order can only be each at its own index.
   prove every i in 0..12 { 0 <= placed[i].0 < 12 }
   prove every i in 1..12 { placed[i - 1].0 < placed[i].0 }
   prove every i in 0..12 { placed[i].0 == i }
