@@ -36,3 +36,11 @@ test "the report fits the width of a phone" {
   tab.click("Blind spots")
   expect not tab.overflows_horizontally(css("html"))
 }
+
+test "on a small phone that's on its side, the limits fit their plates" {
+  set_time_limit(120s)
+  tab = open_tab("/")
+  tab.resize(667, 375)
+  _ = open_panel(tab)
+  expect not tab.overflows_horizontally(css(".plate"))
+}
