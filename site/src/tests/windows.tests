@@ -1,0 +1,43 @@
+// What an operator needs has to be legible in any window, and not only in a few well-known ones.
+import test_tabs { BoundingBox, css, open_tab }
+import ./operator { open_panel }
+
+with test_tabs
+
+// These run from the smallest phones to a desk's screen, and lie on both sides of each size at
+// which the styles change.
+const widths: List<Int> = [320, 360, 479, 480, 568, 639, 640, 667, 740, 844, 932, 1024, 1280]
+const heights: List<Int> = [320, 375, 479, 480, 640, 720, 1024]
+
+// No phone is shorter than 480 pixels on its longer side.
+fn windows() -> List<(Int, Int)> {
+  widths
+    .flat_map(width => heights.map(height => (width, height)))
+    .filter(((width, height)) => max(width, height) >= 480)
+}
+
+// Chromium lays things out in fractions of a pixel, and scrolls by whole ones.
+fn is_inside(inner: BoundingBox, outer: BoundingBox) -> Bool {
+  inner.x > outer.x - 1.0
+    and inner.y > outer.y - 1.0
+    and inner.x + inner.width < outer.x + outer.width + 1.0
+    and inner.y + inner.height < outer.y + outer.height + 1.0
+}
+
+test "in every window, each gauge's name and limits are whole, and under its own dial" {
+  set_time_limit(240s)
+  tab = open_tab("/")
+  _ = open_panel(tab)
+  wrong = windows().filter(((width, height)) => {
+    tab.resize(width, height)
+    (mounts, dials) = (tab.bounding_boxes(css(".mount")), tab.bounding_boxes(css(".dial")))
+    [".name", ".limits"].any(selector => {
+      words = tab.bounding_boxes(css(selector))
+      any i in 0..12 {
+        not is_inside(words[i], mounts[i]) or words[i].y < dials[i].y + dials[i].height
+      }
+    }) or tab.overflows_horizontally(css(".plate, .name, .limits"))
+  })
+
+  expect wrong == []
+}
