@@ -127,15 +127,23 @@
   .mount { padding-bottom: 9px }
 }
 
-/* On a phone that's on its side, a plate of one line leaves the dials room to be read. */
+/* On a phone that's on its side, a low plate leaves the dials room to be read. */
 @media (orientation: landscape) and (height < 30rem) {
   .board { padding: 4px }
-  .plate {
-    display: flex;
-    justify-content: center;
-    align-items: baseline;
-    gap: 0.4em;
-    font-size: 10px;
-  }
+  .mount { padding-block: 1px 6px }
+  .tag { line-height: 1.1 }
+  .plate { font-size: 10px; line-height: 1 }
   .unit { display: none }
+
+  @container (width >= 520px) {
+    .plate {
+      display: flex;
+      flex-wrap: wrap;
+      justify-content: center;
+      align-items: baseline;
+      column-gap: 0.4em;
+      padding-inline: 0.3em;
+      line-height: 1.22;
+    }
+  }
 }
