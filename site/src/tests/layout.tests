@@ -44,3 +44,11 @@ test "on a small phone that's on its side, the limits fit their plates" {
   _ = open_panel(tab)
   expect not tab.overflows_horizontally(css(".plate"))
 }
+
+test "the dials don't shrink to specks when a small phone is turned on its side" {
+  set_time_limit(120s)
+  tab = open_tab("/")
+  tab.resize(568, 320)
+  _ = open_panel(tab)
+  expect tab.bounding_box(css("#a1 .dial")).height >= 50.0
+}
