@@ -41,3 +41,19 @@ test "in every window, each gauge's name and limits are whole, and under its own
 
   expect wrong == []
 }
+
+// At 50 pixels, the closest ticks are a pixel and a half apart.
+test "in every window, the whole panel is in sight, and each dial is big enough to judge" {
+  set_time_limit(240s)
+  tab = open_tab("/")
+  _ = open_panel(tab)
+  wrong = windows().filter(((width, height)) => {
+    tab.resize(width, height)
+    window = BoundingBox { x: 0.0, y: 0.0, width: F64(width), height: F64(height) }
+    not is_inside(tab.bounding_box(css(".board")), window)
+      or tab.overflows_horizontally(css("html"))
+      or tab.bounding_boxes(css(".dial")).any(dial => min(dial.width, dial.height) < 50.0)
+  })
+
+  expect wrong == []
+}
