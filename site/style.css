@@ -41,15 +41,16 @@ body { background: light-dark(#eef2f2, #0d1417) }
 
 .station {
   display: grid;
-  grid-template: minmax(0, 1fr) / minmax(0, 1fr) clamp(17rem, 31vw, 26rem);
+  grid-template: minmax(0, 1fr) / minmax(0, 1fr) clamp(min(17rem, 40vw), 31vw, 26rem);
   gap: 16px;
   height: clamp(17rem, 100dvh - var(--header) - 1rem, 56rem);
 }
 
-/* On a tall screen the instructions go under the panel. */
-@media (orientation: portrait), (width < 40rem) {
+/* On a tall or narrow screen the instructions go under the panel. A phone that's on its side hasn't
+   the height for that. views/desk.css has the same condition. */
+@media (orientation: portrait), (width < 30rem), (width < 40rem) and (height >= 30rem) {
   .station {
-    grid-template: minmax(min(104vw, 62dvh), auto) 1fr / minmax(0, 1fr);
+    grid-template: minmax(min(104vw, max(62dvh, 20rem)), auto) 1fr / minmax(0, 1fr);
     gap: 8px;
     height: auto;
     min-height: calc(100dvh - var(--header) - 1rem);

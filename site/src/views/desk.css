@@ -53,6 +53,11 @@
   .desk :global(.dock button) { min-height: 2.75rem; font-size: 1rem }
 }
 
-@media (orientation: portrait), (width < 40rem) {
+@media (width < 40rem) and (height < 30rem) {
+  .desk :global(.dock button) { padding-inline: 0.3rem; font-size: 0.85rem }
+}
+
+/* Under the panel, the desk scrolls with the page. */
+@media (orientation: portrait), (width < 30rem), (width < 40rem) and (height >= 30rem) {
   .desk { overflow: visible }
 }

@@ -8,3 +8,10 @@ input { height: 3rem; font-size: 1.4rem; font-variant-numeric: tabular-nums }
   .close-up { width: 7.5rem; height: 7.5rem }
   .dock { grid-column: 1 / -1 }
 }
+
+@media (width < 40rem) and (height < 30rem) {
+  form { column-gap: 0.4rem }
+  .close-up { width: 5rem; height: 5rem }
+  label, small { font-size: 0.7rem; line-height: 1.2 }
+  input { height: 2.25rem; font-size: 1.1rem }
+}

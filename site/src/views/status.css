@@ -24,3 +24,10 @@
   .caption span { font-size: 0.8rem }
   .rung { height: 5px }
 }
+
+@media (width < 40rem) and (height < 30rem) {
+  .caption { white-space: nowrap }
+  .caption span { font-size: 0.7rem }
+  .pips { gap: 3px }
+  .pip { width: 8px; height: 8px }
+}
