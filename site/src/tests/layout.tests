@@ -52,3 +52,13 @@ test "the dials don't shrink to specks when a small phone is turned on its side"
   _ = open_panel(tab)
   expect tab.bounding_box(css("#a1 .dial")).height >= 50.0
 }
+
+test "on a phone, the buttons don't hide why an answer was refused" {
+  set_time_limit(120s)
+  tab = open_tab("/")
+  tab.resize(360, 640)
+  report(tab, open_panel(tab)[..1])
+  tab.press("enter")
+  expect not tab.bounding_box(css(".entry [role=alert]")).overlaps(tab.bounding_box(css(".dock")))
+  expect not tab.bounding_box(css("#reading")).overlaps(tab.bounding_box(css(".dock")))
+}
