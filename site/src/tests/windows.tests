@@ -1,5 +1,5 @@
 // What an operator needs has to be legible in any window, and not only in a few well-known ones.
-import test_tabs { BoundingBox, css, open_tab }
+import test_tabs { BoundingBox, BrowserTab, css, open_tab, wait }
 import ./operator { open_panel }
 
 with test_tabs
@@ -53,6 +53,44 @@ test "in every window, the whole panel is in sight, and each dial is big enough 
     not is_inside(tab.bounding_box(css(".board")), window)
       or tab.overflows_horizontally(css("html"))
       or tab.bounding_boxes(css(".dial")).any(dial => min(dial.width, dial.height) < 50.0)
+  })
+
+  expect wrong == []
+}
+
+// Whether the buttons are on the screen, and so are these parts of the desk, above them.
+fn shows(tab: BrowserTab, parts: Str, width: Int, height: Int) -> Bool {
+  (desk, dock) = (tab.bounding_box(css(".desk")), tab.bounding_box(css(".dock")))
+  window = BoundingBox { x: 0.0, y: 0.0, width: F64(width), height: F64(height) }
+  tab.bounding_boxes(css(".dock button")).all(box => is_inside(box, window))
+    and tab.bounding_boxes(css(parts)).all(
+      box => is_inside(box, window) and is_inside(box, desk) and box.y + box.height < dock.y + 1.0
+    )
+}
+
+// This uses the keys, since a click would scroll to its target.
+test "in every window, the whole question is in sight, and then its verdict" {
+  set_time_limit(240s)
+  width = each(widths)
+  tab = open_tab("/")
+  tab.set_frame_rate(4)
+  question = ".desk h2, .close-up, .entry > *"
+  wrong = windows().filter(window => window.0 == width).filter(((_, height)) => {
+    tab.resize(width, height)
+    tab.press("enter")
+    wait(12s)
+    for key in ["q", "enter"] { tab.press(key) }
+    shows_question = shows(tab, question, width, height)
+    tab.press("enter")
+    shows_refusal = shows(tab, question, width, height)
+    for key in ["tab", "enter"] {
+      wait(1s)
+      tab.press(key)
+    }
+
+    wait(1s)
+    expect tab.count(css(".lesson")) == 1
+    not (shows_question and shows_refusal and shows(tab, ".desk h2", width, height))
   })
 
   expect wrong == []
