@@ -7,7 +7,7 @@ with test_tabs
 // These run from the smallest phones to a desk's screen, and lie on both sides of each size at
 // which the styles change.
 const widths: List<Int> = [320, 360, 479, 480, 568, 639, 640, 667, 740, 844, 932, 1024, 1280]
-const heights: List<Int> = [320, 375, 479, 480, 640, 720, 1024]
+const heights: List<Int> = [320, 375, 479, 480, 576, 640, 720, 1024]
 
 // No phone is shorter than 480 pixels on its longer side.
 fn windows() -> List<(Int, Int)> {
@@ -68,7 +68,7 @@ fn shows(tab: BrowserTab, parts: Str, width: Int, height: Int) -> Bool {
     )
 }
 
-// This uses the keys, since a click would scroll to its target.
+// Each height gets one panel of a round. This uses the keys, since a click scrolls to its target.
 test "in every window, the whole question is in sight, and then its verdict" {
   set_time_limit(240s)
   width = each(widths)

@@ -17,10 +17,17 @@ pub view Question(gauge: Gauge) {
     drill.answer(amount)
   }
 
+  // The buttons stick to the foot of a short screen, over whatever part of the form is there.
+  task come_into_view {
+    restart on @is_refused
+
+    Window.scroll_into_view("question")
+  }
+
   instrument = gauge.instrument
 
   <h2>"What did {instrument.label} read?"</h2>
-  <form on.submit={submit()}>
+  <form id="question" on.submit={submit()}>
     <div class="close-up">
       <Dial gauge={gauge} guide={drill.conditions.guide()} has_needle={false}/>
     </div>
