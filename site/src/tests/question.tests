@@ -103,3 +103,12 @@ test "the question can be passed, even with something typed, but not by a double
   tab.click("I didn't read it")
   expect heading(tab) == "Caught, but not read"
 }
+
+test "a reading that's been typed is still there after a look at the report" {
+  tab = open_tab("/")
+  _ = reach_question(tab)
+  tab.type(css("#reading"), "12.5")
+  tab.click("Blind spots")
+  tab.click("Drill")
+  expect tab.value(css("#reading")) == "12.5"
+}
