@@ -6,6 +6,7 @@ import ./keys
 import ./record
 import ./rules/logbook { Logbook }
 import ./rules/session { Marked, Session }
+import ./screens { Screen, show }
 import ./views/blind_spots { BlindSpots }
 import ./views/board { Board }
 import ./views/desk { Desk }
@@ -20,27 +21,15 @@ claim never uses Logbook.record except [record.add]
 claim never uses Session.make except [drill.advance]
 claim never uses Storage.set except [record.add, record.choose_bare_dials, record.erase]
 
-table Screen  | label: Str {
-  drill       | "Drill"
-  blind_spots | "Blind spots"
-}
-
-var screen = Screen.drill
-
-fn show(screen: Screen) {
-  if screen != :drill { drill.interrupt() }
-  @screen = screen
-}
-
 view Page() {
-  <div class="frame" on.keydown={if @screen == :drill { keys.press(event) }}>
+  <div class="frame" on.keydown={if screens.shows_drill { keys.press(event) }}>
     <header>
       <h1><img src="/icon.svg" alt=""/>"Gauge Round Glances"</h1>
       <Tabs
         id="screens"
         aria-label="Screens"
         items={Screen.all}
-        selected={@screen}
+        selected={screens.current}
         on.select={show(value)}
       >
         view label(screen) { {screen.label} }
@@ -48,10 +37,9 @@ view Page() {
     </header>
     <main>
       <Panel id="screens">
-        match @screen {
-          :drill => <Station/>
-          :blind_spots => <BlindSpots on.practice={show(:drill)}/>
-        }
+        // The drill is only hidden, so that it keeps whatever has been typed in it.
+        <div hidden={not screens.shows_drill}><Station/></div>
+        if screens.current == :blind_spots { <BlindSpots on.practice={show(:drill)}/> }
       </Panel>
     </main>
     <dialog.ConfirmDialog/>

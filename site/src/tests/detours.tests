@@ -20,7 +20,7 @@ fn expect_detours_to_change_nothing(tab: BrowserTab) {
   tab.click("Blind spots")
   wait(1m)
   tab.click("Drill")
-  expect state_of(tab) == was
+  expect state_of(tab) == was and tab.is_focused(css(".proceed, #reading"))
 }
 
 test "at each step of a round, leaving the drill and coming back changes nothing" {

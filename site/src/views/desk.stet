@@ -2,6 +2,7 @@
 import ../drill
 import ../record
 import ../rules/place { Place }
+import ../screens
 import ../words { guide_hint, level_journey, seconds, state_of }
 import ./advice { Advice }
 import ./question { Question }
@@ -28,7 +29,7 @@ pub view Desk(on.open_report) {
 
 view Proceed(label: Str) {
   <div class="dock">
-    <button class="primary proceed" autofocus on.click={drill.proceed()}>{label}</button>
+    <button class="primary proceed" autofocus={screens.shows_drill} on.click={drill.proceed()}>{label}</button>
   </div>
 }
 

@@ -2,6 +2,7 @@
 import ../drill
 import ../rules/amount { show }
 import ../rules/gauge { Gauge }
+import ../screens
 import ./dial { Dial }
 
 type Typed = Decimal(2)
@@ -19,6 +20,7 @@ pub view Question(gauge: Gauge) {
 
   // The buttons stick to the foot of a short screen, over whatever part of the form is there.
   task come_into_view {
+    run while screens.shows_drill
     restart on @is_refused
 
     Window.scroll_into_view("question")
@@ -37,7 +39,7 @@ pub view Question(gauge: Gauge) {
         id="reading"
         inputmode="decimal"
         autocomplete="off"
-        autofocus
+        autofocus={screens.shows_drill}
         value={edit @typed}
         on.input={@is_refused = false}
       />
