@@ -1,4 +1,5 @@
 import test_tabs { css, open_tab, wait }
+import ./eyes { places }
 import ./operator { open_panel }
 
 with test_tabs
@@ -11,4 +12,17 @@ test "after a click and a letter, Enter reports both gauges" {
   tab.press("q")
   tab.press("enter")
   expect tab.count(css(".tag")) == 2 and tab.is_focused(css("#reading"))
+}
+
+test "wherever the focus was, letters and then Enter report just what's flagged" {
+  set_time_limit(120s)
+  clicked = each(places.map(place => "#{place}") + [".desk h2", "h1", "[aria-selected=true]"])
+  tab = open_tab("/")
+  tab.click("Start a round")
+  wait(12s)
+  tab.click(css(clicked))
+  for letter in ["w", "x"] { tab.press(letter) }
+  flagged = tab.texts(css("[data-tag] .name"))
+  tab.press("enter")
+  expect tab.count(css("#reading")) == 1 and tab.texts(css("[data-tag] .name")) == flagged
 }
