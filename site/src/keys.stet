@@ -18,5 +18,9 @@ pub fn press(event: KeyEvent) {
 
   if drill.phase != :flagging { return }
   commands = Place.all.map(place => Command { id: place, label: place.label, keys: key_for(place) })
-  if @listener.press(event, commands) is some(place) { drill.pick(place) }
+  place = @listener.press(event, commands) else return
+  drill.pick(place)
+
+  // Enter comes next, and would otherwise press a gauge that had been clicked.
+  Window.focus("proceed")
 }

@@ -29,7 +29,14 @@ pub view Desk(on.open_report) {
 
 view Proceed(label: Str) {
   <div class="dock">
-    <button class="primary proceed" autofocus={screens.shows_drill} on.click={drill.proceed()}>{label}</button>
+    <button
+      id="proceed"
+      class="primary proceed"
+      autofocus={screens.shows_drill}
+      on.click={drill.proceed()}
+    >
+      {label}
+    </button>
   </div>
 }
 
