@@ -1,4 +1,4 @@
-import test_tabs { css, open_tab, wait }
+import test_tabs { css, open_blank_tab, open_tab, wait }
 import ./eyes { places }
 import ./operator { open_panel }
 
@@ -25,4 +25,15 @@ test "wherever the focus was, letters and then Enter report just what's flagged"
   flagged = tab.texts(css("[data-tag] .name"))
   tab.press("enter")
   expect tab.count(css("#reading")) == 1 and tab.texts(css("[data-tag] .name")) == flagged
+}
+
+test "a tablet isn't told to press letters that it doesn't show" {
+  set_time_limit(120s)
+  tab = open_blank_tab()
+  tab.add_touch_screen()
+  tab.visit("/")
+  tab.resize(1024, 768)
+  tab.click("Start a round")
+  wait(12s)
+  expect tab.texts(css(".key")).is_empty() and not tab.has_text(css(".desk"), "press the letters")
 }
