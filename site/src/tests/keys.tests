@@ -37,3 +37,19 @@ test "a tablet isn't told to press letters that it doesn't show" {
   wait(12s)
   expect tab.texts(css(".key")).is_empty() and not tab.has_text(css(".desk"), "press the letters")
 }
+
+test "on any device, the letters are shown just when the instructions mention them" {
+  set_time_limit(120s)
+  has_mouse = each(true, false)
+  tab = open_blank_tab()
+  if not has_mouse { tab.add_touch_screen() }
+  tab.visit("/")
+  tab.click("Start a round")
+  wait(12s)
+  for width in [360, 640, 767, 768, 769, 1280] {
+    tab.resize(width, 800)
+    is_mentioned = tab.has_text(css(".desk"), "press the letters")
+    expect tab.texts(css(".key")).size == if is_mentioned { 12 } else { 0 }
+    expect is_mentioned == (has_mouse and width >= 768)
+  }
+}
