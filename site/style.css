@@ -46,6 +46,11 @@ body { background: light-dark(#eef2f2, #0d1417) }
   height: clamp(17rem, 100dvh - var(--header) - 1rem, 56rem);
 }
 
+/* A wide window with a mouse is likely to have a keyboard too. */
+@media (hover: none), (width < 48rem) {
+  .keyboard-only { display: none }
+}
+
 /* On a tall or narrow screen the instructions go under the panel. A phone that's on its side hasn't
    the height for that. views/desk.css has the same condition. */
 @media (orientation: portrait), (width < 30rem), (width < 40rem) and (height >= 30rem) {

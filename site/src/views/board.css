@@ -34,11 +34,10 @@
 .mount:disabled { cursor: default }
 .mount:focus-visible { outline: 3px solid white; outline-offset: 0 }
 
-.key { display: none; position: absolute; top: 0.6cqw; left: 0.8cqw }
+.key { position: absolute; top: 0.6cqw; left: 0.8cqw }
 .key :global(kbd kbd) { border-color: #ffffff55; color: #eef6f6; background: #0e181b }
 
 @media (hover: hover) and (width >= 48rem) {
-  .key { display: block }
   .mount:enabled:hover:not([data-tag]) { background: #ffffff1c }
 }
 

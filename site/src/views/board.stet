@@ -66,7 +66,9 @@ view Mount(place: Place) {
       <Dial gauge={@gauge} guide={@guide} has_needle={@has_needle}/>
     </span>
     <Plate instrument={@gauge.instrument}/>
-    if @is_flagging { <span class="key"><KeyCaps keys={key_for(place)}/></span> }
+    if @is_flagging {
+      <span class="key keyboard-only"><KeyCaps keys={key_for(place)}/></span>
+    }
     if @tag is some(tag) { <span class="tag">{tag.label}</span> }
   </button>
 }

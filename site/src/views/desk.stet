@@ -116,7 +116,7 @@ view Flagging() {
   <p>
     "Pick them on the panel. Some panels have nothing wrong, and a false alarm costs as much as a miss."
   </p>
-  <p class="muted wide-only">"Or press the letters on the gauges, and then Enter."</p>
+  <p class="muted keyboard-only">"Or press the letters on the gauges, and then Enter."</p>
   <Proceed
     label={
       if count == 0 { "Nothing was wrong" } else { "Report {count.with_noun("gauge", "gauges")}" }
