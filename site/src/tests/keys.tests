@@ -1,5 +1,6 @@
-import test_tabs { css, open_blank_tab, open_tab, wait }
+import test_tabs { css, open_blank_tab, open_tab, role, wait }
 import ./eyes { places }
+import ./history { open_with, seven_panels }
 import ./operator { open_panel }
 
 with test_tabs
@@ -52,4 +53,16 @@ test "on any device, the letters are shown just when the instructions mention th
     expect tab.texts(css(".key")).size == if is_mentioned { 12 } else { 0 }
     expect is_mentioned == (has_mouse and width >= 768)
   }
+}
+
+test "the keys can bring up what happened on a panel in the chart" {
+  tab = open_with(seven_panels())
+  tab.click("Blind spots")
+  tab.press_in("Erase my record", "shift+tab")
+  for _ in 0..12 {
+    if tab.count(css(".chart :focus")) == 0 { tab.press("shift+tab") }
+  }
+
+  wait(1s)
+  expect tab.texts(role(:tooltip)) == ["Level 3, 8 seconds: 2 false alarms"]
 }
