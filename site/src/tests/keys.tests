@@ -1,4 +1,4 @@
-import test_tabs { css, open_blank_tab, open_tab, role, wait }
+import test_tabs { BrowserTab, css, open_blank_tab, open_tab, role, wait }
 import ./eyes { places }
 import ./history { open_with, seven_panels }
 import ./operator { open_panel }
@@ -65,4 +65,26 @@ test "the keys can bring up what happened on a panel in the chart" {
 
   wait(1s)
   expect tab.texts(role(:tooltip)) == ["Level 3, 8 seconds: 2 false alarms"]
+}
+
+// A title shows only under a pointer. A tooltip shows for the focus too, if it can get there.
+fn expect_no_tips_for_the_mouse_alone(tab: BrowserTab) {
+  expect tab.count(css("body [title], svg title")) == 0
+  expect tab.count(css("[data-tip]:not(button, input, [tabindex])")) == 0
+}
+
+test "no screen has a tip that only a mouse can bring up" {
+  set_time_limit(120s)
+  tab = open_with(seven_panels())
+  while not tab.is_visible("Round complete") {
+    expect_no_tips_for_the_mouse_alone(tab)
+    wait(2s)
+    expect_no_tips_for_the_mouse_alone(tab)
+    if tab.is_visible("Nothing was wrong") { tab.press("q") }
+    tab.click(css(".dock button:first-child"))
+  }
+
+  expect_no_tips_for_the_mouse_alone(tab)
+  tab.click("Blind spots")
+  expect_no_tips_for_the_mouse_alone(tab)
 }
