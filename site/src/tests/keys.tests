@@ -1,4 +1,4 @@
-import test_tabs { BrowserTab, css, open_blank_tab, open_tab, role, wait }
+import test_tabs { BrowserTab, css, open_blank_tab, open_tab, wait }
 import ./eyes { places }
 import ./history { open_with, seven_panels }
 import ./operator { open_panel }
@@ -63,8 +63,7 @@ test "the keys can bring up what happened on a panel in the chart" {
     if tab.count(css(".chart :focus")) == 0 { tab.press("shift+tab") }
   }
 
-  wait(1s)
-  expect tab.texts(role(:tooltip)) == ["Level 3, 8 seconds: 2 false alarms"]
+  expect tab.texts(css(".bar-details")) == ["Level 3, 8 seconds: 2 false alarms"]
 }
 
 // A title shows only under a pointer. A tooltip shows for the focus too, if it can get there.
@@ -87,4 +86,26 @@ test "no screen has a tip that only a mouse can bring up" {
   expect_no_tips_for_the_mouse_alone(tab)
   tab.click("Blind spots")
   expect_no_tips_for_the_mouse_alone(tab)
+}
+
+test "the arrows lead through the chart, to the same details that the mouse brings up" {
+  set_time_limit(120s)
+  tab = open_with(seven_panels())
+  tab.click("Blind spots")
+  for _ in 0..3 {
+    if tab.count(css(".chart :focus")) == 0 { tab.press("tab") }
+  }
+
+  var by_key = List<Text>(), by_mouse = List<Text>()
+  for _ in 0..7 {
+    by_key += tab.texts(css(".bar-details"))
+    tab.press("left")
+  }
+
+  for nth in reverse 1..=7 {
+    tab.hover(css(".chart li:nth-child({nth})"))
+    by_mouse += tab.texts(css(".bar-details"))
+  }
+
+  expect by_key == by_mouse and Set.of(by_key).size == 7
 }

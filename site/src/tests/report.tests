@@ -111,7 +111,8 @@ test "the chart has a bar for each panel, as high as its level and colored by it
     expect tab.attribute(bar, "data-grade") == grades[index]
   }
 
-  expect tab.attribute(css(".chart li:nth-child(5)"), "title") == "Level 5, 6 seconds: 2 misses"
+  expect tab.attribute(css(".chart li:nth-child(5)"), "aria-label")
+    == "Level 5, 6 seconds: 2 misses"
 }
 
 test "erasing needs a yes, and ends the round that was under way" {

@@ -99,7 +99,8 @@ test "the choice of bare dials and the record leave each other alone" {
   report(tab, [])
   tab.click("Blind spots")
   expect tab.is_visible("From your last 8 panels")
-  expect tab.attribute(css(".chart li:nth-child(8)"), "title")?.starts_with("Level 2, 18 seconds")
+  expect tab.attribute(css(".chart li:nth-child(8)"), "aria-label")
+      ?.starts_with("Level 2, 18 seconds")
     == true
 
   tab.reload()

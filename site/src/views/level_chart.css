@@ -28,6 +28,8 @@ ol {
 }
 
 li { flex: 0 1 3rem; margin: 0; border-radius: 3px 3px 0 0; background: var(--fill) }
+li.picked { box-shadow: inset 0 0 0 2px var(--foreground) }
+.bar-details { margin: 0; font-size: 0.9rem }
 
 [data-grade="sharp"], [data-grade="all_clear"] { --fill: var(--caught) }
 [data-grade="noticed"] { --fill: var(--misread) }
