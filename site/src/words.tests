@@ -1,3 +1,4 @@
+import ./rules/reading { judge }
 import ./rules/samples { gauge_at }
 
 expect seconds(10_000) == "10 seconds" and seconds(4500) == "4.5 seconds"
@@ -20,4 +21,10 @@ test "the news after a panel says what the level did" {
   expect level_news(7, now, false) == "You stay at level 7."
   expect level_news(10, Conditions { level: 10, is_bare: false }, true)
     == "You're holding the top level."
+}
+
+test "an answer that was counted back from the next numeral is explained that way" {
+  gauge = gauge_at(:head_loss, 23)
+  expect verdict_on(4800, judge(gauge, 4800))
+    == "You said 48, as if you counted back from 50 with each tick worth 1."
 }
