@@ -1,3 +1,4 @@
+import ./rules/instrument { Instrument }
 import ./rules/reading { judge }
 import ./rules/samples { gauge_at }
 
@@ -27,4 +28,38 @@ test "an answer that was counted back from the next numeral is explained that wa
   gauge = gauge_at(:head_loss, 23)
   expect verdict_on(4800, judge(gauge, 4800))
     == "You said 48, as if you counted back from 50 with each tick worth 1."
+}
+
+// The amount that follows these words in a lesson, if they're there.
+fn amount_after(lesson: Str, words: Str) -> Int? {
+  rest = try lesson.cut_text(words).1
+  word = rest.cut(' ').0
+  ((try (word.strip_suffix(".") else word).to_float()) * 100.0).round().to_int()
+}
+
+// Whether someone who follows the lesson's account of their slip gets the answer that they gave.
+fn adds_up(lesson: Str, gauge: Gauge, answer: Int) -> Bool {
+  (instrument, error) = (gauge.instrument, (answer - gauge.reading()).abs())
+  if lesson.contains("one tick off") { return error == instrument.step }
+  if lesson.contains("one numeral off") { return error == instrument.step * instrument.scale.span }
+  slip = lesson.cut_text("as if").1 else return true
+  worth = amount_after(slip, "worth ") else return false
+  numeral = amount_after(slip, "from ") else amount_after(lesson, "past ") else return false
+  worth != instrument.step
+    and numeral + (gauge.reading() - numeral) / instrument.step * worth == answer
+}
+
+test "for every needle and every answer, the slip that the lesson names leads to that answer" {
+  instrument = each(Instrument.all)
+  for tick in 0..=instrument.last {
+    gauge = Gauge.at(instrument, tick) else continue
+
+    // Each slip gives a multiple of this.
+    grain = if instrument.step < 100 { 5 } else { 100 }
+    for multiple in instrument.start / grain..=instrument.end() / grain {
+      answer = multiple * grain
+      lesson = "{working(gauge)} {verdict_on(answer, judge(gauge, answer))}"
+      expect adds_up(lesson, gauge, answer)
+    }
+  }
 }
