@@ -3,7 +3,7 @@ import ./rules/amount { Amount, show }
 import ./rules/gauge { Gauge }
 import ./rules/ladder { Conditions, Guide, Level, top_level }
 import ./rules/marking { Marks }
-import ./rules/reading { Verdict, numeral_below }
+import ./rules/reading { Verdict, counted_from, numeral_below }
 
 pub fn seconds(ms: Int) -> Text { "{show(ms / 10)} seconds" }
 
@@ -36,15 +36,23 @@ pub fn working(gauge: Gauge) -> Text {
   "Each tick is worth {show(instrument.step)}, so {ticks} past {show(instrument.amount_at(numeral))} is {reading}."
 }
 
-pub fn verdict_on(answer: Amount?, verdict: Verdict) -> Text {
+pub fn verdict_on(gauge: Gauge, answer: Amount?, verdict: Verdict) -> Text {
   amount = answer else return "Next time, read it before you move on."
   said = "You said {show(amount)}"
   match verdict {
-    :misread(:tick_worth(worth)) => "{said}, as if each tick were worth {show(worth)}."
+    :misread(:tick_worth(worth)) => "{said}, as if {miscount(gauge, amount, worth)}."
     :misread(:one_tick) => "{said}, which is one tick off."
     :misread(:wrong_numeral) => "{said}, which is one numeral off."
     else => "{said}."
   }
+}
+
+// `working` counts up from a numeral, so this says if the answer was counted back from the next.
+fn miscount(gauge: Gauge, answer: Amount, worth: Amount) -> Text {
+  (instrument, below) = (gauge.instrument, numeral_below(gauge))
+  if answer == counted_from(gauge, below, worth) { return "each tick were worth {show(worth)}" }
+  above = instrument.amount_at(below + instrument.scale.span)
+  "you counted back from {show(above)} with each tick worth {show(worth)}"
 }
 
 // Says what the panel that was played at level `was` has done to the level.

@@ -12,8 +12,11 @@ expect working(gauge_at(:head_loss, 23)) == "Each tick is worth 2, so 3 ticks pa
 expect working(gauge_at(:ph, 26)) == "Each tick is worth 0.2, so 1 tick past 9 is 9.2."
 expect working(gauge_at(:flow, 20)) == "The needle was right on 500."
 
-expect verdict_on(4300, :misread(:tick_worth(100))) == "You said 43, as if each tick were worth 1."
-expect verdict_on(4400, :misread(:one_tick)) == "You said 44, which is one tick off."
+expect verdict_on(gauge_at(:head_loss, 23), 4300, :misread(:tick_worth(100)))
+  == "You said 43, as if each tick were worth 1."
+
+expect verdict_on(gauge_at(:head_loss, 23), 4400, :misread(:one_tick))
+  == "You said 44, which is one tick off."
 
 test "the news after a panel says what the level did" {
   now = Conditions { level: 7, is_bare: false }
@@ -26,7 +29,7 @@ test "the news after a panel says what the level did" {
 
 test "an answer that was counted back from the next numeral is explained that way" {
   gauge = gauge_at(:head_loss, 23)
-  expect verdict_on(4800, judge(gauge, 4800))
+  expect verdict_on(gauge, 4800, judge(gauge, 4800))
     == "You said 48, as if you counted back from 50 with each tick worth 1."
 }
 
@@ -58,7 +61,7 @@ test "for every needle and every answer, the slip that the lesson names leads to
     grain = if instrument.step < 100 { 5 } else { 100 }
     for multiple in instrument.start / grain..=instrument.end() / grain {
       answer = multiple * grain
-      lesson = "{working(gauge)} {verdict_on(answer, judge(gauge, answer))}"
+      lesson = "{working(gauge)} {verdict_on(gauge, answer, judge(gauge, answer))}"
       expect adds_up(lesson, gauge, answer)
     }
   }

@@ -19,8 +19,7 @@ fn find_slip(gauge: Gauge, given: Amount) -> Slip {
   instrument = gauge.instrument
   for worth in tempting_worths(instrument) {
     for numeral in [numeral_below(gauge), nearest_numeral(gauge)] {
-      counted = instrument.amount_at(numeral) + (gauge.tick - numeral) * worth
-      if counted == given { return :tick_worth(worth) }
+      if counted_from(gauge, numeral, worth) == given { return :tick_worth(worth) }
     }
   }
 
@@ -28,6 +27,11 @@ fn find_slip(gauge: Gauge, given: Amount) -> Slip {
   if distance == instrument.step { return :one_tick }
   if distance == instrument.step * instrument.scale.span { return :wrong_numeral }
   :unexplained
+}
+
+// What someone gets by counting from a numeral to the needle, if they take each tick for `worth`.
+pub fn counted_from(gauge: Gauge, numeral: Tick, worth: Amount) -> Int {
+  gauge.instrument.amount_at(numeral) + (gauge.tick - numeral) * worth
 }
 
 // What a hurried reader might take one of this instrument's ticks to be worth.

@@ -39,7 +39,7 @@ view Lesson(answer: Answer, verdict: Verdict) {
     </div>
     <div>
       <h3>"{gauge.instrument.label}: {verdict_label(verdict)}"</h3>
-      <p>"{working(gauge)} {verdict_on(answer.amount, verdict)}"</p>
+      <p>"{working(gauge)} {verdict_on(gauge, answer.amount, verdict)}"</p>
     </div>
   </div>
 }
