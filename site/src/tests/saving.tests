@@ -3,7 +3,9 @@ import ../rules/ladder { Standing }
 import ../rules/place { Place }
 import ../rules/samples { entry }
 import ./history { History, open_with, save, seven_panels }
-import ./operator { answer, asked_about, level, open_panel, play_perfectly, report, trouble_in }
+import ./operator {
+  answer, asked_about, level, open_panel, open_troubled_panel, play_perfectly, report, trouble_in,
+}
 
 with test_tabs
 
@@ -78,6 +80,17 @@ test "a review says what its own panel did to the level, whatever another tab do
 
   save(tab, History { standing: Standing { level: 6 } })
   expect level(tab) == "Level 6" and tab.texts(css(".level-news")) == news
+}
+
+test "a level 1 panel that was left open in another tab doesn't earn level 10" {
+  tab = open_tab("/")
+  trouble = trouble_in(open_troubled_panel(tab))
+  report(tab, trouble)
+  save(tab, History { standing: Standing { level: 9, is_halfway: true } })
+  answer(tab, asked_about(tab, trouble).value)
+  expect level(tab) == "Level 9" and tab.count(css(".half-lit")) == 1
+  tab.click("Blind spots")
+  expect tab.texts(css(".totals .caught dd")) == ["{trouble.size} of {trouble.size}"]
 }
 
 test "when storage is full, the review and the level agree" {
