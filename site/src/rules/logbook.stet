@@ -32,6 +32,12 @@ pub fn Logbook.record(edit self, entry: Entry) {
   claim @standing == (old @standing).after(entry.marks)
   claim @entries.last() == entry and @entries.size == min(old @entries.size + 1, 120)
 
+  // Nobody gains a level, or half of one, on a panel that was easier than the level they hold.
+  claim if entry.conditions.level < old @standing.level {
+    @standing.level <= old @standing.level
+      and (old @standing.is_halfway or not @standing.is_halfway)
+  }
+
   // It's the oldest panels that are forgotten, and the rest are left as they were.
   claim @entries == (old @entries + [entry])[old @entries.size + 1 - @entries.size..]
 
