@@ -1,7 +1,7 @@
 // An operator's level and recent panels, and what can be counted from them.
 import json { Json }
 import ./instrument { Instrument, Scale }
-import ./ladder { Conditions, Standing }
+import ./ladder { Conditions, Standing, grade }
 import ./marking { Answer, Check, Finding, Marks, Outcome, Report, mark }
 import ./panel { Panel }
 import ./place { Place, Zone }
@@ -29,7 +29,12 @@ pub fn Logbook.new() -> Logbook {
 }
 
 pub fn Logbook.record(edit self, entry: Entry) {
-  claim @standing == (old @standing).after(entry.marks)
+  claim if entry.conditions.level < old @standing.level and grade(entry.marks) == :sharp {
+    @standing == old @standing
+  } else {
+    @standing == (old @standing).after(entry.marks)
+  }
+
   claim @entries.last() == entry and @entries.size == min(old @entries.size + 1, 120)
 
   // Nobody gains a level, or half of one, on a panel that was easier than the level they hold.
@@ -41,7 +46,9 @@ pub fn Logbook.record(edit self, entry: Entry) {
   // It's the oldest panels that are forgotten, and the rest are left as they were.
   claim @entries == (old @entries + [entry])[old @entries.size + 1 - @entries.size..]
 
-  @standing = @standing.after(entry.marks)
+  // Another tab may have raised the level since this panel was dealt.
+  is_too_easy = entry.conditions.level < @standing.level
+  if not (is_too_easy and grade(entry.marks) == :sharp) { @standing = @standing.after(entry.marks) }
   @entries.push(entry)
   if @entries.size > panels_kept { @entries.remove_range(0, @entries.size - panels_kept) }
 }
