@@ -14,6 +14,9 @@ import ./views/summary { Summary }
 
 claim before record.erase() { dialog.confirm returned true }
 
+// A round is only ever thrown away along with the record.
+claim before Session.make(_, move, _, _, _) { move != :start_over or record.erase called }
+
 // The saved level changes only by the marks that a move has just returned, or by erasing it.
 claim before Logbook.record(_, entry) { Marked.hand_over returned entry }
 claim never uses Marked.hand_over except [record.add]

@@ -48,6 +48,7 @@ pub type Session {
   }
   claim every i, entry in @round.played { was_clean(entry) == (@round.plan[i] == 0) }
   claim if @phase is :lead_in | :glance { @flags.is_empty() }
+  claim if @phase == :summary { @round.is_over() }
   claim if @phase is :asking(place) { askable(@panel, @flags).has(place) }
   // The review shows the marks of this panel and these flags.
   claim if @phase is :review(marks, answer) {
@@ -128,6 +129,10 @@ pub fn Session.make(
   claim if was.phase is :lead_in | :glance and move == :look_away { @phase == :interrupted }
   claim if was.phase == :lead_in { (@phase == :glance) == (move == :time_up) }
   claim if was.phase == :glance { (@phase == :flagging) == (move is :time_up | :proceed) }
+
+  // Otherwise a panel stays in play until it's marked, so no move throws away flags or a miss.
+  spec is_given_up = move == :start_over or (move == :look_away and was.phase is :lead_in | :glance)
+  claim if is_in_play(was.phase) and result is none and not is_given_up { is_in_play(@phase) }
 
   // The operator can always go on, once the glance has opened.
   claim if move == :proceed and was.phase != :lead_in { @phase != was.phase }
