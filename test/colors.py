@@ -1,0 +1,83 @@
+#!/usr/bin/env python3
+"""Checks in Chromium's own pixels that needles, ticks, bands and limit marks can be seen.
+
+site/src/tests/colors.tests takes the pictures, and says where to look.
+"""
+import re
+import struct
+import subprocess
+import sys
+import zlib
+
+# These are loose enough for a change of shade, and no color is in two of them.
+COLORS = {
+    "needle": lambda r, g, b: r > 150 and max(g, b) < 110,
+    "band": lambda r, g, b: g > 130 and g > max(r, b) + 30,
+    "limit_mark": lambda r, g, b: b > 150 and b > max(r + 80, g),
+    "tick": lambda r, g, b: max(r, g, b) < 110,
+    "face": lambda r, g, b: min(r, g, b) > 225,
+}
+
+# Chromium paints a dial up to a pixel from its box, and a tick is under three pixels wide.
+NEARBY = [(dx, dy) for dx in (-1, 0, 1) for dy in (-1, 0, 1)]
+
+
+def paeth(left, up, corner):
+    to_left, to_up, to_corner = abs(up - corner), abs(left - corner), abs(left + up - 2 * corner)
+    if to_left <= to_up and to_left <= to_corner:
+        return left
+    return up if to_up <= to_corner else corner
+
+
+PREDICTORS = [
+    lambda left, up, corner: 0,
+    lambda left, up, corner: left,
+    lambda left, up, corner: up,
+    lambda left, up, corner: (left + up) // 2,
+    paeth,
+]
+
+
+def read_png(path):
+    """Returns a function from x and y to red, green and blue."""
+    with open(path, "rb") as file:
+        png = file.read()
+    width, height, depth, kind, _, _, interlaced = struct.unpack(">IIBBBBB", png[16:29])
+    assert depth == 8 and kind in (2, 6) and not interlaced, "can't read this kind of PNG"
+    at, packed = 8, b""
+    while at < len(png):
+        size, name = struct.unpack(">I4s", png[at : at + 8])
+        if name == b"IDAT":
+            packed += png[at + 8 : at + 8 + size]
+        at += size + 12
+
+    # Each row begins with a black pixel, so that the first real one has something to its left.
+    filtered, step = zlib.decompress(packed), 3 if kind == 2 else 4
+    stride, rows, above = 1 + width * step, [], bytes((width + 1) * step)
+    for start in range(0, height * stride, stride):
+        predict = PREDICTORS[filtered[start]]
+        row = bytearray(step) + filtered[start + 1 : start + stride]
+        for i in range(step, len(row)):
+            row[i] = (row[i] + predict(row[i - step], above[i], above[i - step])) & 255
+        rows.append(row)
+        above = row
+    return lambda x, y: tuple(rows[y][(x + 1) * step :][:3])
+
+
+def faults_in(name, level, is_dark, colors):
+    call = f'photograph("{name}", {level}, {str(is_dark).lower()})'
+    command = ["stet", "eval", "-v", "site/src/tests/colors.tests", call]
+    said = subprocess.run(command, stdout=subprocess.PIPE, text=True, check=True).stdout
+    samples = re.findall(r"([abc][1-4]) ([a-z_]+) (\d+) (\d+)[;\"]", said)
+    assert len({sample[:2] for sample in samples}) == 12 * colors, f"samples are missing: {said}"
+    pixel = read_png(f"tmp/screenshots/{name}.png")
+    return [
+        f"{name}.png: expected {place}'s {color} at {x}, {y}, and found {pixel(int(x), int(y))}"
+        for place, color, x, y in samples
+        if not any(COLORS[color](*pixel(int(x) + dx, int(y) + dy)) for dx, dy in NEARBY)
+    ]
+
+
+faults = faults_in("bands", level=1, is_dark=True, colors=4)
+faults += faults_in("marks", level=6, is_dark=False, colors=2)
+sys.exit("\n".join(faults) if faults else 0)
