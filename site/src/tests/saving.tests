@@ -30,6 +30,18 @@ test "a double click on the last button records the panel once, and leaves the r
   expect tab.is_visible("From your last 1 panel")
 }
 
+// The page saved this, and only line breaks have been added.
+const one_panel: [u8] = embed "one_panel.json"
+
+test "a record that was really saved is read back" {
+  tab = open_tab("/")
+  tab.store(:local, "gauge-round-glances", one_panel.utf8())
+  tab.reload()
+  tab.click("Blind spots")
+  expect tab.texts(css(".totals dd")) == ["1 of 1", "0", "1 of 1", "0"]
+  expect tab.texts(css("#spot-b1 small, #scale-ones p")) == ["missed 0 of 1", "Misread 1 of 1"]
+}
+
 test "a saved record that's damaged is set aside, and the drill starts afresh" {
   tab = open_tab("/")
   tab.store(:local, "gauge-round-glances", each("\{", `{"logbook":{"standing":{"level":99}}}`))
