@@ -24,6 +24,12 @@ pub fn open_with(logbook: History) -> BrowserTab {
   tab
 }
 
+pub fn report_on(entries: List<Entry>) -> BrowserTab {
+  tab = open_with(History { entries })
+  tab.click("Blind spots")
+  tab
+}
+
 fn at(level: Level, played: Entry) -> Entry {
   Entry { ..played, conditions: Conditions { level, is_bare: false } }
 }
