@@ -18,6 +18,11 @@ spec fn Played.at(self, place: Place) -> Outcome {
   }
 }
 
+// A catch on a panel with three or more false alarms is only a guess.
+spec fn Played.is_noticed_at(self, place: Place) -> Bool {
+  @at(place) == :caught and Place.all.count(it => @at(it) == :false_alarm) < 3
+}
+
 spec fn grew_by(was: Tally, now: Tally, lapses: Int, successes: Int) -> Bool {
   now.lapses == was.lapses + lapses and now.successes == was.successes + successes
 }
@@ -43,8 +48,8 @@ pub proof fn the_totals_are_kept_apart(played: Played) {
 
 pub proof fn a_place_has_its_own_misses(played: Played, place: Place) {
   spec (was, now) = (Evidence.of(played.earlier()), Evidence.of(played.entries))
-  spec (missed, caught) = (Int(played.at(place) == :missed), Int(played.at(place) == :caught))
-  claim grew_by(was.noticing_at(place), now.noticing_at(place), missed, caught)
+  spec (missed, noticed) = (Int(played.at(place) == :missed), Int(played.is_noticed_at(place)))
+  claim grew_by(was.noticing_at(place), now.noticing_at(place), missed, noticed)
 
   findings_grow(
     played,
@@ -61,8 +66,8 @@ pub proof fn a_place_has_its_own_misses(played: Played, place: Place) {
 pub proof fn a_zone_has_its_own_misses(played: Played, zone: Zone) {
   spec (was, now) = (Evidence.of(played.earlier()), Evidence.of(played.entries))
   spec missed = Place.all.count(it => it.zone == zone and played.at(it) == :missed)
-  spec caught = Place.all.count(it => it.zone == zone and played.at(it) == :caught)
-  claim grew_by(was.noticing_in(zone), now.noticing_in(zone), missed, caught)
+  spec noticed = Place.all.count(it => it.zone == zone and played.is_noticed_at(it))
+  claim grew_by(was.noticing_in(zone), now.noticing_in(zone), missed, noticed)
 
   findings_grow(
     played,
@@ -79,9 +84,9 @@ pub proof fn a_zone_has_its_own_misses(played: Played, zone: Zone) {
 pub proof fn a_dial_has_its_own_misses(played: Played, dial: Instrument) {
   spec (was, now) = (Evidence.of(played.earlier()), Evidence.of(played.entries))
   spec missed = Place.all.count(it => played.dial_at(it) == dial and played.at(it) == :missed)
-  spec caught = Place.all.count(it => played.dial_at(it) == dial and played.at(it) == :caught)
+  spec noticed = Place.all.count(it => played.dial_at(it) == dial and played.is_noticed_at(it))
   spec alarms = Place.all.count(it => played.dial_at(it) == dial and played.at(it) == :false_alarm)
-  claim grew_by(was.noticing_of(dial), now.noticing_of(dial), missed, caught)
+  claim grew_by(was.noticing_of(dial), now.noticing_of(dial), missed, noticed)
   claim now.false_alarms_on(dial) == was.false_alarms_on(dial) + alarms
 
   findings_grow(
@@ -99,6 +104,20 @@ pub proof fn a_dial_has_its_own_misses(played: Played, dial: Instrument) {
     it => it.instrument == dial and it.outcome == :false_alarm,
     it => played.dial_at(it) == dial and played.at(it) == :false_alarm,
   )
+}
+
+// Nobody can make a place, a zone or a dial look better by flagging the whole panel.
+pub proof fn flagging_everything_mends_nothing(played: Played, place: Place, dial: Instrument) {
+  require every it: Place { played.report.flags.has(it) }
+
+  spec (was, now) = (Evidence.of(played.earlier()), Evidence.of(played.entries))
+  claim now.noticing_at(place) == was.noticing_at(place)
+  claim now.noticing_in(place.zone) == was.noticing_in(place.zone)
+  claim now.noticing_of(dial) == was.noticing_of(dial)
+
+  a_place_has_its_own_misses(played, place)
+  a_zone_has_its_own_misses(played, place.zone)
+  a_dial_has_its_own_misses(played, dial)
 }
 
 // A reading counts toward the dial and the scale of the gauge that was asked about, and no other.

@@ -44,6 +44,13 @@ test "trouble moves toward a neglected place and dial, but still turns up everyw
   expect Place.all.all(place => dealt.any(it => it.0 == place))
 }
 
+test "guesses don't change the deal" (seed: Int, guessed: Place) {
+  missed = List.filled(3, entry([:c4], []))
+  guesses = List.filled(10, entry([guessed], Place.all))
+  var rng = random.new(seed), twin = random.new(seed)
+  expect deal(edit rng, 2, Evidence.of(missed + guesses)) == deal(edit twin, 2, Evidence.of(missed))
+}
+
 test "misreading one scale brings more trouble on the others like it" {
   dealt = trouble_dealt_after(List.filled(6, head_loss_read_as(4300)))
   expect dealt.count(it => it.1 is :ph | :oxygen) > 1350

@@ -9,7 +9,7 @@ import ./operator { answer, asked_about, level, open_panel, proceed, trouble_in 
 
 with test_tabs
 
-type Flagging = the_trouble | one_too_few | one_too_many | everything | nothing
+type Flagging = the_trouble | one_too_few | one_too_many | three_too_many | everything | nothing
 type Reading = right | wrong | passed
 type Detour = straight_on | change_of_mind | visit_the_report | reload_midway | reload_after
 data Turn { flagging: Flagging, reading: Reading, detour: Detour }
@@ -20,6 +20,7 @@ data Model {
   panels: Int = 0,
   caught: List<Text> = [],
   missed: List<Text> = [],
+  guesses: Int = 0,
   false_alarms: Int = 0,
   readings: Int = 0,
   misread: Int = 0,
@@ -27,11 +28,18 @@ data Model {
 
 fn Model.add(edit self, sights: [Sight], flags: [Sight], reading: Reading) {
   @panels += 1
+  false_alarms = flags.count(sight => not sight.is_out())
   for sight in trouble_in(sights) {
-    if flags.has(sight) { @caught.push(sight.place) } else { @missed.push(sight.place) }
+    if not flags.has(sight) {
+      @missed.push(sight.place)
+    } else if false_alarms >= 3 {
+      @guesses += 1
+    } else {
+      @caught.push(sight.place)
+    }
   }
 
-  @false_alarms += flags.count(sight => not sight.is_out())
+  @false_alarms += false_alarms
   if not flags.is_empty() and reading != :passed { @readings += 1 }
   if not flags.is_empty() and reading == :wrong { @misread += 1 }
 
@@ -56,6 +64,7 @@ fn choose(sights: [Sight], flagging: Flagging) -> List<Sight> {
     :the_trouble => trouble
     :one_too_few => trouble.filter(sight => sight != trouble[0])
     :one_too_many => trouble + sights.filter(sight => not sight.is_out())[..1]
+    :three_too_many => trouble + sights.filter(sight => not sight.is_out())[..3]
     :everything => sights
     :nothing => []
   }
@@ -89,11 +98,12 @@ fn play(tab: BrowserTab, turn: Turn, edit model: Model) {
 }
 
 fn expect_report(tab: BrowserTab, model: Model) {
+  catches = model.caught.size + model.guesses
   tab.click("Blind spots")
   expect only_text(tab, ".report > h2")
     == "From your last {model.panels.with_noun("panel", "panels")}"
   expect tab.texts(css(".totals dd")) == [
-    "{model.caught.size} of {model.caught.size + model.missed.size}",
+    "{catches} of {catches + model.missed.size}",
     "{model.missed.size}",
     "{model.misread} of {model.readings}",
     "{model.false_alarms}",
@@ -105,6 +115,9 @@ fn expect_report(tab: BrowserTab, model: Model) {
     expect only_text(tab, "#spot-{place} small")
       == if missed + caught == 0 { "not tested" } else { "missed {missed} of {missed + caught}" }
   }
+
+  expect tab.texts(css(".left-out")).map(note => note.cut(' ').0.to_int())
+    == if model.guesses == 0 { [] } else { [some(model.guesses)] }
 }
 
 // Half the turns are played well, so that the level climbs as well as falls.
