@@ -46,20 +46,30 @@ pub proof fn the_totals_are_kept_apart(played: Played) {
   findings_grow(played, it => it.outcome == :false_alarm, it => played.at(it) == :false_alarm)
 }
 
+pub proof fn every_guess_is_owned_up_to(played: Played) {
+  spec (was, now) = (Evidence.of(played.earlier()), Evidence.of(played.entries))
+  spec caught = Place.all.count(it => played.at(it) == :caught)
+  spec noticed = Place.all.count(it => played.is_noticed_at(it))
+  claim now.guess_count() == was.guess_count() + caught - noticed
+
+  findings_grow(played, it => it.outcome == :caught, it => played.at(it) == :caught)
+  trusted_findings_grow(played, it => it.outcome == :caught, it => played.is_noticed_at(it))
+}
+
 pub proof fn a_place_has_its_own_misses(played: Played, place: Place) {
   spec (was, now) = (Evidence.of(played.earlier()), Evidence.of(played.entries))
   spec (missed, noticed) = (Int(played.at(place) == :missed), Int(played.is_noticed_at(place)))
   claim grew_by(was.noticing_at(place), now.noticing_at(place), missed, noticed)
 
-  findings_grow(
+  trusted_findings_grow(
     played,
     it => it.place == place and it.outcome == :missed,
     it => it == place and played.at(it) == :missed,
   )
-  findings_grow(
+  trusted_findings_grow(
     played,
     it => it.place == place and it.outcome == :caught,
-    it => it == place and played.at(it) == :caught,
+    it => it == place and played.is_noticed_at(it),
   )
 }
 
@@ -69,15 +79,15 @@ pub proof fn a_zone_has_its_own_misses(played: Played, zone: Zone) {
   spec noticed = Place.all.count(it => it.zone == zone and played.is_noticed_at(it))
   claim grew_by(was.noticing_in(zone), now.noticing_in(zone), missed, noticed)
 
-  findings_grow(
+  trusted_findings_grow(
     played,
     it => it.place.zone == zone and it.outcome == :missed,
     it => it.zone == zone and played.at(it) == :missed,
   )
-  findings_grow(
+  trusted_findings_grow(
     played,
     it => it.place.zone == zone and it.outcome == :caught,
-    it => it.zone == zone and played.at(it) == :caught,
+    it => it.zone == zone and played.is_noticed_at(it),
   )
 }
 
@@ -89,15 +99,15 @@ pub proof fn a_dial_has_its_own_misses(played: Played, dial: Instrument) {
   claim grew_by(was.noticing_of(dial), now.noticing_of(dial), missed, noticed)
   claim now.false_alarms_on(dial) == was.false_alarms_on(dial) + alarms
 
-  findings_grow(
+  trusted_findings_grow(
     played,
     it => it.instrument == dial and it.outcome == :missed,
     it => played.dial_at(it) == dial and played.at(it) == :missed,
   )
-  findings_grow(
+  trusted_findings_grow(
     played,
     it => it.instrument == dial and it.outcome == :caught,
-    it => played.dial_at(it) == dial and played.at(it) == :caught,
+    it => played.dial_at(it) == dial and played.is_noticed_at(it),
   )
   findings_grow(
     played,
@@ -115,6 +125,14 @@ pub proof fn flagging_everything_mends_nothing(played: Played, place: Place, dia
   claim now.noticing_in(place.zone) == was.noticing_in(place.zone)
   claim now.noticing_of(dial) == was.noticing_of(dial)
 
+  // At most three gauges are out, so the other flags are all false alarms.
+  counts_match(
+    played.panel.gauges,
+    Place.all,
+    it => not it.is_out(),
+    it => played.at(it) == :false_alarm,
+  )
+  prove Place.all.count(it => played.at(it) == :false_alarm) >= 9
   a_place_has_its_own_misses(played, place)
   a_zone_has_its_own_misses(played, place.zone)
   a_dial_has_its_own_misses(played, dial)
@@ -174,17 +192,65 @@ proof fn findings_grow(
   counts_match(added, Place.all, is_counted, counts_at)
 }
 
-proof fn counts_match(
-  findings: [Finding],
-  places: [Place],
+// So does a count of trusted findings, except at the places where the new one is a guess.
+proof fn trusted_findings_grow(
+  played: Played,
   is_counted: fn(Finding) -> Bool,
   counts_at: fn(Place) -> Bool,
 ) {
-  require findings.size == places.size
-  require every i in 0..places.size { is_counted(findings[i]) == counts_at(places[i]) }
-  claim findings.count(is_counted) == places.count(counts_at)
+  spec (was, now) = (Evidence.of(played.earlier()), Evidence.of(played.entries))
+  spec marks = mark(played.panel, played.report)
 
-  if places.size > 0 {
-    counts_match(findings[1..], places[1..], is_counted, counts_at)
+  require every place: Place {
+    is_guess = played.at(place) == :caught and not played.is_noticed_at(place)
+    (is_counted(marks.findings[Int(place)]) and not is_guess) == counts_at(place)
   }
+
+  claim now.trusted.count(is_counted) == was.trusted.count(is_counted) + Place.all.count(counts_at)
+
+  prove now.trusted == was.trusted + without_guesses(marks) by {
+    trusted_is_appended(played.entries)
+  }
+
+  prove marks.count(:false_alarm) == Place.all.count(it => played.at(it) == :false_alarm) by {
+    counts_match(
+      marks.findings,
+      Place.all,
+      it => it.outcome == :false_alarm,
+      it => played.at(it) == :false_alarm,
+    )
+  }
+
+  prove without_guesses(marks).count(is_counted) == Place.all.count(counts_at) by {
+    if marks.count(:false_alarm) >= 3 {
+      counts_match(
+        marks.findings,
+        Place.all,
+        it => it.outcome != :caught and is_counted(it),
+        counts_at,
+      )
+    } else {
+      counts_match(marks.findings, Place.all, is_counted, counts_at)
+    }
+  }
+}
+
+proof fn trusted_is_appended(entries: [Entry]) {
+  require entries.size > 0
+
+  spec (earlier, last) = (entries[..entries.size - 1], entries[entries.size - 1])
+  claim Evidence.of(entries).trusted == Evidence.of(earlier).trusted + without_guesses(last.marks)
+}
+
+proof fn counts_match<T>(
+  items: [T],
+  places: [Place],
+  is_counted: fn(T) -> Bool,
+  counts_at: fn(Place) -> Bool,
+) {
+  require items.size == places.size
+  require every i in 0..places.size { is_counted(items[i]) == counts_at(places[i]) }
+  claim items.count(is_counted) == places.count(counts_at)
+
+  if places.size > 0 { counts_match(items[1..], places[1..], is_counted, counts_at) }
 }

@@ -53,19 +53,29 @@ pub fn Logbook.record(edit self, entry: Entry) {
   if @entries.size > panels_kept { @entries.remove_range(0, @entries.size - panels_kept) }
 }
 
-// Everything that was marked on some panels.
-pub data Evidence { findings: List<Finding>, checks: List<Check> }
+// Everything that was marked on some panels. `trusted` is the findings without the guesses, and
+// is what places, zones and dials are judged by.
+pub data Evidence { findings: List<Finding>, trusted: List<Finding>, checks: List<Check> }
 
 pub fn Evidence.of(entries: [Entry]) -> Evidence {
   Evidence {
     findings: entries.flat_map(entry => entry.marks.findings),
+    trusted: entries.flat_map(entry => without_guesses(entry.marks)),
     checks: entries.filter_map(entry => entry.marks.check),
   }
+}
+
+// Someone who flags that many sound gauges can catch trouble without having looked at it.
+fn without_guesses(marks: Marks) -> List<Finding> {
+  is_guesswork = marks.count(:false_alarm) >= 3
+  marks.findings.filter(finding => not (is_guesswork and finding.outcome == :caught))
 }
 
 pub fn Evidence.count(self, outcome: Outcome) -> Size {
   @findings.count(finding => finding.outcome == outcome)
 }
+
+pub fn Evidence.guess_count(self) -> Int { @count(:caught) - noticing(@trusted).successes }
 
 // Only real trouble is a chance to notice something, so false alarms have no part in this.
 fn noticing(findings: [Finding]) -> Tally {
@@ -87,26 +97,25 @@ pub fn Evidence.all_noticing(self) -> Tally { noticing(@findings) }
 pub fn Evidence.all_reading(self) -> Tally { reading(@checks) }
 
 pub fn Evidence.noticing_at(self, place: Place) -> Tally {
-  claim result.lapses == @findings.count(it => it.place == place and it.outcome == :missed)
-  claim result.successes == @findings.count(it => it.place == place and it.outcome == :caught)
+  claim result.lapses == @trusted.count(it => it.place == place and it.outcome == :missed)
+  claim result.successes == @trusted.count(it => it.place == place and it.outcome == :caught)
 
-  noticing(@findings.filter(finding => finding.place == place))
+  noticing(@trusted.filter(finding => finding.place == place))
 }
 
 pub fn Evidence.noticing_in(self, zone: Zone) -> Tally {
-  claim result.lapses == @findings.count(it => it.place.zone == zone and it.outcome == :missed)
-  claim result.successes == @findings.count(it => it.place.zone == zone and it.outcome == :caught)
+  claim result.lapses == @trusted.count(it => it.place.zone == zone and it.outcome == :missed)
+  claim result.successes == @trusted.count(it => it.place.zone == zone and it.outcome == :caught)
 
-  noticing(@findings.filter(finding => finding.place.zone == zone))
+  noticing(@trusted.filter(finding => finding.place.zone == zone))
 }
 
 pub fn Evidence.noticing_of(self, instrument: Instrument) -> Tally {
-  claim result.lapses
-    == @findings.count(it => it.instrument == instrument and it.outcome == :missed)
+  claim result.lapses == @trusted.count(it => it.instrument == instrument and it.outcome == :missed)
   claim result.successes
-    == @findings.count(it => it.instrument == instrument and it.outcome == :caught)
+    == @trusted.count(it => it.instrument == instrument and it.outcome == :caught)
 
-  noticing(@findings.filter(finding => finding.instrument == instrument))
+  noticing(@trusted.filter(finding => finding.instrument == instrument))
 }
 
 pub fn Evidence.reading_of(self, instrument: Instrument) -> Tally {

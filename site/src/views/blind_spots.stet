@@ -28,9 +28,16 @@ pub view BlindSpots(on.practice) {
 view Findings() {
   evidence = record.evidence
   unread = evidence.unread_count()
+  guesses = evidence.guess_count()
 
   <h2>"From your last {record.entries.size.with_noun("panel", "panels")}"</h2>
   <Totals evidence={evidence}/>
+  if guesses > 0 {
+    <p class="left-out muted">
+      "{guesses.with_noun("catch was", "catches were")} left out of the advice, the map and the dial table."
+      " On a panel with three or more false alarms, a catch is only a guess."
+    </p>
+  }
   <Advice/>
   <div class="pair">
     <section>
