@@ -31,3 +31,8 @@ pub fn entry(trouble: [Place], flags: [Place], answer: Answer? = none) -> Entry 
 pub fn head_loss_read_as(amount: Amount?) -> Entry {
   entry([:b1], [:b1], answer: Answer { place: :b1, amount })
 }
+
+// Panels whose only trouble is at this place, where it's missed so many times and otherwise caught.
+pub fn missed_of(place: Place, missed: Size, chances: Size) -> List<Entry> {
+  List.filled(missed, entry([place], [])) + List.filled(chances - missed, entry([place], [place]))
+}
