@@ -1,7 +1,9 @@
 // What the advice names, and what it doesn't.
+import random { Rng }
 import test_tabs { css }
+import ../rules/instrument { Instrument }
 import ../rules/logbook { Entry }
-import ../rules/marking { Answer }
+import ../rules/marking { Answer, Check, Finding, Marks, Outcome }
 import ../rules/place { Place }
 import ../rules/samples { entry, head_loss_read_as, missed_of }
 import ./history { report_on }
@@ -41,4 +43,69 @@ test "a scale is named only if it's misread much more than the others" {
   expect advice_on(twos + fives_misread(1))
     == ["Ticks worth two trip you up. You misread them 3 times in 4."]
   expect advice_on(twos + fives_misread(2)) == [no_blind_spot]
+}
+
+// A panel with one bad reading.
+data Trial { place: Place, dial: Instrument, is_missed: Bool, is_misread: Bool }
+
+// With so few places and dials, each has enough chances to stand out now and then.
+fn random_trial(edit rng: Rng) -> Trial {
+  place = [Place.a1, :c4, :a2, :b1, :b2][rng.below(5)]
+  dial = [Instrument.chlorine, :ph, :oxygen, :flow][rng.below(4)]
+  Trial { place, dial, is_missed: rng.chance(0.4), is_misread: rng.chance(0.5) }
+}
+
+fn Trial.entry(self) -> Entry {
+  outcome = if @is_missed { Outcome.missed } else { :caught }
+  check = Check {
+    instrument: @dial,
+    verdict: if @is_misread { :misread(:one_tick) } else { :right },
+  }
+
+  marks = Marks {
+    findings: [Finding { place: @place, instrument: @dial, outcome }],
+    check: if @is_missed { none } else { check },
+  }
+
+  Entry { ..entry([], []), marks }
+}
+
+// Each chance has the words that would name its subject, and whether it was a lapse. This returns
+// the sentences that README.md's rule allows.
+fn allowed(chances: [(Text, Bool)]) -> List<Text> {
+  chances.filter_map(((words, _)) => {
+    (own, rest) = (chances.filter(it => it.0 == words), chances.filter(it => it.0 != words))
+    (lapses, rest_size) = (own.count(it => it.1), max(rest.size, 1))
+    needed = own.size * (3 * rest.count(it => it.1) + rest_size)
+    if lapses < 3 or 3 * lapses * rest_size < needed { return none }
+    "{words} {lapses} times in {own.size}."
+  })
+}
+
+test "on any record, the advice has one true blind spot for each kind that has any" {
+  set_time_limit(120s)
+  var rng = random.new(each(0..40))
+  trials = List.filled_by(24, _ => random_trial(edit rng))
+  there = "You missed trouble there"
+  places = allowed(trials.map(it => ("Look at the {it.place.label}. {there}", it.is_missed)))
+  zones = allowed(
+    trials.map(
+      it => ("Look at the {it.place.zone.label.lower_ascii()} of the panel. {there}", it.is_missed)
+    )
+  )
+  dials = allowed(trials.map(it => ("Watch the {it.dial.label} dial. You missed it", it.is_missed)))
+  scales = allowed(
+    trials
+      .filter(it => not it.is_missed)
+      .map(it => ("{it.dial.scale.label} trip you up. You misread them", it.is_misread))
+  )
+
+  kinds =
+    [if places.is_empty() { zones } else { places }, dials, scales].filter(it => not it.is_empty())
+  advice = advice_on(trials.map(it => it.entry()))
+  if kinds.is_empty() {
+    expect advice == [no_blind_spot]
+  } else {
+    expect advice.size == kinds.size and every i in 0..kinds.size { kinds[i].has(advice[i]) }
+  }
 }
