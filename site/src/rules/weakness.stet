@@ -6,11 +6,36 @@ import ./tally { Tally }
 
 pub data Weakness<T> { subject: T, tally: Tally }
 
-// One lapse may be bad luck, and so may a few among many successes.
-fn is_a_habit(tally: Tally) -> Bool { tally.lapses >= 2 and tally.lapses * 4 >= tally.chances() }
+// A lapse or two may be bad luck, and lapses that come as often elsewhere point nowhere. The shares
+// are compared over a common denominator, so nothing is rounded.
+fn stands_out(own: Tally, rest: Tally) -> Bool {
+  claim result == meets_the_rule(own, rest.lapses, rest.successes)
 
-fn worst<T: Copy + Owned>(candidates: [Weakness<T>]) -> Weakness<T>? {
-  candidates.filter(it => is_a_habit(it.tally)).max_by(it => it.tally.concern())
+  rest_chances = max(rest.chances(), 1)
+  own.lapses >= 3
+    and 3 * own.lapses * rest_chances >= (3 * rest.lapses + rest_chances) * own.chances()
+}
+
+fn all_but<T: Copy + Owned + Equal>(subject: T, candidates: [Weakness<T>]) -> Tally {
+  others = candidates.filter(it => it.subject != subject)
+  Tally {
+    lapses: others.sum(it => it.tally.lapses),
+    successes: others.sum(it => it.tally.successes),
+  }
+}
+
+fn worst<T: Copy + Owned + Equal>(candidates: [Weakness<T>]) -> Weakness<T>? {
+  claim is_the_worst_of(result, candidates)
+
+  prove every it in candidates {
+    if all_but(it.subject, candidates) returns rest {
+      meets_the_rule(it.tally, rest.lapses, rest.successes) == is_a_blind_spot(it, candidates)
+    }
+  }
+
+  candidates
+    .filter(it => stands_out(it.tally, all_but(it.subject, candidates)))
+    .max_by(it => it.tally.concern())
 }
 
 // A blind spot is named just when there is one. It has its own figures, and none is a greater
@@ -20,33 +45,32 @@ spec fn is_the_worst<T: Copy + Owned + Equal>(
   subjects: [T],
   tally_of: fn(T) -> Tally,
 ) -> Bool {
+  is_the_worst_of(found, subjects.map(subject => Weakness { subject, tally: tally_of(subject) }))
+}
+
+spec fn is_the_worst_of<T: Copy + Owned + Equal>(found: Weakness<T>?, all: [Weakness<T>]) -> Bool {
   match found {
-    none => every subject in subjects { not is_a_blind_spot(subject, subjects, tally_of) }
-    some(weak) => weak.tally == tally_of(weak.subject)
-      and is_a_blind_spot(weak.subject, subjects, tally_of)
-      and every subject in subjects {
-        if is_a_blind_spot(subject, subjects, tally_of) {
-          tally_of(subject).concern() <= weak.tally.concern()
-        }
-      }
+    none => every it in all { not is_a_blind_spot(it, all) }
+    some(weak) => all.has(weak) and is_a_blind_spot(weak, all) and every it in all {
+      if is_a_blind_spot(it, all) { it.tally.concern() <= weak.tally.concern() }
+    }
   }
+}
+
+spec fn is_a_blind_spot<T: Copy + Owned + Equal>(one: Weakness<T>, all: [Weakness<T>]) -> Bool {
+  others = all.filter(it => it.subject != one.subject)
+  meets_the_rule(one.tally, others.sum(it => it.tally.lapses), others.sum(it => it.tally.successes))
 }
 
 // README.md's rule: at least three lapses, and a share of lapses that exceeds that of all the
 // others, taken together, by a third or more. Their share is 0 if they've had no chances.
-spec fn is_a_blind_spot<T: Copy + Owned + Equal>(
-  subject: T,
-  subjects: [T],
-  tally_of: fn(T) -> Tally,
-) -> Bool {
-  (own, others) = (tally_of(subject), subjects.filter(it => it != subject))
-  lapses = others.sum(it => tally_of(it).lapses)
-  chances = lapses + others.sum(it => tally_of(it).successes)
+spec fn meets_the_rule(own: Tally, other_lapses: Int, other_successes: Int) -> Bool {
+  (own_chances, other_chances) = (own.lapses + own.successes, other_lapses + other_successes)
   own.lapses >= 3
-    and if chances == 0 {
-      exceeds_by_a_third(own.lapses, own.lapses + own.successes, 0, 1)
+    and if other_chances == 0 {
+      exceeds_by_a_third(own.lapses, own_chances, 0, 1)
     } else {
-      exceeds_by_a_third(own.lapses, own.lapses + own.successes, lapses, chances)
+      exceeds_by_a_third(own.lapses, own_chances, other_lapses, other_chances)
     }
 }
 
@@ -81,4 +105,14 @@ pub fn weakest_scale(evidence: Evidence) -> Weakness<Scale>? {
 pub proof fn no_place_is_blamed_for_what_all_share(evidence: Evidence) {
   require every place: Place { evidence.noticing_at(place) == evidence.noticing_at(:a1) }
   claim weakest_place(evidence) is none
+
+  if weakest_place(evidence) is some(weak) {
+    all = Place.all.map(subject => Weakness { subject, tally: evidence.noticing_at(subject) })
+    others = all.filter(it => it.subject != weak.subject)
+    prove others.size == 11
+    sum_same(others, it => it.tally.lapses, _ => weak.tally.lapses)
+    sum_same(others, it => it.tally.successes, _ => weak.tally.successes)
+    prove others.sum(it => it.tally.lapses) == 11 * weak.tally.lapses
+    prove others.sum(it => it.tally.successes) == 11 * weak.tally.successes
+  }
 }

@@ -1,25 +1,34 @@
-import ./samples { entry, head_loss_read_as }
+import ./samples { entry, head_loss_read_as, missed_of }
 
 fn place_after(missed: Size, caught: Size) -> Place? {
-  entries = List.filled(missed, entry([:c4], [])) + List.filled(caught, entry([:c4], [:c4]))
-  weakest_place(Evidence.of(entries))?.subject
+  weakest_place(Evidence.of(missed_of(:c4, missed, missed + caught)))?.subject
 }
 
-test "a weakness takes two lapses, in at least a quarter of the chances" {
-  expect place_after(0, 0) is none and place_after(1, 0) is none and place_after(2, 7) is none
-  expect place_after(2, 0) == :c4 and place_after(2, 6) == :c4
+test "with nothing else tested, a weakness takes three lapses, in a third of the chances" {
+  expect place_after(0, 0) is none and place_after(2, 0) is none and place_after(3, 7) is none
+  expect place_after(3, 0) == :c4 and place_after(3, 6) == :c4
 }
 
 test "the higher rate is the weaker, and not the higher count" {
-  entries =
-    List.filled(2, entry([:a1, :c4], [])) + [entry([:a1], [])] + List.filled(3, entry([:a1], [:a1]))
+  entries = missed_of(:a1, 4, 6) + missed_of(:c4, 3, 3) + missed_of(:b2, 0, 20)
   expect weakest_place(Evidence.of(entries))?.subject == :c4
 }
 
+// To the nearest percent, both are 33 points or more apart.
+test "the shares aren't rounded" {
+  expect weakest_place(Evidence.of(missed_of(:c4, 4, 6) + missed_of(:a1, 33, 99)))?.subject == :c4
+  expect weakest_place(Evidence.of(missed_of(:c4, 4, 6) + missed_of(:a1, 34, 101))) is none
+}
+
+test "guesses elsewhere don't make a place look worse than the rest" {
+  entries = missed_of(:c4, 3, 4) + missed_of(:a1, 3, 4) + List.filled(20, entry([:b2], Place.all))
+  expect weakest_place(Evidence.of(entries)) is none
+}
+
 test "misreadings blame the scale, and misses blame the dial" {
-  misread = Evidence.of(List.filled(2, head_loss_read_as(4300)))
+  misread = Evidence.of(List.filled(3, head_loss_read_as(4300)))
   expect weakest_scale(misread)?.subject == :twos and weakest_instrument(misread) is none
 
-  missed = Evidence.of(List.filled(2, entry([:b1], [])))
+  missed = Evidence.of(List.filled(3, entry([:b1], [])))
   expect weakest_scale(missed) is none and weakest_instrument(missed)?.subject == :head_loss
 }

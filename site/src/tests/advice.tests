@@ -6,7 +6,7 @@ import ../rules/logbook { Entry }
 import ../rules/marking { Answer, Check, Finding, Marks, Outcome }
 import ../rules/place { Place }
 import ../rules/samples { entry, head_loss_read_as, missed_of }
-import ./history { report_on }
+import ./history { History, report_on, save }
 
 with test_tabs
 
@@ -82,30 +82,43 @@ fn allowed(chances: [(Text, Bool)]) -> List<Text> {
   })
 }
 
+// The sentences that are allowed about places, zones, dials and scales.
+fn allowed_of_each_kind(trials: [Trial]) -> (List<Text>, List<Text>, List<Text>, List<Text>) {
+  there = "You missed trouble there"
+  places = trials.map(it => ("Look at the {it.place.label}. {there}", it.is_missed))
+  zones = trials.map(
+    it => ("Look at the {it.place.zone.label.lower_ascii()} of the panel. {there}", it.is_missed)
+  )
+  dials = trials.map(it => ("Watch the {it.dial.label} dial. You missed it", it.is_missed))
+  caught = trials.filter(it => not it.is_missed)
+  scales = caught.map(it => ("{it.dial.scale.label} trip you up. You misread them", it.is_misread))
+  (allowed(places), allowed(zones), allowed(dials), allowed(scales))
+}
+
 test "on any record, the advice has one true blind spot for each kind that has any" {
   set_time_limit(120s)
-  var rng = random.new(each(0..40))
-  trials = List.filled_by(24, _ => random_trial(edit rng))
-  there = "You missed trouble there"
-  places = allowed(trials.map(it => ("Look at the {it.place.label}. {there}", it.is_missed)))
-  zones = allowed(
-    trials.map(
-      it => ("Look at the {it.place.zone.label.lower_ascii()} of the panel. {there}", it.is_missed)
-    )
-  )
-  dials = allowed(trials.map(it => ("Watch the {it.dial.label} dial. You missed it", it.is_missed)))
-  scales = allowed(
-    trials
-      .filter(it => not it.is_missed)
-      .map(it => ("{it.dial.scale.label} trip you up. You misread them", it.is_misread))
-  )
+  tab = report_on([])
+  var rng = random.new(1), tries = Map<(Bool, Bool, Bool, Bool), Int>()
+  while tries.values().sum() < 16 * 8 {
+    trials = List.filled_by(24, _ => random_trial(edit rng))
+    (places, zones, dials, scales) = allowed_of_each_kind(trials)
 
-  kinds =
-    [if places.is_empty() { zones } else { places }, dials, scales].filter(it => not it.is_empty())
-  advice = advice_on(trials.map(it => it.entry()))
-  if kinds.is_empty() {
-    expect advice == [no_blind_spot]
-  } else {
-    expect advice.size == kinds.size and every i in 0..kinds.size { kinds[i].has(advice[i]) }
+    // There are sixteen mixes of the kinds that have a blind spot. Some are rare, and each gets
+    // eight tries.
+    mix = (places.is_empty(), zones.is_empty(), dials.is_empty(), scales.is_empty())
+    if tries.get(mix) == 8 { continue }
+    tries.get_or_insert(mix, 0) += 1
+
+    // A place is more exact than a zone, so it's named in place of one.
+    kinds = [if places.is_empty() { zones } else { places }, dials, scales].filter(
+      it => not it.is_empty()
+    )
+    save(tab, History { entries: trials.map(it => it.entry()) })
+    advice = tab.texts(css(".advice li"))
+    if kinds.is_empty() {
+      expect advice == [no_blind_spot]
+    } else {
+      expect advice.size == kinds.size and every i in 0..kinds.size { kinds[i].has(advice[i]) }
+    }
   }
 }

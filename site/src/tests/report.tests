@@ -1,7 +1,7 @@
 import test_tabs { BrowserTab, css, open_tab, wait }
-import ../rules/samples { entry }
+import ../rules/samples { entry, head_loss_read_as }
 import ./eyes { only_text, places }
-import ./history { History, open_with, seven_panels }
+import ./history { History, open_with, report_on, save, seven_panels }
 import ./operator { heading, level, open_panel, open_troubled_panel, report, trouble_in }
 
 with test_tabs
@@ -24,18 +24,21 @@ test "the totals and the advice keep misses, misreadings and false alarms apart"
   tab = open_report()
   expect tab.is_visible("From your last 7 panels")
   expect tab.texts(css(".totals dd")) == ["5 of 8", "3", "2 of 5", "3"]
+
+  // Neither two misses nor two misreadings are a blind spot, so this adds a third of each.
+  more = [entry([:c4], []), head_loss_read_as(4400)]
+  save(tab, History { entries: seven_panels().entries + more })
   expect tab.texts(css(".advice li")) == [
-    "Look at the bottom right corner. You missed trouble there 2 times in 3.",
-    "Watch the Sludge bed dial. You missed it 2 times in 3.",
-    "Ticks worth two trip you up. You misread them 2 times in 3.",
+    "Look at the bottom right corner. You missed trouble there 3 times in 4.",
+    "Watch the Sludge bed dial. You missed it 3 times in 4.",
+    "Ticks worth two trip you up. You misread them 3 times in 4.",
   ]
 }
 
 test "misses in different corners add up to advice about the corners" {
-  tab = open_with(History { entries: [entry([:a1], []), entry([:c4, :a2], [:a2])] })
-  tab.click("Blind spots")
+  tab = report_on([entry([:a1], []), entry([:a4], []), entry([:c4, :a2], [:a2])])
   expect tab.texts(css(".advice li"))
-    == ["Look at the corners of the panel. You missed trouble there 2 times in 2."]
+    == ["Look at the corners of the panel. You missed trouble there 3 times in 3."]
 }
 
 test "the map has each place's misses, and each zone's" {

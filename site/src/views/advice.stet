@@ -35,7 +35,7 @@ pub view Advice() {
     if @place is none and @zone is none and @instrument is none and @scale is none {
       <li class="clear">
         <b>"No blind spot stands out yet."</b>
-        " It takes repeated slips in one place, dial or scale to make one."
+        " It takes three or more slips in one place, zone, dial or scale, at a rate well above that of the rest."
       </li>
     }
   </ul>
