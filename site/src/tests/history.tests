@@ -24,6 +24,13 @@ pub fn open_with(logbook: History) -> BrowserTab {
   tab
 }
 
+pub fn open_with_text(text: Str) -> BrowserTab {
+  tab = open_tab("/")
+  tab.store(:local, "gauge-round-glances", text)
+  tab.reload()
+  tab
+}
+
 pub fn report_on(entries: List<Entry>) -> BrowserTab {
   tab = open_with(History { entries })
   tab.click("Blind spots")

@@ -1,5 +1,6 @@
 // What an operator needs has to be legible in any window, and not only in a few well-known ones.
 import test_tabs { BoundingBox, BrowserTab, css, open_tab, wait }
+import ./history { open_with_text }
 import ./operator { open_panel }
 
 with test_tabs
@@ -66,6 +67,22 @@ fn shows(tab: BrowserTab, parts: Str, width: Int, height: Int) -> Bool {
     and tab.bounding_boxes(css(parts)).all(
       box => is_inside(box, window) and is_inside(box, desk) and box.y + box.height < dock.y + 1.0
     )
+}
+
+test "in every window, word of a lost record is in sight, and covers none of the panel" {
+  set_time_limit(240s)
+  tab = open_with_text("not a record")
+  is_glancing = each(false, true)
+  if is_glancing { _ = open_panel(tab) }
+  wrong = windows().filter(((width, height)) => {
+    tab.resize(width, height)
+    window = BoundingBox { x: 0.0, y: 0.0, width: F64(width), height: F64(height) }
+    board = tab.bounding_box(css(".board"))
+    tab.bounding_box(css(".lost-record")).overlaps(board)
+      or not (is_inside(board, window) and shows(tab, ".lost-record", width, height))
+  })
+
+  expect wrong == []
 }
 
 // Each height gets one panel of a round. This uses the keys, since a click scrolls to its target.
