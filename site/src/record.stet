@@ -5,7 +5,8 @@ import ./rules/ladder { Conditions, Standing }
 import ./rules/logbook { Evidence, Logbook }
 import ./rules/session { Marked }
 
-data Saved { logbook: Logbook = Logbook(), prefers_bare_dials: Bool = false }
+// Any save replaces text that couldn't be read, so `was_lost` remembers it until a panel is saved.
+data Saved { logbook: Logbook = Logbook(), prefers_bare_dials: Bool = false, was_lost: Bool = false }
 Saved is Json
 
 live store = storage.slot("gauge-round-glances", Saved {})
@@ -13,6 +14,7 @@ live store = storage.slot("gauge-round-glances", Saved {})
 pub live standing = @store.value.logbook.standing
 pub live entries = @store.value.logbook.entries
 pub live evidence = Evidence.of(@entries)
+pub live was_lost = @store.is_unreadable or @store.value.was_lost
 
 pub live conditions = Conditions {
   level: @standing.level,
@@ -30,15 +32,19 @@ pub fn add(take marked: Marked) {
 
     was = saved.logbook.standing
     saved.logbook.record(entry)
+    saved.was_lost = false
     (was, saved.logbook.standing)
   })
 }
 
 pub fn choose_bare_dials(is_bare: Bool) {
+  @store.read_again()
+  is_unreadable = @store.is_unreadable
   @store.change(saved => {
     claim Logbook.new never called
 
     saved.prefers_bare_dials = is_bare
+    if is_unreadable { saved.was_lost = true }
   })
 }
 

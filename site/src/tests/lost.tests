@@ -13,7 +13,7 @@ fn screens_that_tell(tab: BrowserTab) -> List<Text> {
   screens: List<Text> = ["Blind spots", "Drill"]
   screens.filter(screen => {
     tab.click(screen)
-    tab.is_visible(message)
+    tab.texts(css(".lost-record")) == [message]
   })
 }
 
@@ -24,7 +24,7 @@ test "both screens say that the record couldn't be read, until a panel is finish
   expect screens_that_tell(tab) == ["Blind spots", "Drill"]
 
   _ = open_panel(tab)
-  expect tab.is_visible(message)
+  expect tab.texts(css(".lost-record")) == [message]
   report(tab, [])
   expect screens_that_tell(tab) == []
   tab.reload()
@@ -62,13 +62,13 @@ test "whatever happens, the message shows just from a loss until the next panel 
       :switch_dials => tab.click("Bare dials")
       :abandon_a_panel => {
         proceed(tab)
-        wait(30s)
+        wait(2s)
         tab.reload()
       }
       :finish_a_panel => {
         proceed(tab)
-        wait(30s)
-        proceed(tab)
+        wait(2s)
+        report(tab, [])
         tab.reload()
         is_lost = false
       }

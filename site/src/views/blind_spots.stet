@@ -5,12 +5,14 @@ import ../record
 import ./advice { Advice }
 import ./dial_table { DialTable }
 import ./level_chart { LevelChart }
+import ./lost_record { LostRecord }
 import ./places { PlaceMap }
 import ./scales { ScaleList }
 import ./totals { Totals }
 
 pub view BlindSpots(on.practice) {
   <div class="report">
+    <LostRecord/>
     if record.entries.is_empty() {
       <section class="nothing-yet">
         <h2>"Nothing to show yet"</h2>

@@ -5,12 +5,14 @@ import ../rules/place { Place }
 import ../screens
 import ../words { guide_hint, level_journey, seconds, state_of }
 import ./advice { Advice }
+import ./lost_record { LostRecord }
 import ./question { Question }
 import ./review { Review }
 import ./status { Status }
 
 pub view Desk(on.open_report) {
   <section class="desk" aria-label="Instructions">
+    <LostRecord/>
     <Status/>
     match drill.phase {
       :warm_up(tried) => <Welcome tried={tried}/>

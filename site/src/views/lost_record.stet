@@ -1,0 +1,10 @@
+// Owns up to a saved record that couldn't be read.
+import ../record
+
+pub view LostRecord() {
+  if record.was_lost {
+    <p class="lost-record alert warning" role="status">
+      "Your saved record couldn't be read, so the drill has started again at level 1."
+    </p>
+  }
+}
