@@ -24,3 +24,36 @@ test "erasing removes the copy of a record that couldn't be read, after a yes" {
   tab.click("Erase")
   expect keys_holding(tab, "not a record") == []
 }
+
+// The second is readable, but has a field that this page doesn't know, as a later one's might.
+const old_records: List<Text> = ["Ines, damaged", `{"operator":"Ines"}`]
+
+type Arrival = before_the_panel | while_asking | unheard_while_asking
+
+test "however an old record came to be there, erasing leaves nothing of it" {
+  set_time_limit(120s)
+  (text, arrival, is_full) = (each(old_records), each(Arrival.all), each(false, true))
+  tab = open_with_text(if arrival == :before_the_panel { text } else { "\{}" })
+  tab.store(:local, "gauge-round-glances-club", "another page's")
+  if arrival == :before_the_panel { tab.set_storage_full(is_full) }
+  play_and_ask_to_erase(tab)
+  if arrival != :before_the_panel {
+    tab.store(:local, "gauge-round-glances", text, is_heard: arrival == :while_asking)
+    tab.set_storage_full(is_full)
+  }
+
+  expect keys_holding(tab, "Ines") != []
+  tab.click("Erase")
+  expect keys_holding(tab, "Ines") == [] and keys_holding(tab, "findings") == []
+  expect keys_holding(tab, "another page's") == ["gauge-round-glances-club"]
+  expect tab.is_visible("Nothing to show yet") and tab.count(css(".lost-record")) == 0
+}
+
+test "erasing keeps the choice of bare dials" {
+  tab = open_with_text("not a record")
+  tab.click("Bare dials")
+  play_and_ask_to_erase(tab)
+  tab.click("Erase")
+  tab.reload()
+  expect tab.is_checked("Bare dials") and tab.count(css(".lost-record")) == 0
+}
