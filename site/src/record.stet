@@ -9,7 +9,9 @@ import ./rules/session { Marked }
 data Saved { logbook: Logbook = Logbook(), prefers_bare_dials: Bool = false, was_lost: Bool = false }
 Saved is Json
 
-live store = storage.slot("gauge-round-glances", Saved {})
+const slot_key = "gauge-round-glances"
+
+live store = storage.slot(slot_key, Saved {})
 
 pub live standing = @store.value.logbook.standing
 pub live entries = @store.value.logbook.entries
@@ -48,4 +50,14 @@ pub fn choose_bare_dials(is_bare: Bool) {
   })
 }
 
-pub fn erase() { @store.change(saved => saved.logbook = Logbook()) }
+// A save keeps a copy of any text that the slot couldn't wholly read, under a key such as
+// "gauge-round-glances.unread", and fails if there's no room. So everything is removed first.
+pub fn erase() {
+  @store.read_again()
+  fresh = Saved { prefers_bare_dials: @store.value.prefers_bare_dials }
+  for key in Storage.keys(:local) {
+    if key == slot_key or key.starts_with("{slot_key}.") { _ = Storage.set(:local, key, none) }
+  }
+
+  @store.set(fresh)
+}
