@@ -1,5 +1,6 @@
 #!/usr/bin/env python3
-"""Checks in Chromium's own pixels that needles, ticks, bands and limit marks can be seen.
+"""Checks in Chromium's own pixels that needles, ticks, bands, limit marks, numerals and printed
+limits can be seen.
 
 site/src/tests/colors.tests takes the pictures, and says where to look.
 """
@@ -8,6 +9,7 @@ import struct
 import subprocess
 import sys
 import zlib
+from collections import Counter
 
 # These are loose enough for a change of shade, and no color is in two of them.
 COLORS = {
@@ -20,6 +22,10 @@ COLORS = {
 
 # Chromium paints a dial up to a pixel from its box, and a tick is under three pixels wide.
 NEARBY = [(dx, dy) for dx in (-1, 0, 1) for dy in (-1, 0, 1)]
+
+# Print stands out if this much of its box has the contrast that WCAG asks of text. Numerals and
+# limits cover a sixth or more, and a needle that passes behind a numeral about a twelfth.
+LEAST_INK, LEAST_CONTRAST = 0.1, 4.5
 
 
 def paeth(left, up, corner):
@@ -64,17 +70,42 @@ def read_png(path):
     return lambda x, y: tuple(rows[y][(x + 1) * step :][:3])
 
 
+def luminance(color):
+    shares = [channel / 255 for channel in color]
+    r, g, b = [s / 12.92 if s <= 0.04045 else ((s + 0.055) / 1.055) ** 2.4 for s in shares]
+    return 0.2126 * r + 0.7152 * g + 0.0722 * b
+
+
+def contrast(one, other):
+    darker, lighter = sorted([luminance(one), luminance(other)])
+    return (lighter + 0.05) / (darker + 0.05)
+
+
+def ink_in(pixel, left, top, right, bottom):
+    """Returns the share of a box that stands out from its commonest color."""
+    counts = Counter(pixel(x, y) for x in range(left, right) for y in range(top, bottom))
+    [(background, _)] = counts.most_common(1)
+    ink = sum(n for color, n in counts.items() if contrast(color, background) >= LEAST_CONTRAST)
+    return ink / sum(counts.values())
+
+
 def faults_in(name, level, is_dark, colors):
     call = f'photograph("{name}", {level}, {str(is_dark).lower()})'
     command = ["stet", "eval", "-v", "site/src/tests/colors.tests", call]
     said = subprocess.run(command, stdout=subprocess.PIPE, text=True, check=True).stdout
     samples = re.findall(r"([abc][1-4]) ([a-z_]+) (\d+) (\d+)[;\"]", said)
     assert len({sample[:2] for sample in samples}) == 12 * colors, f"samples are missing: {said}"
+    boxes = re.findall(r"([abc][1-4]) (numeral|limits) (\d+ \d+ \d+ \d+)[;\"]", said)
+    assert len({box[:2] for box in boxes}) == 12 * 2, f"boxes are missing: {said}"
     pixel = read_png(f"tmp/screenshots/{name}.png")
     return [
         f"{name}.png: expected {place}'s {color} at {x}, {y}, and found {pixel(int(x), int(y))}"
         for place, color, x, y in samples
         if not any(COLORS[color](*pixel(int(x) + dx, int(y) + dy)) for dx, dy in NEARBY)
+    ] + [
+        f"{name}.png: {place}'s {what} can't be made out, in the box {edges}"
+        for place, what, edges in boxes
+        if ink_in(pixel, *map(int, edges.split())) < LEAST_INK
     ]
 
 

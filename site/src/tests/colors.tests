@@ -1,5 +1,5 @@
 // A page test can't read a picture. So this takes one of a glance for test/colors.py, and says what
-// color an operator needs to find at some points in it.
+// color an operator needs to find at some points in it, and where there's print to be read.
 import test_tabs { BrowserTab, css, wait }
 import ../rules/ladder { Level, Standing }
 import ./eyes { Sight, attribute, outline, ruler_of }
@@ -11,7 +11,8 @@ const pixel_ratio = 2.0
 
 type Color = needle | band | limit_mark | tick | face
 
-// Returns samples such as "a1 needle 120 340", with semicolons between them.
+// Returns samples such as "a1 needle 120 340" for a point, and "a1 limits 90 500 250 540" for the
+// corners of some print, with semicolons between them.
 pub fn photograph(name: Str, level: Level, is_dark: Bool) -> Text {
   tab = open_with(History { standing: Standing { level } })
   tab.resize(1280, 800, pixel_ratio: pixel_ratio)
@@ -30,9 +31,19 @@ pub fn photograph(name: Str, level: Level, is_dark: Bool) -> Text {
       y = (box.y + box.height / 2.0 + (point.y - 100.0) * unit) * pixel_ratio
       samples.push("{sight.place} {color.name} {x.floor()} {y.floor()}")
     }
+
+    samples += print_at(tab, sight.place, "numeral", ".numeral")
+    samples += print_at(tab, sight.place, "limits", ".limits b")
   }
 
   samples.join(";")
+}
+
+fn print_at(tab: BrowserTab, place: Str, name: Str, selector: Str) -> List<Text> {
+  tab.bounding_boxes(css("#{place} {selector}")).map(box => {
+    edges = [box.x, box.y, box.x + box.width, box.y + box.height]
+    "{place} {name} {edges.map(edge => "{(edge * pixel_ratio).floor()}").join(" ")}"
+  })
 }
 
 // Between the ticks, the scale is green just inside the printed limits. The needle covers one tick.
