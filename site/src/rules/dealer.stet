@@ -81,7 +81,7 @@ fn set_needles(edit rng: Rng, dials: [Int], trouble: TroubleCount) -> List<Gauge
   var mixed: List<Int> = copy dials
   rng.shuffle(edit mixed[trouble..])
   prove is_permutation(mixed, dials)
-  prove is_order(mixed, 12) by { permutation_distinct(mixed, dials, n => n) }
+  prove is_order(mixed, 12)
 
   var gauges = List<Gauge>()
   for turn in 0..12 {
