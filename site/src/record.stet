@@ -6,7 +6,12 @@ import ./rules/logbook { Evidence, Logbook }
 import ./rules/session { Marked }
 
 // Any save replaces text that couldn't be read, so `was_lost` remembers it until a panel is saved.
-data Saved { logbook: Logbook = Logbook(), prefers_bare_dials: Bool = false, was_lost: Bool = false }
+data Saved {
+  logbook: Logbook = Logbook(),
+  prefers_bare_dials: Bool = false,
+  was_lost: Bool = false,
+}
+
 Saved is Json
 
 const slot_key = "gauge-round-glances"

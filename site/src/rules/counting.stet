@@ -30,6 +30,7 @@ spec fn grew_by(was: Tally, now: Tally, lapses: Int, successes: Int) -> Bool {
 pub proof fn no_panels_leave_nothing_to_count(entries: [Entry]) {
   require entries.is_empty()
   claim Evidence.of(entries).findings.is_empty() and Evidence.of(entries).checks.is_empty()
+  claim Evidence.of(entries).trusted.is_empty()
 }
 
 // Neither a false alarm nor a misreading is ever counted as a miss, or as a catch.
