@@ -51,7 +51,7 @@ pub fn verdict_on(gauge: Gauge, answer: Amount?, verdict: Verdict) -> Text {
 fn miscount(gauge: Gauge, answer: Amount, worth: Amount) -> Text {
   (instrument, below) = (gauge.instrument, numeral_below(gauge))
   if answer == counted_from(gauge, below, worth) { return "each tick were worth {show(worth)}" }
-  above = instrument.amount_at(below + instrument.scale.span)
+  above = instrument.amount_at(below + instrument.scale().span)
   "you counted back from {show(above)} with each tick worth {show(worth)}"
 }
 

@@ -1,4 +1,4 @@
-import ./rules/instrument { Instrument }
+import ./rules/instrument { built_in }
 import ./rules/reading { judge }
 import ./rules/samples { gauge_at }
 
@@ -44,7 +44,10 @@ fn amount_after(lesson: Str, words: Str) -> Int? {
 fn adds_up(lesson: Str, gauge: Gauge, answer: Int) -> Bool {
   (instrument, error) = (gauge.instrument, (answer - gauge.reading()).abs())
   if lesson.contains("one tick off") { return error == instrument.step }
-  if lesson.contains("one numeral off") { return error == instrument.step * instrument.scale.span }
+  if lesson.contains("one numeral off") {
+    return error == instrument.step * instrument.scale().span
+  }
+
   slip = lesson.cut_text("as if").1 else return true
   worth = amount_after(slip, "worth ") else return false
   numeral = amount_after(slip, "from ") else amount_after(lesson, "past ") else return false
@@ -53,7 +56,7 @@ fn adds_up(lesson: Str, gauge: Gauge, answer: Int) -> Bool {
 }
 
 test "for every needle and every answer, the slip that the lesson names leads to that answer" {
-  instrument = each(Instrument.all)
+  instrument = each(built_in)
   for tick in 0..=instrument.last {
     gauge = Gauge.at(instrument, tick) else continue
 

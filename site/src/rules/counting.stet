@@ -8,7 +8,7 @@ pub type Played { entries: List<Entry>, panel: Panel, report: Report }
 
 spec fn Played.earlier(self) -> [Entry] { @entries[..@entries.size - 1] }
 
-spec fn Played.dial_at(self, place: Place) -> Instrument { @panel.at(place).instrument }
+spec fn Played.dial_at(self, place: Place) -> DialId { @panel.at(place).instrument.id }
 
 spec fn Played.at(self, place: Place) -> Outcome {
   if @panel.at(place).is_out() {
@@ -92,7 +92,7 @@ pub proof fn a_zone_has_its_own_misses(played: Played, zone: Zone) {
   )
 }
 
-pub proof fn a_dial_has_its_own_misses(played: Played, dial: Instrument) {
+pub proof fn a_dial_has_its_own_misses(played: Played, dial: DialId) {
   spec (was, now) = (Evidence.of(played.earlier()), Evidence.of(played.entries))
   spec missed = Place.all.count(it => played.dial_at(it) == dial and played.at(it) == :missed)
   spec noticed = Place.all.count(it => played.dial_at(it) == dial and played.is_noticed_at(it))
@@ -118,7 +118,7 @@ pub proof fn a_dial_has_its_own_misses(played: Played, dial: Instrument) {
 }
 
 // Nobody can make a place, a zone or a dial look better by flagging the whole panel.
-pub proof fn flagging_everything_mends_nothing(played: Played, place: Place, dial: Instrument) {
+pub proof fn flagging_everything_mends_nothing(played: Played, place: Place, dial: DialId) {
   require every it: Place { played.report.flags.has(it) }
 
   spec (was, now) = (Evidence.of(played.earlier()), Evidence.of(played.entries))
@@ -149,8 +149,8 @@ pub proof fn a_reading_counts_once(played: Played, answer: Answer) {
   spec right = Int(answer.amount == some(gauge.reading()))
   claim grew_by(was.all_reading(), now.all_reading(), wrong, right)
   claim now.unread_count() == was.unread_count() + Int(answer.amount is none)
-  claim every dial: Instrument {
-    if dial == gauge.instrument {
+  claim every dial: DialId {
+    if dial == gauge.instrument.id {
       grew_by(was.reading_of(dial), now.reading_of(dial), wrong, right)
     } else {
       now.reading_of(dial) == was.reading_of(dial)
@@ -158,7 +158,7 @@ pub proof fn a_reading_counts_once(played: Played, answer: Answer) {
   }
 
   claim every scale: Scale {
-    if scale == gauge.instrument.scale {
+    if scale == gauge.instrument.scale() {
       grew_by(was.reading_on(scale), now.reading_on(scale), wrong, right)
     } else {
       now.reading_on(scale) == was.reading_on(scale)

@@ -2,14 +2,14 @@
 import random { Rng }
 import ./gauge { Gauge }
 import ./hat { draw_order, has_a_turn, is_order }
-import ./instrument { Instrument }
+import ./instrument { Instrument, built_in }
 import ./logbook { Evidence }
 import ./panel { Panel, TroubleCount }
 import ./place { Place }
 
 pub fn deal(edit rng: Rng, trouble: TroubleCount, evidence: Evidence) -> Panel {
   claim result.trouble_count() == trouble
-  claim every instrument: Instrument { result.gauges.any(gauge => gauge.instrument == instrument) }
+  claim every instrument in built_in { result.gauges.any(gauge => gauge.instrument == instrument) }
 
   // The trouble is at the first places to be drawn, from a hat with each place's concern in
   // tickets.
@@ -25,17 +25,15 @@ pub fn deal(edit rng: Rng, trouble: TroubleCount, evidence: Evidence) -> Panel {
   claim any draw_order(_, tickets) returned order {
     tickets.size == 12
       and order.size == 12
-      and (every dial: Instrument {
-        tickets[Int(dial)]
-          == evidence.noticing_of(dial).concern() + evidence.reading_on(dial.scale).concern()
+      and (every i, dial in built_in {
+        tickets[i]
+          == evidence.noticing_of(dial.id).concern() + evidence.reading_on(dial.scale()).concern()
       })
-      and every gauge in result.gauges {
-        gauge.is_out() == order[..trouble].has(Int(gauge.instrument))
-      }
+      and every gauge in result.gauges { is_out_if_drawn(gauge, order[..trouble]) }
   }
 
   place_tickets = Place.all.map(place => evidence.noticing_at(place).concern())
-  dial_tickets = Instrument.all.map(it => concern_for(it, evidence))
+  dial_tickets = built_in.map(it => concern_for(it, evidence))
   places = draw_order(edit rng, place_tickets)
   dials = draw_order(edit rng, dial_tickets)
   panel = arrange(set_needles(edit rng, dials, trouble), places)
@@ -43,9 +41,9 @@ pub fn deal(edit rng: Rng, trouble: TroubleCount, evidence: Evidence) -> Panel {
     place_tickets[Int(place)] == evidence.noticing_at(place).concern()
   }
 
-  prove every dial: Instrument {
-    dial_tickets[Int(dial)]
-      == evidence.noticing_of(dial).concern() + evidence.reading_on(dial.scale).concern()
+  prove every i, dial in built_in {
+    dial_tickets[i]
+      == evidence.noticing_of(dial.id).concern() + evidence.reading_on(dial.scale()).concern()
   }
 
   prove every place: Place {
@@ -58,11 +56,14 @@ pub fn deal(edit rng: Rng, trouble: TroubleCount, evidence: Evidence) -> Panel {
     panel.at(place).is_out() == places[..trouble].has(Int(place))
   }
 
-  prove every gauge in panel.gauges {
-    gauge.is_out() == dials[..trouble].has(Int(gauge.instrument))
-  }
+  prove every gauge in panel.gauges { is_out_if_drawn(gauge, dials[..trouble]) }
 
   panel
+}
+
+// It's one of the built-in dials, and is out just if that one's position was drawn.
+spec fn is_out_if_drawn(gauge: Gauge, drawn: [Int]) -> Bool {
+  any i, dial in built_in { gauge.instrument == dial and gauge.is_out() == drawn.has(i) }
 }
 
 // Returns a gauge for each dial, with trouble on the first few, which stay first.
@@ -70,11 +71,9 @@ fn set_needles(edit rng: Rng, dials: [Int], trouble: TroubleCount) -> List<Gauge
   proved require is_order(dials, 12)
   claim result.size == 12 and result.count(gauge => gauge.is_out()) == trouble
   claim every turn in 0..12 { result[turn].is_out() == (turn < trouble) }
-  claim every gauge in result {
-    gauge.is_out() == dials[..trouble].has(Int(gauge.instrument))
-  }
+  claim every gauge in result { is_out_if_drawn(gauge, dials[..trouble]) }
 
-  claim every dial: Instrument { result.any(gauge => gauge.instrument == dial) }
+  claim every dial in built_in { result.any(gauge => gauge.instrument == dial) }
 
   // The rest are mixed again, or a weak dial would tend to sit in a weak place even when all is
   // well.
@@ -87,16 +86,16 @@ fn set_needles(edit rng: Rng, dials: [Int], trouble: TroubleCount) -> List<Gauge
   for turn in 0..12 {
     invariant gauges.size == turn and gauges.count(gauge => gauge.is_out()) == min(turn, trouble)
     invariant every i in 0..turn {
-      Int(gauges[i].instrument) == mixed[i] and gauges[i].is_out() == (i < trouble)
+      gauges[i].instrument == built_in[mixed[i]] and gauges[i].is_out() == (i < trouble)
     }
 
-    gauges.push(set_needle(edit rng, Instrument.all[mixed[turn]], turn < trouble))
+    gauges.push(set_needle(edit rng, built_in[mixed[turn]], turn < trouble))
   }
 
-  prove every dial: Instrument {
-    mixed.find(Int(dial)) is some(turn) and gauges[turn].instrument == dial
+  prove every i, dial in built_in {
+    mixed.find(i) is some(turn) and gauges[turn].instrument == dial
   } by {
-    has_a_turn(mixed, Int(dial))
+    has_a_turn(mixed, i)
   }
 
   gauges
@@ -123,7 +122,7 @@ fn arrange(gauges: [Gauge], places: [Int]) -> Panel {
 
 // An instrument needs practice if it goes unnoticed, or if scales like its own are misread.
 fn concern_for(instrument: Instrument, evidence: Evidence) -> Size {
-  evidence.noticing_of(instrument).concern() + evidence.reading_on(instrument.scale).concern()
+  evidence.noticing_of(instrument.id).concern() + evidence.reading_on(instrument.scale()).concern()
 }
 
 fn set_needle(edit rng: Rng, instrument: Instrument, is_out: Bool) -> Gauge {

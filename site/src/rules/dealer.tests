@@ -1,8 +1,9 @@
+import ./instrument { DialId }
 import ./logbook { Entry }
 import ./samples { entry, head_loss_read_as }
 
 test "every instrument can be dealt both in range and out" {
-  instrument = each(Instrument.all)
+  instrument = each(built_in)
   expect fair_gauges(instrument, true).size >= 7 and fair_gauges(instrument, false).size >= 5
 }
 
@@ -12,18 +13,18 @@ test "a panel has each instrument once, and just the trouble that was planned" (
 ) {
   var rng = random.new(seed)
   panel = deal(edit rng, trouble, Evidence.of([entry([:a1], [])]))
-  expect Set.of(panel.gauges.map(gauge => gauge.instrument)).size == 12
+  expect Set.of(panel.gauges.map(gauge => gauge.instrument.id)).size == 12
   expect panel.trouble_count() == trouble
 }
 
 // Deals 6,000 panels with one gauge out, so an even share for a place or an instrument is 500.
-fn trouble_dealt_after(entries: [Entry]) -> List<(Place, Instrument)> {
-  var rng = random.new(7), dealt = List<(Place, Instrument)>()
+fn trouble_dealt_after(entries: [Entry]) -> List<(Place, DialId)> {
+  var rng = random.new(7), dealt = List<(Place, DialId)>()
   evidence = Evidence.of(entries)
   for _ in 0..6000 {
     panel = deal(edit rng, 1, evidence)
     for place in Place.all.filter(it => panel.at(it).is_out()) {
-      dealt.push((place, panel.at(place).instrument))
+      dealt.push((place, panel.at(place).instrument.id))
     }
   }
 
@@ -33,7 +34,7 @@ fn trouble_dealt_after(entries: [Entry]) -> List<(Place, Instrument)> {
 test "a newcomer's trouble is spread evenly" {
   dealt = trouble_dealt_after([])
   expect Place.all.all(place => 420 < dealt.count(it => it.0 == place) < 580)
-  expect Instrument.all.all(instrument => 420 < dealt.count(it => it.1 == instrument) < 580)
+  expect built_in.all(instrument => 420 < dealt.count(it => it.1 == instrument.id) < 580)
 }
 
 test "trouble moves toward a neglected place and dial, but still turns up everywhere" {
@@ -60,7 +61,7 @@ test "a weak dial isn't drawn to a weak place when all is well" {
   var rng = random.new(7), together = 0
   evidence = Evidence.of(List.filled(20, entry([:c1], [])))
   for _ in 0..6000 {
-    if deal(edit rng, 0, evidence).at(:c1).instrument == :pressure { together += 1 }
+    if deal(edit rng, 0, evidence).at(:c1).instrument.id == :pressure { together += 1 }
   }
 
   expect 420 < together < 580
@@ -70,7 +71,7 @@ test "needles land on every fair tick, in range and on both sides of it" {
   var rng = random.new(7), ticks = Set<Int>()
   for _ in 0..1000 {
     for gauge in deal(edit rng, 3, Evidence.of([])).gauges {
-      if gauge.instrument == :head_loss { ticks.add(gauge.tick) }
+      if gauge.instrument.id == :head_loss { ticks.add(gauge.tick) }
     }
   }
 

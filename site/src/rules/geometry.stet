@@ -10,17 +10,27 @@ pub table travel(face: Face) -> Int {
   :upright => 15_600
 }
 
-// How far along its scale an amount lies, in the units of `travel`.
-pub fn offset(instrument: Instrument, amount: Amount) -> Int {
-  travel(instrument.face) * (amount - instrument.start) / (instrument.end() - instrument.start)
+// A share of a scale's length. It's a fraction, since 28 ticks don't divide a face's travel evenly,
+// and nor need a limit.
+pub data Offset { part: Int, whole: Int }
+
+// How far along its scale an amount lies.
+pub fn offset(instrument: Instrument, amount: Amount) -> Offset {
+  claim result.part == amount - instrument.start
+  claim result.whole == instrument.last * instrument.step > 0
+
+  Offset { part: amount - instrument.start, whole: instrument.end() - instrument.start }
 }
 
-pub fn needle_offset(gauge: Gauge) -> Int {
+// The same, in the units of `travel`.
+pub fn Offset.along(self, face: Face) -> F64 { F64(travel(face) * @part) / F64(@whole) }
+
+pub fn needle_offset(gauge: Gauge) -> Offset {
   // The needle is exactly as far along the scale as the marked value is, with nothing rounded off.
   spec instrument = gauge.instrument
-  claim result * (instrument.end() - instrument.start)
-    == travel(instrument.face) * (gauge.reading() - instrument.start)
-  claim 0 <= result <= travel(instrument.face)
+  claim result.part * (instrument.end() - instrument.start)
+    == result.whole * (gauge.reading() - instrument.start)
+  claim 0 <= result.part <= result.whole and result.whole > 0
 
   offset(gauge.instrument, gauge.reading())
 }
@@ -28,9 +38,8 @@ pub fn needle_offset(gauge: Gauge) -> Int {
 // Ticks, numerals and limits are as exact as the needle, so each tick is the same distance from the
 // next.
 pub proof fn ticks_are_evenly_spaced(instrument: Instrument, tick: Tick) {
-  claim offset(instrument, instrument.amount_at(tick)) * instrument.last
-    == travel(instrument.face) * tick
-}
+  require tick <= instrument.last
 
-expect offset(:ph, 400) == 0 and offset(:ph, 700) == 13_500 and offset(:ph, 1000) == 27_000
-expect offset(:tank_level, 2500) == 3900
+  spec at = offset(instrument, instrument.amount_at(tick))
+  claim at.part * instrument.last == at.whole * tick
+}

@@ -1,6 +1,6 @@
 // An operator's level and recent panels, and what can be counted from them.
 import json { Json }
-import ./instrument { Instrument, Scale }
+import ./instrument { DialId, Scale }
 import ./ladder { Conditions, Standing, grade }
 import ./marking { Answer, Check, Finding, Marks, Outcome, Report, mark }
 import ./panel { Panel }
@@ -110,7 +110,7 @@ pub fn Evidence.noticing_in(self, zone: Zone) -> Tally {
   noticing(@trusted.filter(finding => finding.place.zone == zone))
 }
 
-pub fn Evidence.noticing_of(self, instrument: Instrument) -> Tally {
+pub fn Evidence.noticing_of(self, instrument: DialId) -> Tally {
   claim result.lapses == @trusted.count(it => it.instrument == instrument and it.outcome == :missed)
   claim result.successes
     == @trusted.count(it => it.instrument == instrument and it.outcome == :caught)
@@ -118,7 +118,7 @@ pub fn Evidence.noticing_of(self, instrument: Instrument) -> Tally {
   noticing(@trusted.filter(finding => finding.instrument == instrument))
 }
 
-pub fn Evidence.reading_of(self, instrument: Instrument) -> Tally {
+pub fn Evidence.reading_of(self, instrument: DialId) -> Tally {
   claim result.lapses
     == @checks.count(it => it.instrument == instrument and it.verdict is :misread(_))
   claim result.successes
@@ -129,21 +129,21 @@ pub fn Evidence.reading_of(self, instrument: Instrument) -> Tally {
 
 pub fn Evidence.reading_on(self, scale: Scale) -> Tally {
   claim result.lapses
-    == @checks.count(it => it.instrument.scale == scale and it.verdict is :misread(_))
+    == @checks.count(it => it.instrument.scale() == scale and it.verdict is :misread(_))
   claim result.successes
-    == @checks.count(it => it.instrument.scale == scale and it.verdict == :right)
+    == @checks.count(it => it.instrument.scale() == scale and it.verdict == :right)
 
-  reading(@checks.filter(check => check.instrument.scale == scale))
+  reading(@checks.filter(check => check.instrument.scale() == scale))
 }
 
-pub fn Evidence.false_alarms_on(self, instrument: Instrument) -> Size {
+pub fn Evidence.false_alarms_on(self, instrument: DialId) -> Size {
   @findings.count(finding => finding.instrument == instrument and finding.outcome == :false_alarm)
 }
 
 // The misreadings that came from taking a tick for the wrong amount.
 pub fn Evidence.miscounts_on(self, scale: Scale) -> Size {
   @checks.count(
-    check => check.instrument.scale == scale and check.verdict is :misread(:tick_worth(_))
+    check => check.instrument.scale() == scale and check.verdict is :misread(:tick_worth(_))
   )
 }
 

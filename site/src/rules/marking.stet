@@ -1,6 +1,6 @@
 // Compares what an operator flagged with what the panel showed.
 import ./amount { Amount }
-import ./instrument { Instrument }
+import ./instrument { DialId }
 import ./panel { Panel }
 import ./place { Place }
 import ./reading { Verdict, judge }
@@ -14,8 +14,8 @@ table outcome_of(is_out: Bool, is_flagged: Bool) -> Outcome {
   false | false => :quiet
 }
 
-pub data Finding { place: Place, instrument: Instrument, outcome: Outcome }
-pub data Check { instrument: Instrument, verdict: Verdict }
+pub data Finding { place: Place, instrument: DialId, outcome: Outcome }
+pub data Check { instrument: DialId, verdict: Verdict }
 
 // There's a finding for each place, and a check of one reading if anything was flagged.
 pub data Marks { findings: List<Finding>, check: Check? }
@@ -37,7 +37,7 @@ pub fn mark(panel: Panel, report: Report) -> Marks {
     finding = result.findings[Int(place)]
     (is_out, is_flagged) = (panel.at(place).is_out(), report.flags.has(place))
     finding.place == place
-      and finding.instrument == panel.at(place).instrument
+      and finding.instrument == panel.at(place).instrument.id
       and (finding.outcome == :caught) == (is_out and is_flagged)
       and (finding.outcome == :missed) == (is_out and not is_flagged)
       and (finding.outcome == :false_alarm) == (is_flagged and not is_out)
@@ -50,7 +50,7 @@ pub fn mark(panel: Panel, report: Report) -> Marks {
   // The answer is judged against the gauge that was asked about, and is put down to that one.
   claim if result.check is some(check) and report.answer is some(answer) {
     gauge = panel.at(answer.place)
-    check.instrument == gauge.instrument
+    check.instrument == gauge.instrument.id
       and (check.verdict == :right) == (answer.amount == some(gauge.reading()))
       and (check.verdict == :unread) == (answer.amount is none)
   }
@@ -63,14 +63,18 @@ pub fn mark(panel: Panel, report: Report) -> Marks {
 
 fn find(panel: Panel, place: Place, is_flagged: Bool) -> Finding {
   gauge = panel.at(place)
-  Finding { place, instrument: gauge.instrument, outcome: outcome_of(gauge.is_out(), is_flagged) }
+  Finding {
+    place,
+    instrument: gauge.instrument.id,
+    outcome: outcome_of(gauge.is_out(), is_flagged),
+  }
 }
 
 fn check_answer(panel: Panel, report: Report) -> Check? {
   answer = try report.answer
   if not report.flags.has(answer.place) { return none }
   gauge = panel.at(answer.place)
-  Check { instrument: gauge.instrument, verdict: judge(gauge, answer.amount) }
+  Check { instrument: gauge.instrument.id, verdict: judge(gauge, answer.amount) }
 }
 
 // The gauges whose reading it's fair to ask for. If every flag is a false alarm, one of those is

@@ -25,7 +25,7 @@ fn find_slip(gauge: Gauge, given: Amount) -> Slip {
 
   distance = (given - gauge.reading()).abs()
   if distance == instrument.step { return :one_tick }
-  if distance == instrument.step * instrument.scale.span { return :wrong_numeral }
+  if distance == instrument.step * instrument.scale().span { return :wrong_numeral }
   :unexplained
 }
 
@@ -37,7 +37,7 @@ pub fn counted_from(gauge: Gauge, numeral: Tick, worth: Amount) -> Int {
 // What a hurried reader might take one of this instrument's ticks to be worth.
 fn tempting_worths(instrument: Instrument) -> List<Amount> {
   step = instrument.step
-  match instrument.scale {
+  match instrument.scale() {
     :ones => [step * 2]
     :twos => [step / 2]
     :fives => [step / 5, step * 2 / 5, step * 2]
@@ -45,9 +45,11 @@ fn tempting_worths(instrument: Instrument) -> List<Amount> {
   }
 }
 
-pub fn numeral_below(gauge: Gauge) -> Tick { gauge.tick - gauge.tick % gauge.instrument.scale.span }
+pub fn numeral_below(gauge: Gauge) -> Tick {
+  gauge.tick - gauge.tick % gauge.instrument.scale().span
+}
 
 fn nearest_numeral(gauge: Gauge) -> Tick {
-  (below, span) = (numeral_below(gauge), gauge.instrument.scale.span)
+  (below, span) = (numeral_below(gauge), gauge.instrument.scale().span)
   if (gauge.tick - below) * 2 > span { below + span } else { below }
 }

@@ -1,22 +1,27 @@
 // Gauges and panels for the tests of the rules.
 import ./amount { Amount }
 import ./gauge { Gauge }
-import ./instrument { Instrument }
+import ./instrument { DialId, Instrument, built_in }
 import ./ladder { Conditions }
 import ./logbook { Entry }
 import ./marking { Answer, Report, mark }
 import ./panel { Panel }
 import ./place { Place }
 
-pub fn gauge_at(instrument: Instrument, tick: Int) -> Gauge {
-  Gauge.at(instrument, tick) else panic("that needle isn't fair")
+pub fn dial(id: DialId) -> Instrument {
+  built_in.first_where(it => it.id == id) else panic("that isn't built in")
+}
+
+pub fn gauge_at(id: DialId, tick: Int) -> Gauge {
+  Gauge.at(dial(id), tick) else panic("that needle isn't fair")
 }
 
 // The instruments are in the order of their table. Those in trouble are two ticks too high.
 pub fn panel_with(trouble: [Place]) -> Panel {
   Panel(Place.all.map(place => {
-    instrument = Instrument.all[Int(place)]
-    gauge_at(instrument, instrument.high + (if trouble.has(place) { 2 } else { -2 }))
+    instrument = built_in[Int(place)]
+    high = (instrument.highest_allowed() - instrument.start) / instrument.step
+    gauge_at(instrument.id, high + (if trouble.has(place) { 2 } else { -2 }))
   }))
 }
 

@@ -1,5 +1,5 @@
 // Picks out the place, the dial and the scale that most need practice.
-import ./instrument { Instrument, Scale }
+import ./instrument { Instrument, Scale, built_in }
 import ./logbook { Evidence }
 import ./place { Place, Zone }
 import ./tally { Tally }
@@ -90,9 +90,9 @@ pub fn weakest_zone(evidence: Evidence) -> Weakness<Zone>? {
 }
 
 pub fn weakest_instrument(evidence: Evidence) -> Weakness<Instrument>? {
-  claim is_the_worst(result, Instrument.all, it => evidence.noticing_of(it))
+  claim is_the_worst(result, built_in, it => evidence.noticing_of(it.id))
 
-  worst(Instrument.all.map(subject => Weakness { subject, tally: evidence.noticing_of(subject) }))
+  worst(built_in.map(subject => Weakness { subject, tally: evidence.noticing_of(subject.id) }))
 }
 
 pub fn weakest_scale(evidence: Evidence) -> Weakness<Scale>? {

@@ -30,5 +30,5 @@ test "misreadings blame the scale, and misses blame the dial" {
   expect weakest_scale(misread)?.subject == :twos and weakest_instrument(misread) is none
 
   missed = Evidence.of(List.filled(3, entry([:b1], [])))
-  expect weakest_scale(missed) is none and weakest_instrument(missed)?.subject == :head_loss
+  expect weakest_scale(missed) is none and weakest_instrument(missed)?.subject.id == :head_loss
 }

@@ -1,7 +1,7 @@
 // What the advice names, and what it doesn't.
 import random { Rng }
 import test_tabs { css }
-import ../rules/instrument { Instrument }
+import ../rules/instrument { DialId }
 import ../rules/logbook { Entry }
 import ../rules/marking { Answer, Check, Finding, Marks, Outcome }
 import ../rules/place { Place }
@@ -46,12 +46,12 @@ test "a scale is named only if it's misread much more than the others" {
 }
 
 // A panel with one bad reading.
-data Trial { place: Place, dial: Instrument, is_missed: Bool, is_misread: Bool }
+data Trial { place: Place, dial: DialId, is_missed: Bool, is_misread: Bool }
 
 // With so few places and dials, each has enough chances to stand out now and then.
 fn random_trial(edit rng: Rng) -> Trial {
   place = [Place.a1, :c4, :a2, :b1, :b2][rng.below(5)]
-  dial = [Instrument.chlorine, :ph, :oxygen, :flow][rng.below(4)]
+  dial = [DialId.chlorine, :ph, :oxygen, :flow][rng.below(4)]
   Trial { place, dial, is_missed: rng.chance(0.4), is_misread: rng.chance(0.5) }
 }
 
@@ -89,9 +89,11 @@ fn allowed_of_each_kind(trials: [Trial]) -> (List<Text>, List<Text>, List<Text>,
   zones = trials.map(
     it => ("Look at the {it.place.zone.label.lower_ascii()} of the panel. {there}", it.is_missed)
   )
-  dials = trials.map(it => ("Watch the {it.dial.label} dial. You missed it", it.is_missed))
+  dials =
+    trials.map(it => ("Watch the {samples.dial(it.dial).label} dial. You missed it", it.is_missed))
   caught = trials.filter(it => not it.is_missed)
-  scales = caught.map(it => ("{it.dial.scale.label} trip you up. You misread them", it.is_misread))
+  scales =
+    caught.map(it => ("{it.dial.scale().label} trip you up. You misread them", it.is_misread))
   (allowed(places), allowed(zones), allowed(dials), allowed(scales))
 }
 

@@ -1,5 +1,5 @@
 import test_tabs { BrowserTab, css, open_tab, role, wait }
-import ../rules/instrument { Instrument }
+import ../rules/instrument { built_in }
 import ../rules/ladder { Standing }
 import ./eyes { Sight, band_of, only_text, ruler_of, value_under }
 import ./history { History, open_with }
@@ -32,7 +32,7 @@ fn expect_same_scale(tab: BrowserTab, close_up: Str, sight: Sight) {
 test "the question and the lesson show the scale and the unit of the gauge that's asked about" {
   set_time_limit(120s)
   tab = open_tab("/")
-  for index, instrument in Instrument.all {
+  for index, instrument in built_in {
     if index == 8 { proceed(tab) }  // This passes the summary.
     sight =
       open_panel(tab).first_where(it => it.name == instrument.label) else panic("it's missing")

@@ -64,10 +64,10 @@ view Numerals(instrument: Instrument) {
   }
 }
 
-// The band is one dash of the track, measured in the same units as the offsets.
+// The band is one dash of the track, measured in the units of `travel`.
 view Band(instrument: Instrument) {
-  from = offset(instrument, instrument.lowest_allowed())
-  to = offset(instrument, instrument.highest_allowed())
+  from = offset(instrument, instrument.lowest_allowed()).along(instrument.face)
+  to = offset(instrument, instrument.highest_allowed()).along(instrument.face)
   length = travel(instrument.face)
 
   <path
@@ -79,7 +79,7 @@ view Band(instrument: Instrument) {
 }
 
 view LimitMarks(instrument: Instrument) {
-  for limit in [instrument.lowest_allowed(), instrument.highest_allowed()] {
+  for limit in [instrument.low, instrument.high].filter_map(it => it) {
     <path
       class="limit-mark"
       d={artwork(instrument.face).limit_mark}

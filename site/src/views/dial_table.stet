@@ -2,7 +2,7 @@
 import fields
 import extra/data_table { column }
 import ../rules/amount { show }
-import ../rules/instrument { Instrument }
+import ../rules/instrument { Instrument, built_in }
 import ../rules/logbook { Evidence }
 
 data Line {
@@ -18,7 +18,7 @@ data Line {
 Line is fields.Fields
 
 fn line_for(instrument: Instrument, evidence: Evidence) -> Line {
-  (noticing, reading) = (evidence.noticing_of(instrument), evidence.reading_of(instrument))
+  (noticing, reading) = (evidence.noticing_of(instrument.id), evidence.reading_of(instrument.id))
   Line {
     dial: instrument.label,
     tick: "{show(instrument.step)} {instrument.unit}",
@@ -26,12 +26,12 @@ fn line_for(instrument: Instrument, evidence: Evidence) -> Line {
     missed: noticing.lapses,
     asked: reading.chances(),
     misread: reading.lapses,
-    false_alarms: evidence.false_alarms_on(instrument),
+    false_alarms: evidence.false_alarms_on(instrument.id),
   }
 }
 
 pub view DialTable(evidence: Evidence) {
-  live lines = Instrument.all.map(instrument => line_for(instrument, evidence))
+  live lines = built_in.map(instrument => line_for(instrument, evidence))
   live columns = [
     column("dial", "Dial"),
     column("tick", "One tick", sortable: false),

@@ -1,5 +1,5 @@
 // The artwork of the three kinds of dial, in a square of 200 units.
-import ../rules/geometry { travel }
+import ../rules/geometry { Offset, travel }
 import ../rules/instrument { Face }
 
 // Each path is drawn at the top of a round dial, or at the foot of an upright one, and `carry`
@@ -34,14 +34,14 @@ pub fn pivot_y(face: Face) -> F64 {
 }
 
 // The SVG transform that takes a path to an offset along the scale.
-pub fn carry(face: Face, offset: Int) -> Text {
-  if face == :upright { return "translate(0 {-F64(offset) / 100.0})" }
+pub fn carry(face: Face, offset: Offset) -> Text {
+  if face == :upright { return "translate(0 {-offset.along(face) / 100.0})" }
   "rotate({degrees(face, offset)} 100 {pivot_y(face)})"
 }
 
 // Numerals stay level, so they're given a center in place of a transform.
-pub fn numeral_center(face: Face, offset: Int) -> (F64, F64) {
-  if face == :upright { return (67.0, 178.0 - F64(offset) / 100.0) }
+pub fn numeral_center(face: Face, offset: Offset) -> (F64, F64) {
+  if face == :upright { return (67.0, 178.0 - offset.along(face) / 100.0) }
   point_on_arc(face, offset, if face == :fan { 78.0 } else { 55.0 })
 }
 
@@ -49,14 +49,17 @@ pub fn numeral_center(face: Face, offset: Int) -> (F64, F64) {
 pub fn track(face: Face) -> Text {
   if face == :upright { return "M99 178 v{-F64(travel(face)) / 100.0}" }
   (radius, long_way) = if face == :fan { (102.0, 0) } else { (82.0, 1) }
-  (from, to) = (point_on_arc(face, 0, radius), point_on_arc(face, travel(face), radius))
+  from = point_on_arc(face, Offset { part: 0, whole: 1 }, radius)
+  to = point_on_arc(face, Offset { part: 1, whole: 1 }, radius)
   "M{from.0} {from.1} A{radius} {radius} 0 {long_way} 1 {to.0} {to.1}"
 }
 
-fn point_on_arc(face: Face, offset: Int, radius: F64) -> (F64, F64) {
+fn point_on_arc(face: Face, offset: Offset, radius: F64) -> (F64, F64) {
   radians = degrees(face, offset).to_radians()
   (100.0 + radius * radians.sin(), pivot_y(face) - radius * radians.cos())
 }
 
 // The angle clockwise from straight up, which is the middle of the scale.
-fn degrees(face: Face, offset: Int) -> F64 { F64(offset - travel(face) / 2) / 100.0 }
+fn degrees(face: Face, offset: Offset) -> F64 {
+  (offset.along(face) - F64(travel(face)) / 2.0) / 100.0
+}

@@ -17,9 +17,10 @@ pub view Review(marks: Marks, answer: Answer?) {
     for outcome in [Outcome.missed, :caught, :false_alarm] {
       for finding in marks.findings key finding.place {
         if finding.outcome != outcome { continue }
+        gauge = drill.panel.at(finding.place)
         <li data-outcome={outcome.name}>
-          <b>"{outcome_label(outcome)}: {finding.instrument.label}"</b>
-          " read {state_of(drill.panel.at(finding.place))}."
+          <b>"{outcome_label(outcome)}: {gauge.instrument.label}"</b>
+          " read {state_of(gauge)}."
         </li>
       }
     }
