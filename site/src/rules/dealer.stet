@@ -1,6 +1,6 @@
 // Makes up panels, and leans their trouble toward what the operator has been overlooking.
 import random { Rng }
-import ./gauge { Gauge }
+import ./gauge { Gauge, fair_gauges }
 import ./hat { draw_order, has_a_turn, is_order }
 import ./instrument { Instrument, built_in }
 import ./logbook { Evidence }
@@ -129,15 +129,4 @@ fn set_needle(edit rng: Rng, instrument: Instrument, is_out: Bool) -> Gauge {
   claim result.instrument == instrument and result.is_out() == is_out
 
   rng.choice(fair_gauges(instrument, is_out)) else panic("every scale has room for both")
-}
-
-fn fair_gauges(instrument: Instrument, is_out: Bool) -> List<Gauge> {
-  claim every gauge in result { gauge.instrument == instrument and gauge.is_out() == is_out }
-
-  var gauges = List<Gauge>()
-  for tick in 0..=instrument.last {
-    if Gauge.at(instrument, tick) is some(gauge) and gauge.is_out() == is_out { gauges.push(gauge) }
-  }
-
-  gauges
 }

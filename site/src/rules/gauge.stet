@@ -46,6 +46,26 @@ pub spec fn is_past_a_limit(instrument: Instrument, value: Int) -> Bool {
   (instrument.low is some(low) and value < low) or (instrument.high is some(high) and value > high)
 }
 
+// Everywhere that this instrument's needle may be when it's out of range, or when it's in range.
+pub fn fair_gauges(instrument: Instrument, is_out: Bool) -> List<Gauge> {
+  claim every gauge in result { gauge.instrument == instrument and gauge.is_out() == is_out }
+  claim result.is_empty() != has_fair_tick(instrument, is_out)
+
+  var gauges = List<Gauge>()
+  for tick in 0..=instrument.last {
+    if Gauge.at(instrument, tick) is some(gauge) and gauge.is_out() == is_out { gauges.push(gauge) }
+  }
+
+  gauges
+}
+
+pub spec fn has_fair_tick(instrument: Instrument, is_out: Bool) -> Bool {
+  any tick in 0..=instrument.last {
+    is_fair(instrument, tick)
+      and is_past_a_limit(instrument, instrument.start + tick * instrument.step) == is_out
+  }
+}
+
 // Someone who misjudges a needle by a whole tick still finds it on the right side of each limit.
 pub proof fn a_tick_of_doubt_changes_nothing(gauge: Gauge, seen: Int) {
   require (seen - gauge.reading()).abs() <= gauge.instrument.step

@@ -16,13 +16,13 @@ pub table Scale | label: Str              | examples: Str | span: Int {
   quarters      | "Ticks worth a quarter" | "25 or 0.25"  | 4
 }
 
-// The group that ticks of this worth belong to. A greater worth can't fit ten ticks on a scale.
-pub table scale_for(step: Int) -> Scale? {
-  1 or 10 or 100 or 1000 or 10_000 => :ones
-  2 or 20 or 200 or 2000 or 20_000 => :twos
-  5 or 50 or 500 or 5000 or 50_000 => :fives
-  25 or 250 or 2500 or 25_000      => :quarters
-  else                             => none
+// The group that ticks of this worth belong to, if they belong to any.
+pub table scale_for(step: Amount) -> Scale? {
+  1 or 10 or 100 or 1000 or 10_000 or 100_000 => :ones
+  2 or 20 or 200 or 2000 or 20_000 or 200_000 => :twos
+  5 or 50 or 500 or 5000 or 50_000 or 500_000 => :fives
+  25 or 250 or 2500 or 25_000 or 250_000      => :quarters
+  else                                        => none
 }
 
 // What a logbook knows a dial by. One of the plant's is known by its place, so it can be renamed.
