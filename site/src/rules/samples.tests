@@ -7,6 +7,25 @@ import ./logbook { Entry }
 import ./marking { Answer, Report, mark }
 import ./panel { Panel }
 import ./place { Place }
+import ./setup { Setup }
+
+// The setup that the ticket's cases start from.
+pub const plant_lines = """
+  Raw flow,m³/h,round,0,2000,100,600,1500
+  Raw turbidity,NTU,round,0,50,2,,30
+  Inlet pH,pH,round,0,14,0.5,6,9
+  Feed temp,°C,upright,0,40,2,10,30
+  Filter 1 DP,kPa,round,0,100,5,,70
+  Filter 2 DP,kPa,round,0,100,5,,70
+  Filtrate NTU,NTU,fan,0,1,0.05,,0.3
+  RO pressure,bar,round,0,25,1,8,17
+  Permeate EC,µS/cm,fan,0,200,10,,120
+  UV dose,mJ/cm²,round,0,200,10,80,
+  Chlorine,mg/L,fan,0,5,0.25,1,3
+  Outlet pH,pH,round,4,10,0.2,6.5,8.5
+  """
+
+pub fn setup_of(lines: Str) -> Setup { Setup.from_text(lines) else panic("that setup is refused") }
 
 pub fn dial(id: DialId) -> Instrument {
   built_in.first_where(it => it.id == id) else panic("that isn't built in")
