@@ -46,6 +46,12 @@ body { background: light-dark(#eef2f2, #0d1417) }
   height: clamp(17rem, 100dvh - var(--header) - 1rem, 56rem);
 }
 
+/* On a phone, the title takes two lines so that all three tabs fit beside it. */
+@media (width < 30rem) {
+  .frame h1 { font-size: 0.85rem; line-height: 1.05; white-space: normal }
+  .frame [role="tablist"] { gap: 0.8rem }
+}
+
 /* A wide window with a mouse is likely to have a keyboard too. */
 @media (hover: none), (width < 48rem) {
   .keyboard-only { display: none }

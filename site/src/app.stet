@@ -3,6 +3,7 @@ import widgets/dialog
 import widgets/tabs { Panel, Tabs }
 import ./drill
 import ./keys
+import ./plant
 import ./record
 import ./rules/logbook { Logbook }
 import ./rules/session { Marked, Session }
@@ -10,6 +11,7 @@ import ./screens { Screen, show }
 import ./views/blind_spots { BlindSpots }
 import ./views/board { Board }
 import ./views/desk { Desk }
+import ./views/my_plant { MyPlant }
 import ./views/summary { Summary }
 
 claim before record.erase() { dialog.confirm returned true }
@@ -22,7 +24,7 @@ claim before Logbook.record(_, entry) { Marked.hand_over returned entry }
 claim never uses Marked.hand_over except [record.add]
 claim never uses Logbook.record except [record.add]
 claim never uses Session.make except [drill.advance]
-claim never uses Storage.set except [record.add, record.choose_bare_dials, record.erase]
+claim never uses Storage.set except [record.add, record.choose_bare_dials, record.erase, plant.save]
 
 view Page() {
   <div class="frame" on.keydown={if screens.shows_drill { keys.press(event) }}>
@@ -43,6 +45,7 @@ view Page() {
         // The drill is only hidden, so that it keeps whatever has been typed in it.
         <div hidden={not screens.shows_drill}><Station/></div>
         if screens.current == :blind_spots { <BlindSpots on.practice={show(:drill)}/> }
+        if screens.current == :my_plant { <MyPlant/> }
       </Panel>
     </main>
     <dialog.ConfirmDialog/>

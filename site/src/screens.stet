@@ -1,9 +1,10 @@
-// Which of the page's two screens is showing.
+// Which of the page's screens is showing.
 import ./drill
 
 pub table Screen | label: Str {
   drill          | "Drill"
   blind_spots    | "Blind spots"
+  my_plant       | "My plant"
 }
 
 pub var current = Screen.drill

@@ -101,6 +101,8 @@
   text-transform: uppercase;
 }
 
+.gap { align-self: center; color: var(--missed); font-size: clamp(10px, 2cqw, 16px); text-align: center }
+
 .window { position: relative; width: 100% }
 .window :global(svg) { position: absolute; inset: 0 }
 

@@ -3,8 +3,11 @@ import widgets/shortcuts { KeyCaps }
 import ../drill
 import ../keys { key_for }
 import ../record
+import ../rules/draft { Draft }
+import ../rules/gauge { Gauge, fair_gauges }
 import ../rules/instrument { Instrument }
 import ../rules/place { Place }
+import ../rules/setup { check }
 import ./dial { Dial }
 
 // What a gauge is ringed and labeled with.
@@ -71,6 +74,28 @@ view Mount(place: Place) {
     }
     if @tag is some(tag) { <span class="tag">{tag.label}</span> }
   </button>
+}
+
+// The panel that the form would make, with every needle in range.
+pub view Preview(drafts: [Draft]) {
+  <div class="board" role="group" aria-label="Preview">
+    for place in Place.all {
+      <div class="mount" id="preview-{place.name}">
+        if calm_gauge(drafts, place) is some(gauge) {
+          <span class="window"><Dial gauge={gauge} guide={:band} has_needle={true}/></span>
+          <Plate instrument={gauge.instrument}/>
+        } else {
+          <span class="gap">"Needs mending"</span>
+        }
+      </div>
+    }
+  </div>
+}
+
+fn calm_gauge(drafts: [Draft], place: Place) -> Gauge? {
+  instrument = check(drafts, place) catch _ { return none }
+  calm = fair_gauges(instrument, false)
+  calm[calm.size / 2]
 }
 
 view Plate(instrument: Instrument) {

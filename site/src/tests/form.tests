@@ -1,0 +1,145 @@
+// The My plant screen.
+import test_tabs { BrowserTab, css, open_tab }
+import ../rules/samples { plant_lines }
+import ./eyes { only_text }
+import ./fitter { copied_lines, field, open_form, open_plant, paste, save_change, saved_lines }
+
+with test_tabs
+
+fn refusals(tab: BrowserTab) -> List<Text> { tab.texts(css("#refusal li")) }
+
+test "the form starts with the built-in twelve, and they can be saved as they are" {
+  tab = open_tab("/")
+  open_form(tab)
+  labels = ["Name", "Unit", "Face", "Start", "End", "Tick's worth", "Low limit", "High limit"]
+  expect labels.map(label => tab.value(field("a4", label))).join("|")
+    == "Outlet pH|pH|round|4|10|0.2|6.2|8.4"
+  expect tab.count(css(".preview .dial")) == 12
+    and only_text(tab, "#preview-c4 .name") == "Sludge bed"
+  tab.click("Save")
+  expect only_text(tab, ".save-status") == "Saved." and refusals(tab) == []
+}
+
+test "copying gives back just the twelve lines, also if they were pasted with tabs" {
+  tab = open_plant(lines: plant_lines.replace(",", each(",", "\t")))
+  expect copied_lines(tab) == plant_lines
+  tab.reload()
+  expect copied_lines(tab) == plant_lines
+}
+
+test "each field changes its own part of its own gauge, and the preview follows" {
+  tab = open_plant()
+  open_form(tab)
+  tab.type(field("b2", "Name"), "Brine")
+  tab.type(field("b2", "Unit"), "g/L")
+  tab.type(field("b2", "Face"), "upright")
+  tab.type(field("b2", "Start"), "10")
+  expect only_text(tab, "#preview-b2") == "Needs mending"
+  tab.type(field("b2", "End"), "40")
+  tab.type(field("b2", "Tick's worth"), "2.5")
+  tab.type(field("b2", "Low limit"), "18")
+  tab.type(field("b2", "High limit"), "31")
+  expect tab.texts(css("#preview-b2 :is(.name, .limits b)")) == ["Brine", "18 – 31"]
+  expect tab.texts(css("#preview-b2 .upright .numeral")) == ["10", "20", "30", "40"]
+  expect copied_lines(tab)
+    == plant_lines.replace("Filter 2 DP,kPa,round,0,100,5,,70", "Brine,g/L,upright,10,40,2.5,18,31")
+  expect saved_lines() == plant_lines
+}
+
+test "a refusal names each bad place, keeps what was typed, and saves none of it" {
+  tab = open_plant()
+  open_form(tab)
+  changes = [
+    ("a1", "Name", "Intake flow"),
+    ("b3", "High limit", "0.95"),
+    ("c4", "Low limit", "6.7"),
+    ("c4", "High limit", "7.5"),
+  ]
+  for (place, label, text) in changes { tab.type(field(place, label), text) }
+  tab.click("Save")
+  expect refusals(tab) == [
+    "middle row, second from right: No tick out of range is at least two ticks' worth from each limit.",
+    "bottom right corner: No tick in range is at least two ticks' worth from each limit.",
+  ]
+
+  tab.click("Drill")
+  open_form(tab)
+  expect changes.all(((place, label, text)) => tab.value(field(place, label)) == text)
+  expect saved_lines() == plant_lines
+
+  tab.type(field("b3", "High limit"), "0.9")
+  tab.type(field("c4", "Low limit"), "6.8")
+  save_change(tab, "c4", "High limit", "7.6")
+  expect refusals(tab) == []
+    and saved_lines()
+      == plant_lines
+        .replace("Raw flow", "Intake flow")
+        .replace(",,0.3", ",,0.9")
+        .replace("6.5,8.5", "6.8,7.6")
+}
+
+test "each of the ticket's bad gauges is refused" {
+  (place, label, text, reason) = each(
+    ("b1", "Tick's worth", "3", "middle row, far left: A tick's worth must be 1, 2, 2.5 or 5"),
+    ("b1", "Tick's worth", "2", "middle row, far left: The end must be 10 to 30 ticks"),
+    ("b1", "End", "90", "middle row, far left: The end must be a numeral"),
+    ("b1", "High limit", "", "middle row, far left: It needs a low limit, a high limit or both."),
+    ("b1", "High limit", "60.25", "middle row, far left: The high limit 60.25 has more than four"),
+    ("a4", "Start", "-10", "top right corner: The start can't be negative."),
+    ("a3", "Name", "outlet PH", "top row, second from right: It has the same name"),
+  )
+  tab = open_plant()
+  save_change(tab, place, label, text)
+  expect refusals(tab)[0].starts_with(reason) and saved_lines() == plant_lines
+}
+
+test "pasting eleven lines says that twelve are needed, and leaves the form as it was" {
+  tab = open_plant()
+  open_form(tab)
+  tab.type(field("a1", "Name"), "Intake flow")
+  paste(tab, plant_lines.lines()[1..].join("\n"))
+  expect only_text(tab, ".news") == "Twelve lines are needed, one for each gauge, and this has 11."
+  expect copied_lines(tab) == plant_lines.replace("Raw flow", "Intake flow")
+
+  paste(tab, plant_lines)
+  expect copied_lines(tab) == plant_lines
+}
+
+test "a pasted face that isn't known stays in the form, and is refused" {
+  tab = open_plant()
+  open_form(tab)
+  tab.type(css("#lines"), plant_lines.replace("upright", "square"))
+  tab.click("Save")
+  expect tab.value(field("a4", "Face")) == "square"
+  expect refusals(tab) == ["top right corner: The face must be round, fan or upright."]
+}
+
+test "a form follows another tab's save, unless something has been typed in it" {
+  (tab, other) = (open_plant(), open_tab("/"))
+  open_form(tab)
+  save_change(other, "a1", "Name", "Intake flow")
+  expect tab.value(field("a1", "Name")) == "Intake flow"
+  tab.type(field("a1", "Name"), "Mine")
+  save_change(other, "a1", "Name", "Theirs")
+  expect tab.value(field("a1", "Name")) == "Mine"
+  expect only_text(tab, ".save-status") == "These changes aren't saved."
+}
+
+test "a setup that the browser had no room for isn't said to be saved" {
+  tab = open_plant()
+  tab.set_storage_full(true)
+  save_change(tab, "a1", "Name", "Intake flow")
+  expect only_text(tab, ".save-status").starts_with("This browser couldn't save the setup")
+}
+
+test "on a phone, the screen fits, and each refusal comes into view" {
+  set_time_limit(120s)
+  tab = open_plant()
+  tab.resize(320, 480)
+  for end in ["1900", "1800"] {
+    save_change(tab, "a1", "End", end)
+    box = tab.bounding_box(css("#refusal"))
+    expect box.y > -1.0 and box.y + box.height < 481.0
+    expect not tab.overflows_horizontally(css("html"))
+  }
+}

@@ -1,0 +1,25 @@
+fieldset {
+  display: grid;
+  grid-template-columns: repeat(6, minmax(0, 1fr));
+  align-content: start;
+  gap: 0.5rem;
+  min-width: 0;
+  margin: 0;
+  padding: 0.7rem;
+  border: 1px solid var(--border);
+  border-radius: 12px;
+  background: var(--card);
+}
+
+fieldset.is-bad { border-color: var(--destructive) }
+
+/* A legend that floats is laid out like any other item in the grid. */
+legend { float: left; grid-column: 1 / -1; margin: 0; padding: 0; font-weight: 700 }
+legend::first-letter { text-transform: uppercase }
+
+label { grid-column: span 2; gap: 0.15rem; margin: 0; font-size: 0.85rem }
+label[data-field="Name"] { grid-column: span 4 }
+
+/* The margin keeps a field that's tabbed to from hiding under the Save button. */
+input, select { width: 100%; min-width: 0; scroll-margin-bottom: 5rem }
+.reason { grid-column: 1 / -1 }

@@ -1,0 +1,57 @@
+// Where the operator sets up the plant's own twelve gauges.
+import ../form
+import ../plant
+import ../rules/place { Place }
+import ./board { Preview }
+import ./gauge_fields { GaugeFields }
+import ./transfer { Transfer }
+
+pub view MyPlant() {
+  var has_saved = false
+
+  fn save() {
+    @has_saved = false
+    setup = form.submit() else return
+    plant.save(setup)
+    form.follow_saved()
+    @has_saved = true
+  }
+
+  <div class="my-plant">
+    <section class="about">
+      <h2>"Drill on your own panel"</h2>
+      <p>
+        "Give each place the gauge that it has at your plant. A tick is worth 1, 2, 2.5 or 5 times a power of ten, and a scale ends at a numeral, 10 to 30 ticks along. Leave a limit empty if the gauge has only one."
+      </p>
+      <Transfer/>
+    </section>
+    <div class="preview"><Preview drafts={form.drafts}/></div>
+    <form on.submit={save()}>
+      for place in Place.all { <GaugeFields place={place}/> }
+      <footer>
+        <button class="primary">"Save"</button>
+        <p class="save-status" role="status">
+          if form.has_changes {
+            "These changes aren't saved."
+          } else if plant.is_unsaved {
+            "This browser couldn't save the setup, so it lasts only until the page is closed."
+          } else if @has_saved {
+            "Saved."
+          }
+        </p>
+      </footer>
+      if not form.problems.is_empty() { <Refusal/> }
+    </form>
+  </div>
+}
+
+view Refusal() {
+  <div id="refusal" class="alert danger" role="alert">
+    <b>"This setup can't be used until these gauges are mended."</b>
+    <ul>
+      for problem in form.problems key problem.place {
+        <li><b>"{problem.place.label}:"</b>" {problem.reason}"</li>
+      }
+    </ul>
+  </div>
+}
