@@ -17,7 +17,7 @@ import ./views/summary { Summary }
 claim before record.erase() { dialog.confirm returned true }
 
 // A round is only ever thrown away along with the record.
-claim before Session.make(_, move, _, _, _) { move != :start_over or record.erase called }
+claim before Session.make(_, move, _, _, _, _) { move != :start_over or record.erase called }
 
 // The saved level changes only by the marks that a move has just returned, or by erasing it.
 claim before Logbook.record(_, entry) { Marked.hand_over returned entry }

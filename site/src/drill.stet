@@ -17,18 +17,18 @@ fn fresh_rng() -> Rng { random.new(Random.below(Int.max_value())) }
 
 fn new_session() -> Session {
   var rng = fresh_rng()
-  Session(edit rng)
+  Session(edit rng, :practice)
 }
 
 // A new panel is dealt from the saved record, and is shown for the saved level's glance.
 fn advance(move: Move) -> Marked? {
   claim Session.make.calls.size == 1
-  claim before Session.make(_, given, _, evidence, next) {
+  claim before Session.make(_, given, _, _, evidence, next) {
     given == move and evidence == old record.evidence and next == old record.conditions
   }
 
   var rng = fresh_rng()
-  @session.make(move, edit rng, record.evidence, record.conditions)
+  @session.make(move, edit rng, :practice, record.evidence, record.conditions)
 }
 
 fn make(move: Move) {

@@ -6,8 +6,53 @@ import ./instrument { Instrument, built_in }
 import ./logbook { Evidence }
 import ./panel { Panel, TroubleCount }
 import ./place { Place }
+import ./setup { Setup }
+import ./source { Source }
 
-pub fn deal(edit rng: Rng, trouble: TroubleCount, evidence: Evidence) -> Panel {
+pub fn deal(edit rng: Rng, source: Source, trouble: TroubleCount, evidence: Evidence) -> Panel {
+  claim result.trouble_count() == trouble and source.is_behind(result)
+  claim if source == :practice {
+    any deal_practice(_, _, given) returned dealt { given == evidence and dealt == result }
+  } else {
+    any deal_plant(_, _, _, given) returned dealt { given == evidence and dealt == result }
+  }
+
+  match source {
+    :practice => deal_practice(edit rng, trouble, evidence)
+    :plant(plant) => deal_plant(edit rng, plant.setup, trouble, evidence)
+  }
+}
+
+// The plant's gauges stay put, so one draw settles both the place and the dial.
+fn deal_plant(edit rng: Rng, setup: Setup, trouble: TroubleCount, evidence: Evidence) -> Panel {
+  claim result.trouble_count() == trouble
+  claim every place: Place { result.at(place).instrument == setup.at(place) }
+
+  // A place has tickets for its own misses, and for the misreadings of every scale like its own.
+  claim any draw_order(_, tickets) returned order {
+    tickets.size == 12 and order.size == 12 and every place: Place {
+      tickets[Int(place)]
+          == evidence.noticing_at(place).concern()
+            + evidence.reading_on(setup.at(place).scale()).concern()
+        and result.at(place).is_out() == order[..trouble].has(Int(place))
+    }
+  }
+
+  tickets = Place.all.map(place => concern_at(place, setup, evidence))
+  places = draw_order(edit rng, tickets)
+  var gauges = List<Gauge>()
+  for turn in 0..12 {
+    gauges.push(set_needle(edit rng, setup.instruments[places[turn]], turn < trouble))
+  }
+
+  arrange(gauges, places)
+}
+
+fn concern_at(place: Place, setup: Setup, evidence: Evidence) -> Size {
+  evidence.noticing_at(place).concern() + evidence.reading_on(setup.at(place).scale()).concern()
+}
+
+fn deal_practice(edit rng: Rng, trouble: TroubleCount, evidence: Evidence) -> Panel {
   claim result.trouble_count() == trouble
   claim every instrument in built_in { result.gauges.any(gauge => gauge.instrument == instrument) }
 

@@ -1,6 +1,7 @@
 import ./instrument { DialId }
 import ./logbook { Entry }
-import ./samples { entry, head_loss_read_as }
+import ./marking { Answer }
+import ./samples { entry, head_loss_read_as, plant_entry, sample_plant }
 
 test "every instrument can be dealt both in range and out" {
   instrument = each(built_in)
@@ -12,7 +13,7 @@ test "a panel has each instrument once, and just the trouble that was planned" (
   trouble: TroubleCount,
 ) {
   var rng = random.new(seed)
-  panel = deal(edit rng, trouble, Evidence.of([entry([:a1], [])]))
+  panel = deal(edit rng, :practice, trouble, Evidence.of([entry([:a1], [])]))
   expect Set.of(panel.gauges.map(gauge => gauge.instrument.id)).size == 12
   expect panel.trouble_count() == trouble
 }
@@ -22,7 +23,7 @@ fn trouble_dealt_after(entries: [Entry]) -> List<(Place, DialId)> {
   var rng = random.new(7), dealt = List<(Place, DialId)>()
   evidence = Evidence.of(entries)
   for _ in 0..6000 {
-    panel = deal(edit rng, 1, evidence)
+    panel = deal(edit rng, :practice, 1, evidence)
     for place in Place.all.filter(it => panel.at(it).is_out()) {
       dealt.push((place, panel.at(place).instrument.id))
     }
@@ -49,7 +50,8 @@ test "guesses don't change the deal" (seed: Int, guessed: Place) {
   missed = List.filled(3, entry([:c4], []))
   guesses = List.filled(10, entry([guessed], Place.all))
   var rng = random.new(seed), twin = random.new(seed)
-  expect deal(edit rng, 2, Evidence.of(missed + guesses)) == deal(edit twin, 2, Evidence.of(missed))
+  expect deal(edit rng, :practice, 2, Evidence.of(missed + guesses))
+    == deal(edit twin, :practice, 2, Evidence.of(missed))
 }
 
 test "misreading one scale brings more trouble on the others like it" {
@@ -61,7 +63,7 @@ test "a weak dial isn't drawn to a weak place when all is well" {
   var rng = random.new(7), together = 0
   evidence = Evidence.of(List.filled(20, entry([:c1], [])))
   for _ in 0..6000 {
-    if deal(edit rng, 0, evidence).at(:c1).instrument.id == :pressure { together += 1 }
+    if deal(edit rng, :practice, 0, evidence).at(:c1).instrument.id == :pressure { together += 1 }
   }
 
   expect 420 < together < 580
@@ -70,11 +72,47 @@ test "a weak dial isn't drawn to a weak place when all is well" {
 test "needles land on every fair tick, in range and on both sides of it" {
   var rng = random.new(7), ticks = Set<Int>()
   for _ in 0..1000 {
-    for gauge in deal(edit rng, 3, Evidence.of([])).gauges {
+    for gauge in deal(edit rng, :practice, 3, Evidence.of([])).gauges {
       if gauge.instrument.id == :head_loss { ticks.add(gauge.tick) }
     }
   }
 
   expect List.filled_by(31, tick => tick).filter(tick => not ticks.has(tick))
     == [6, 7, 8, 20, 21, 22]
+}
+
+test "the plant's gauges stay in their places, with just the trouble that was planned" (
+  seed: Int,
+  trouble: TroubleCount,
+) {
+  var rng = random.new(seed)
+  panel = deal(edit rng, :plant(sample_plant()), trouble, Evidence.of([plant_entry([:a1], [])]))
+  expect panel.gauges.map(gauge => gauge.instrument) == sample_plant().setup.instruments
+  expect panel.trouble_count() == trouble
+}
+
+// How many of 6,000 of the plant's panels have their one trouble at each place.
+fn plant_trouble_after(entries: [Entry]) -> List<Int> {
+  var rng = random.new(7), counts = List.filled(12, 0)
+  (source, evidence) = (Source.plant(sample_plant()), Evidence.of(entries))
+  for _ in 0..6000 {
+    for index, gauge in deal(edit rng, source, 1, evidence).gauges {
+      if gauge.is_out() { counts[index] += 1 }
+    }
+  }
+
+  counts
+}
+
+test "the plant's trouble starts out even, and leans toward a missed place" {
+  expect plant_trouble_after([]).all(count => 420 < count < 580)
+  counts = plant_trouble_after(List.filled(6, plant_entry([:c1], [])))
+  expect counts[8] > 750 and counts.count(count => 380 < count < 540) == 11
+}
+
+// Ticks are worth two at a2, a4 and c4, and only a2 has been asked about.
+test "the plant's trouble leans toward every scale like one that's misread" {
+  misread = plant_entry([:a2], [:a2], answer: Answer { place: :a2, amount: 3300 })
+  counts = plant_trouble_after(List.filled(6, misread))
+  expect Place.all.filter(place => counts[Int(place)] > 600) == [:a2, :a4, :c4]
 }

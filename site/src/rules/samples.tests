@@ -1,6 +1,6 @@
 // Gauges and panels for the tests of the rules.
 import ./amount { Amount }
-import ./gauge { Gauge }
+import ./gauge { Gauge, fair_gauges }
 import ./instrument { DialId, Instrument, built_in }
 import ./ladder { Conditions }
 import ./logbook { Entry }
@@ -8,6 +8,7 @@ import ./marking { Answer, Report, mark }
 import ./panel { Panel }
 import ./place { Place }
 import ./setup { Setup }
+import ./source { Plant }
 
 // The setup that the ticket's cases start from.
 pub const plant_lines = """
@@ -59,4 +60,13 @@ pub fn head_loss_read_as(amount: Amount?) -> Entry {
 // Panels whose only trouble is at this place, where it's missed so many times and otherwise caught.
 pub fn missed_of(place: Place, missed: Size, chances: Size) -> List<Entry> {
   List.filled(missed, entry([place], [])) + List.filled(chances - missed, entry([place], [place]))
+}
+
+pub fn sample_plant() -> Plant { Plant { setup: setup_of(plant_lines) } }
+
+// Each needle is at the lowest tick that it may have.
+pub fn plant_entry(trouble: [Place], flags: [Place], answer: Answer? = none) -> Entry {
+  setup = sample_plant().setup
+  panel = Panel(Place.all.map(place => fair_gauges(setup.at(place), trouble.has(place))[0]))
+  Entry { ..entry([], []), marks: mark(panel, Report { flags, answer }) }
 }

@@ -9,6 +9,7 @@ import ./marking { Answer, Marks, Report, askable, mark }
 import ./panel { Panel }
 import ./place { Place }
 import ./round { Round }
+import ./source { Source }
 
 pub type Phase =
   | warm_up(tried: Place?)
@@ -21,16 +22,24 @@ pub type Phase =
   | summary
 
 // `proceed` moves on to the next phase. At the question, that means passing on it.
-pub type Move = proceed | time_up | look_away | pick(Place) | answer(Amount) | start_over
+// `follow_choice` gives the warm-up the gauges that are now chosen.
+pub type Move =
+  | proceed
+  | time_up
+  | look_away
+  | pick(Place)
+  | answer(Amount)
+  | follow_choice
+  | start_over
 
 // A panel's entry, on its way to the logbook. Only a move can make one, and it can't be copied or
 // dropped, so each is handed over exactly once.
-pub unique type Marked { pub readonly entry: Entry } must finish
+pub unique type Marked { pub readonly entry: Entry, pub readonly source: Source } must finish
 
 pub fn Marked.hand_over(take self) -> Entry {
   claim result == @entry
 
-  Marked { entry } = take self
+  Marked { entry, source: _ } = take self
   entry
 }
 
@@ -38,10 +47,12 @@ pub fn Marked.hand_over(take self) -> Entry {
 pub type Session {
   pub readonly phase: Phase,
   pub readonly round: Round,
+  pub readonly source: Source,
   pub readonly panel: Panel,
   pub readonly flags: List<Place>,
   pub readonly conditions: Conditions,
 }
+  claim @source.is_behind(@panel)
   // The panel in play has just the trouble that the round planned for it.
   claim if is_in_play(@phase) {
     @round.next_trouble() is some(planned) and planned == @panel.trouble_count()
@@ -79,16 +90,23 @@ spec fn is_fair_step(was: Session, now: Session) -> Bool {
   }
 }
 
-pub fn Session.new(edit rng: Rng) -> Session {
+pub fn Session.new(edit rng: Rng, source: Source) -> Session {
   claim result.phase == :warm_up(none) and result.round.played.is_empty()
+  claim result.source == source
 
   Session {
     phase: :warm_up(none),
     round: Round(edit rng),
-    panel: deal(edit rng, 1, Evidence.of([])),
+    source,
+    panel: deal(edit rng, source, 1, Evidence.of([])),
     flags: [],
     conditions: Conditions { level: 1, is_bare: false },
   }
+}
+
+// The gauges that the next panel will have. A round keeps those that it began with.
+pub fn Session.upcoming(self, chosen: Source) -> Source {
+  if @phase is :warm_up(_) | :summary { chosen } else { @source }
 }
 
 // Returns the entry for the logbook, if this move finishes a panel. `evidence` and `next` are for
@@ -97,6 +115,7 @@ pub fn Session.make(
   edit self,
   move: Move,
   edit rng: Rng,
+  chosen: Source,
   evidence: Evidence,
   next: Conditions,
 ) -> Marked? {
@@ -112,6 +131,7 @@ pub fn Session.make(
     report = Report { flags: was.flags, answer: answer_given(was.phase, move) }
     entry.marks == mark(was.panel, report)
       and entry.conditions == was.conditions
+      and marked.source == was.source
       and @phase == :review(entry.marks, report.answer)
       and @round.played == was.round.played + [entry]
       and @round.plan == was.round.plan
@@ -140,19 +160,31 @@ pub fn Session.make(
   // Each panel is freshly dealt from the evidence, and a round's plan is followed to its end.
   claim if @phase == :lead_in and was.phase != :lead_in {
     @conditions == next
-      and any deal(_, _, given) returned dealt { given == evidence and dealt == @panel }
+      and any deal(_, _, _, given) returned dealt { given == evidence and dealt == @panel }
   }
 
   claim if result is none and move != :start_over and not was.round.is_over() {
     @round == was.round
   }
 
+  // A round begins with the gauges that are chosen, and keeps them to its end.
+  spec is_between_rounds = was.phase is :warm_up(_) | :summary
+  spec takes_the_choice = move == :start_over
+    or (move == :proceed and is_between_rounds)
+    or (move == :follow_choice and was.phase is :warm_up(_))
+  claim @source == if takes_the_choice { chosen } else { was.source }
+
   match (copy @phase, move) {
-    (_, :start_over) => self = Session(edit rng)
+    (_, :start_over) => self = Session(edit rng, chosen)
+    (:warm_up(_), :follow_choice) if chosen != @source => {
+      @panel = deal(edit rng, chosen, 1, Evidence.of([]))
+      @source = chosen
+      @phase = :warm_up(none)
+    }
     (:warm_up(_), :pick(place)) => @phase = :warm_up(place)
     (:review(_, _), :proceed) if @round.is_over() => @phase = :summary
     (:warm_up(_) | :interrupted | :review(_, _) | :summary, :proceed) =>
-      @deal_next(edit rng, evidence, next)
+      @deal_next(edit rng, chosen, evidence, next)
     (:lead_in, :time_up) => @phase = :glance
     (:glance, :time_up | :proceed) => @phase = :flagging
 
@@ -188,10 +220,17 @@ pub proof fn some_panels_have_nothing_wrong(session: Session) {
     and 1 <= session.round.played.count(entry => was_clean(entry)) <= 3
 }
 
-fn Session.deal_next(edit self, edit rng: Rng, evidence: Evidence, conditions: Conditions) {
+fn Session.deal_next(
+  edit self,
+  edit rng: Rng,
+  chosen: Source,
+  evidence: Evidence,
+  conditions: Conditions,
+) {
+  @source = @upcoming(chosen)
   if @round.is_over() { @round = Round(edit rng) }
   trouble = @round.next_trouble() else panic("the round is over")
-  @panel = deal(edit rng, trouble, evidence)
+  @panel = deal(edit rng, @source, trouble, evidence)
   @conditions = conditions
   @flags = []
   @phase = :lead_in
@@ -218,5 +257,5 @@ fn Session.finish_panel(edit self, given: Answer?) -> Marked {
   prove was_clean(entry) == (@panel.trouble_count() == 0)
   @round.record(entry)
   @phase = :review(entry.marks, given)
-  Marked { entry }
+  Marked { entry, source: @source }
 }

@@ -1,8 +1,10 @@
-fn play(edit session: Session, moves: [Move]) -> List<Entry> {
+import ./samples { sample_plant }
+
+fn play(edit session: Session, moves: [Move], chosen: Source = :practice) -> List<Entry> {
   var rng = random.new(3), entries = List<Entry>()
   for move in moves {
     next = Conditions { level: 4, is_bare: false }
-    if session.make(move, edit rng, Evidence.of([]), next) is some(marked) {
+    if session.make(move, edit rng, chosen, Evidence.of([]), next) is some(marked) {
       entries.push(marked.hand_over())
     }
   }
@@ -12,7 +14,7 @@ fn play(edit session: Session, moves: [Move]) -> List<Entry> {
 
 fn new_session(seed: Int) -> Session {
   var rng = random.new(seed)
-  Session(edit rng)
+  Session(edit rng, :practice)
 }
 
 test "late and repeated moves don't mark a panel again, or change its flags" {
@@ -37,4 +39,28 @@ test "whatever the moves, no more panels are marked than were shown" (
     if session.phase == :glance and was != :glance { shown += 1 }
     expect marked <= shown
   }
+}
+
+test "the warm-up follows the choice, and is left alone if that hasn't changed" {
+  var session = new_session(1)
+  panel = session.panel
+  _ = play(edit session, [:pick(:a1), :follow_choice])
+  expect session.panel == panel and session.phase == :warm_up(some(:a1))
+  _ = play(edit session, [:follow_choice], chosen: :plant(sample_plant()))
+  expect session.panel.at(:a1).instrument.label == "Raw flow" and session.phase == :warm_up(none)
+}
+
+test "a round keeps its gauges through a paused glance, and the next takes the choice" {
+  var session = new_session(1)
+  plant = Source.plant(sample_plant())
+  _ = play(edit session, [:proceed, :look_away], chosen: plant)
+  for _ in 0..8 {
+    _ = play(edit session, [:follow_choice, :proceed, :time_up, :time_up, :proceed])
+    expect session.panel.at(:a1).instrument.label == "Raw flow" and session.source == plant
+  }
+
+  _ = play(edit session, [:proceed, :follow_choice])
+  expect session.phase == :summary and session.source == plant
+  _ = play(edit session, [:proceed])
+  expect session.source == :practice
 }

@@ -1,0 +1,22 @@
+// The gauges that a round is dealt from.
+import ./instrument { Instrument, built_in }
+import ./panel { Panel }
+import ./place { Place }
+import ./setup { Setup }
+
+pub type Source = practice | plant(Plant)
+
+// A setup as it was saved. `restarts` counts the times that its record has started again.
+pub data Plant { setup: Setup, restarts: Int = 0 }
+
+pub fn Source.instruments(self) -> List<Instrument> {
+  if self is :plant(plant) { plant.setup.instruments } else { built_in }
+}
+
+// The panel has this source's gauges, and the plant's are each at their own place.
+pub spec fn Source.is_behind(self, panel: Panel) -> Bool {
+  match self {
+    :practice => every dial in built_in { panel.gauges.any(gauge => gauge.instrument == dial) }
+    :plant(plant) => every place: Place { panel.at(place).instrument == plant.setup.at(place) }
+  }
+}
