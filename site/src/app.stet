@@ -24,7 +24,14 @@ claim before Logbook.record(_, entry) { Marked.hand_over returned entry }
 claim never uses Marked.hand_over except [record.add]
 claim never uses Logbook.record except [record.add]
 claim never uses Session.make except [drill.advance]
-claim never uses Storage.set except [record.add, record.choose_bare_dials, record.erase, plant.save]
+
+claim never uses Storage.set except [
+  record.add,
+  record.choose_bare_dials,
+  record.erase,
+  plant.save,
+  plant.choose,
+]
 
 view Page() {
   <div class="frame" on.keydown={if screens.shows_drill { keys.press(event) }}>

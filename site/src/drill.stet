@@ -1,7 +1,9 @@
 // Runs the session on the page: it keeps the time, and saves each panel that's marked.
 import random { Rng }
+import ./plant
 import ./record
 import ./rules/amount { Amount }
+import ./rules/logbook { Evidence }
 import ./rules/place { Place }
 import ./rules/session { Marked, Move, Session }
 
@@ -12,23 +14,32 @@ pub live round = @session.round
 pub live panel = @session.panel
 pub live flags = @session.flags
 pub live conditions = @session.conditions
+pub live source = @session.source
+
+// The next panel goes by the record of the round in play, or between rounds by the chosen one.
+pub live upcoming = @session.upcoming(plant.chosen)
+pub live next_conditions = record.conditions_for(@upcoming)
+live evidence = Evidence.of(record.logbook_of(@upcoming).entries)
 
 fn fresh_rng() -> Rng { random.new(Random.below(Int.max_value())) }
 
 fn new_session() -> Session {
   var rng = fresh_rng()
-  Session(edit rng, :practice)
+  Session(edit rng, plant.chosen)
 }
 
 // A new panel is dealt from the saved record, and is shown for the saved level's glance.
 fn advance(move: Move) -> Marked? {
   claim Session.make.calls.size == 1
-  claim before Session.make(_, given, _, _, evidence, next) {
-    given == move and evidence == old record.evidence and next == old record.conditions
+  claim before Session.make(_, given, _, chosen, seen, next) {
+    given == move
+      and chosen == old plant.chosen
+      and seen == old @evidence
+      and next == old @next_conditions
   }
 
   var rng = fresh_rng()
-  @session.make(move, edit rng, :practice, record.evidence, record.conditions)
+  @session.make(move, edit rng, plant.chosen, @evidence, @next_conditions)
 }
 
 fn make(move: Move) {
@@ -55,6 +66,12 @@ task keep_time {
 
   await sleep(if @phase == :lead_in { 1200ms } else { Duration.from_ms(@conditions.glance_ms()) })
   make(:time_up)
+}
+
+task follow_choice {
+  restart on plant.chosen
+
+  make(:follow_choice)
 }
 
 task watch_for_hiding {

@@ -3,17 +3,33 @@
 import json { Json }
 import storage
 import ./rules/setup { Setup }
+import ./rules/source { Plant, Source }
 
-// The setup is kept as its twelve lines, and has to pass every rule again whenever it's read.
-data SavedSetup { lines: Text }
+// The setup is kept as its twelve lines, and has to pass every rule again whenever it's read. The
+// first one that's saved is chosen.
+data SavedSetup { lines: Text, restarts: Int = 0, is_chosen: Bool = true }
 
 SavedSetup is Json
 
 live store = storage.slot("gauge-round-glances-setup", SavedSetup { lines: "" })
 
 pub live lines = @store.value.lines
-pub live setup = Setup.from_text(@lines)
+pub live saved = @store.value.plant()
 pub live is_unsaved = @store.has_failed
+
+pub live chosen: Source = match @saved {
+  some(plant) if @store.value.is_chosen => :plant(plant)
+  else => :practice
+}
+
+fn SavedSetup.plant(self) -> Plant? {
+  Plant { setup: try Setup.from_text(@lines), restarts: @restarts }
+}
+
+// Takes in another tab's save, in case word of it hasn't come yet.
+pub fn read_again() { @store.read_again() }
+
+pub fn choose(is_plant: Bool) { @store.change(saved => saved.is_chosen = is_plant) }
 
 pub fn save(accepted: Setup) {
   text = accepted.text()

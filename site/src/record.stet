@@ -1,11 +1,15 @@
-// The operator's logbook, which is saved in the browser and shared by its tabs.
+// The operator's two logbooks, which are saved in the browser and shared by its tabs.
 import json { Json }
 import storage
+import ./plant
 import ./rules/ladder { Conditions, Standing }
-import ./rules/logbook { Evidence, Logbook }
+import ./rules/logbook { Entry, Evidence, Logbook }
+import ./rules/plant_book { PlantBook }
 import ./rules/session { Marked }
+import ./rules/source { Plant, Source }
 
-// Any save replaces text that couldn't be read, so `was_lost` remembers it until a panel is saved.
+// This is the practice panel's. Any save replaces text that couldn't be read, so `was_lost`
+// remembers it until a panel is saved.
 data Saved {
   logbook: Logbook = Logbook(),
   prefers_bare_dials: Bool = false,
@@ -15,25 +19,54 @@ data Saved {
 Saved is Json
 
 const slot_key = "gauge-round-glances"
+const plant_key = "gauge-round-glances-plant"
 
 live store = storage.slot(slot_key, Saved {})
+live plant_store = storage.slot(plant_key, PlantBook(none))
 
-pub live standing = @store.value.logbook.standing
-pub live entries = @store.value.logbook.entries
+// These three are for the panel that's chosen.
+pub live entries = logbook_of(plant.chosen).entries
 pub live evidence = Evidence.of(@entries)
-pub live was_lost = @store.is_unreadable or @store.value.was_lost
+pub live conditions = conditions_for(plant.chosen)
 
-pub live conditions = Conditions {
-  level: @standing.level,
-  is_bare: @store.value.prefers_bare_dials,
+// What this tab's latest panel did to the standing, or none if it didn't count. Another tab may
+// move the standing before or after that.
+pub var latest_step: (Standing, Standing)? = none
+
+pub fn logbook_of(source: Source) -> Logbook {
+  if source == :practice { @store.value.logbook } else { @plant_store.value.open(plant.saved) }
 }
 
-// What this tab's latest panel did to the standing. Another tab may move it before or after that.
-pub var latest_step = (Standing {}, Standing {})
+pub fn conditions_for(source: Source) -> Conditions {
+  Conditions { level: logbook_of(source).standing.level, is_bare: @store.value.prefers_bare_dials }
+}
+
+pub fn was_lost(source: Source) -> Bool {
+  if source != :practice { return @plant_store.is_unreadable }
+  @store.is_unreadable or @store.value.was_lost
+}
 
 pub fn add(take marked: Marked) {
+  source = copy marked.source
   entry = marked.hand_over()
-  @latest_step = @store.change(saved => {
+  @latest_step = match source {
+    :practice => add_to_practice(entry)
+    :plant(dealt) => add_to_plant(entry, dealt)
+  }
+}
+
+fn add_to_plant(entry: Entry, dealt: Plant) -> (Standing, Standing)? {
+  plant.read_again()
+  saved = plant.saved
+  @plant_store.change(book => {
+    claim PlantBook.record.calls.size == 1
+
+    book.record(entry, dealt, saved)
+  })
+}
+
+fn add_to_practice(entry: Entry) -> (Standing, Standing) {
+  @store.change(saved => {
     claim Logbook.record.calls.size == 1
     claim Logbook.new never called
 

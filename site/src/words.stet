@@ -1,6 +1,7 @@
 // Wording that several views share.
 import ./rules/amount { Amount, show }
 import ./rules/gauge { Gauge }
+import ./rules/instrument { Instrument }
 import ./rules/ladder { Conditions, Guide, Level, top_level }
 import ./rules/marking { Marks }
 import ./rules/reading { Verdict, counted_from, numeral_below }
@@ -20,11 +21,19 @@ pub fn state_of(gauge: Gauge) -> Text {
     "above its limit of {show(instrument.highest_allowed())}"
   } else if reading < instrument.lowest_allowed() {
     "below its limit of {show(instrument.lowest_allowed())}"
+  } else if instrument.high is none {
+    "within its limit of {show(instrument.lowest_allowed())}"
+  } else if instrument.low is none {
+    "within its limit of {show(instrument.highest_allowed())}"
   } else {
     "within {instrument.limits()}"
   }
 
-  "{show(reading)} {instrument.unit}, {relation}"
+  "{with_unit(reading, instrument)}, {relation}"
+}
+
+pub fn with_unit(amount: Amount, instrument: Instrument) -> Text {
+  if instrument.unit.is_empty() { show(amount) } else { "{show(amount)} {instrument.unit}" }
 }
 
 // Shows how to count from a numeral to the needle.
@@ -74,14 +83,15 @@ pub fn level_news(was: Level, now: Conditions, is_halfway: Bool) -> Text {
   }
 }
 
-pub fn level_journey(began: Level, now: Conditions) -> Text {
-  journey = if began == now.level {
+// The next glance may be on the other panel, and so at another level.
+pub fn level_journey(began: Level, reached: Level, next: Conditions) -> Text {
+  journey = if began == reached {
     "began and ended at level {began}"
   } else {
-    "went from level {began} to level {now.level}"
+    "went from level {began} to level {reached}"
   }
 
-  "You {journey}. Your next glance is {seconds(now.glance_ms())}."
+  "You {journey}. Your next glance is {seconds(next.glance_ms())}."
 }
 
 pub fn headline(marks: Marks) -> Text {

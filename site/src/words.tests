@@ -1,12 +1,20 @@
 import ./rules/instrument { built_in }
 import ./rules/reading { judge }
-import ./rules/samples { gauge_at }
+import ./rules/samples { dial, gauge_at, sample_plant }
 
 expect seconds(10_000) == "10 seconds" and seconds(4500) == "4.5 seconds"
 
 expect state_of(gauge_at(:head_loss, 23)) == "46 kPa, above its limit of 42"
 expect state_of(gauge_at(:chlorine, 3)) == "0.3 mg/L, below its limit of 0.8"
 expect state_of(gauge_at(:sludge, 7)) == "1.75 m, within 1.25 – 3.25"
+
+test "a lone limit and a missing unit are left out of the words" {
+  (low, high) = each((some(1400), none), (none, some(4200)))
+  gauge =
+    Gauge.at(Instrument { ..dial(:head_loss), unit: "", low, high }, 15) else panic("it's fair")
+  expect state_of(gauge)
+    == if high is none { "30, within its limit of 14" } else { "30, within its limit of 42" }
+}
 
 expect working(gauge_at(:head_loss, 23)) == "Each tick is worth 2, so 3 ticks past 40 is 46."
 expect working(gauge_at(:ph, 26)) == "Each tick is worth 0.2, so 1 tick past 9 is 9.2."
@@ -56,12 +64,12 @@ fn adds_up(lesson: Str, gauge: Gauge, answer: Int) -> Bool {
 }
 
 test "for every needle and every answer, the slip that the lesson names leads to that answer" {
-  instrument = each(built_in)
+  instrument = each(built_in + sample_plant().setup.instruments)
   for tick in 0..=instrument.last {
     gauge = Gauge.at(instrument, tick) else continue
 
     // Each slip gives a multiple of this.
-    grain = if instrument.step < 100 { 5 } else { 100 }
+    grain = if instrument.step < 10 { 1 } else if instrument.step < 100 { 5 } else { 100 }
     for multiple in instrument.start / grain..=instrument.end() / grain {
       answer = multiple * grain
       lesson = "{working(gauge)} {verdict_on(gauge, answer, judge(gauge, answer))}"

@@ -7,6 +7,7 @@ pub const places: List<Text> = [
   "a1", "a2", "a3", "a4", "b1", "b2", "b3", "b4", "c1", "c2", "c3", "c4",
 ]
 
+// A lone limit allows all of the scale on its other side.
 pub data Sight { place: Text, name: Text, value: F64, low: F64, high: F64 }
 
 pub fn Sight.is_out(self) -> Bool { @value < @low or @value > @high }
@@ -14,13 +15,20 @@ pub fn Sight.is_out(self) -> Bool { @value < @low or @value > @high }
 pub fn see_panel(tab: BrowserTab) -> List<Sight> { places.map(place => see(tab, place)) }
 
 pub fn see(tab: BrowserTab, place: Str) -> Sight {
-  limits = only_text(tab, "#{place} .limits b").split_text(" – ").list()
+  limits = only_text(tab, "#{place} .limits b").words().list()
+  (low, high) = match limits[..] {
+    ["min", least] => (number(least), ruler_of(tab, "#{place}").last.value)
+    ["max", most] => (ruler_of(tab, "#{place}").first.value, number(most))
+    [least, "–", most] => (number(least), number(most))
+    else => panic("{place} has odd limits")
+  }
+
   Sight {
     place,
     name: only_text(tab, "#{place} .name"),
     value: value_under(tab, "#{place}", ".needle"),
-    low: number(limits[0]),
-    high: number(limits[1]),
+    low,
+    high,
   }
 }
 
@@ -58,6 +66,13 @@ pub fn Ruler.value_at(self, point: Point) -> F64 {
   }
 
   ((@first.value + ticks.round() / @steps * (@last.value - @first.value)) * 100.0).round() / 100.0
+}
+
+// Whether a point is in line with a value that may be between ticks, to the same exactness.
+pub fn Ruler.is_at(self, point: Point, value: F64) -> Bool {
+  (from, to) = (@along(@first.center), @along(@last.center))
+  wanted = (value - @first.value) / (@last.value - @first.value)
+  ((@along(point) - from) / (to - from) - wanted).abs() * @steps <= 0.005
 }
 
 // A needle points out from its hub. A limit mark, and the needle of an upright dial, point in.

@@ -1,6 +1,8 @@
 // The steps of setting up a plant, for the page's tests.
-import test_tabs { BrowserTab, css, open_tab, role }
+import test_tabs { BrowserTab, css, open_tab, role, wait }
 import ../rules/samples { plant_lines }
+import ./eyes { Sight, see, see_panel }
+import ./operator { level, proceed, trouble_in }
 
 pub fn open_form(tab: BrowserTab) { tab.click(role(:tab, "My plant")) }
 
@@ -39,4 +41,53 @@ pub fn saved_lines() -> Text? {
   lines = copied_lines(tab)
   tab.close()
   lines
+}
+
+pub fn choose(tab: BrowserTab, panel: Str) { tab.click(role(:radio, panel)) }
+
+// The level, and the number of panels in the chosen record. This leaves the drill showing.
+pub fn record_of(tab: BrowserTab) -> (Text, Int) {
+  tab.click("Blind spots")
+  panels = tab.count(css(".chart li"))
+  tab.click("Drill")
+  (level(tab), panels)
+}
+
+// The plant's record and then the practice panel's, as a new visit finds them.
+pub fn both_records() -> List<(Text, Int)> {
+  tab = open_tab("/")
+  panels: List<Text> = if tab.is_checked(role(:radio, "My plant")) {
+    ["Practice panel", "My plant"]
+  } else {
+    ["My plant", "Practice panel"]
+  }
+
+  var found = Map<Text, (Text, Int)>()
+  for panel in panels {
+    choose(tab, panel)
+    found[panel] = record_of(tab)
+  }
+
+  tab.close()
+  ["My plant", "Practice panel"].filter_map(panel => found.get(panel))
+}
+
+// Opens a panel whose only trouble is this reading. Looking away gets a fresh deal, and a reload a
+// fresh round, and neither adds to the record.
+pub fn open_panel_with(tab: BrowserTab, place: Str, value: F64? = none) -> Sight {
+  loop {
+    tab.reload()
+    for _ in 0..30 {
+      proceed(tab)
+      wait(1200ms)
+      sight = see(tab, place)
+      if sight.is_out() and sight.value == (value else sight.value) {
+        if trouble_in(see_panel(tab)) == [sight] { return sight }
+        break
+      }
+
+      tab.hide()
+      tab.show()
+    }
+  }
 }

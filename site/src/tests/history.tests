@@ -4,7 +4,9 @@ import test_tabs { BrowserTab, open_tab }
 import ../rules/ladder { Conditions, Level, Standing }
 import ../rules/logbook { Entry }
 import ../rules/marking { Answer }
-import ../rules/samples { entry, head_loss_read_as }
+import ../rules/place { Place }
+import ../rules/plant_book { Edition, edition_of }
+import ../rules/samples { entry, head_loss_read_as, plant_entry, sample_plant }
 
 // This is saved just as a logbook is, and unlike one it can be made up.
 pub data History { standing: Standing = Standing {}, entries: List<Entry> = [] }
@@ -15,6 +17,15 @@ Stored is Json
 // The page hears of this as it would of another tab's save.
 pub fn save(tab: BrowserTab, logbook: History) {
   tab.store(:local, "gauge-round-glances", json.encode(Stored { logbook }))
+}
+
+data StoredPlant { edition: Edition, logbook: History }
+StoredPlant is Json
+
+// The same for the plant's record, on the ticket's setup as it was first saved.
+pub fn save_plant(tab: BrowserTab, logbook: History) {
+  stored = StoredPlant { edition: edition_of(sample_plant()), logbook }
+  tab.store(:local, "gauge-round-glances-plant", json.encode(stored))
 }
 
 pub fn open_with(logbook: History) -> BrowserTab {
@@ -54,5 +65,14 @@ pub fn seven_panels() -> History {
       at(4, entry([:c4], [:c4, :a1], answer: Answer { place: :c4, amount: none })),
       at(3, entry([], [:a1, :b2], answer: Answer { place: :a1, amount: 160 })),
     ],
+  }
+}
+
+// A record of the plant that draws much of the trouble to one place, and has no readings in it.
+pub fn neglect_of(place: Place) -> History {
+  (missed, caught) = (plant_entry([place], []), Place.all.filter(it => it != place))
+  History {
+    entries: List.filled(9, missed)
+      + caught.flat_map(it => List.filled(9, plant_entry([it], [it]))),
   }
 }

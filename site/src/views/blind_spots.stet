@@ -1,6 +1,7 @@
 // What the drill has learned about the operator.
 import widgets/dialog
 import ../drill
+import ../plant
 import ../record
 import ./advice { Advice }
 import ./dial_table { DialTable }
@@ -12,7 +13,7 @@ import ./totals { Totals }
 
 pub view BlindSpots(on.practice) {
   <div class="report">
-    <LostRecord/>
+    <LostRecord source={plant.chosen}/>
     if record.entries.is_empty() {
       <section class="nothing-yet">
         <h2>"Nothing to show yet"</h2>

@@ -43,9 +43,11 @@
   font: 700 clamp(2rem, 14vmin, 8rem) / 1 var(--font-dial);
 }
 
-.option { display: flex; align-items: center; gap: 0.7rem; margin-top: auto }
+.options { display: grid; gap: 0.6rem; margin-top: auto }
+.choice { display: flex; flex-wrap: wrap; gap: 0.4rem 1.4rem }
+.option { display: flex; align-items: center; gap: 0.7rem }
 .option small { display: block; color: var(--muted-foreground); font-weight: 400 }
-.desk .option + .dock { margin-top: 0 }
+.desk .options + .dock { margin-top: 0 }
 
 @media (width < 40rem), (height < 30rem) {
   .desk { --inset: 0.7rem; gap: 0.45rem }

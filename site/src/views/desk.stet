@@ -1,5 +1,6 @@
 // The column beside the panel, which says what's happening and has the button that moves on.
 import ../drill
+import ../plant
 import ../record
 import ../rules/place { Place }
 import ../screens
@@ -12,7 +13,7 @@ import ./status { Status }
 
 pub view Desk(on.open_report) {
   <section class="desk" aria-label="Instructions">
-    <LostRecord/>
+    <LostRecord source={drill.upcoming}/>
     <Status/>
     match drill.phase {
       :warm_up(tried) => <Welcome tried={tried}/>
@@ -60,8 +61,32 @@ view Welcome(tried: Place?) {
     "Each panel shows for a few seconds. Then you say which gauges were outside the limits printed under them, and what one of them read."
   </p>
   <p class="muted">"The drill learns what you overlook, and puts the trouble there."</p>
-  <BareDials/>
+  <Options/>
   <Proceed label="Start a round"/>
+}
+
+view Options() {
+  <div class="options">
+    if plant.saved is not none {
+      <div class="choice" role="radiogroup" aria-label="Panel to drill on">
+        <Choice label="Practice panel" is_plant={false}/>
+        <Choice label="My plant" is_plant={true}/>
+      </div>
+    }
+    <BareDials/>
+  </div>
+}
+
+view Choice(label: Str, is_plant: Bool) {
+  <label class="option">
+    <input
+      type="radio"
+      name="panel"
+      checked={(plant.chosen != :practice) == is_plant}
+      on.change={plant.choose(is_plant)}
+    />
+    {label}
+  </label>
 }
 
 view BareDials() {
@@ -128,11 +153,12 @@ view Flagging() {
 
 view RoundOver(on.open_report) {
   first = drill.round.played.first() else return
+  reached = record.conditions_for(drill.source).level
 
   <h2>"Round complete"</h2>
-  <p class="journey">{level_journey(first.conditions.level, record.conditions)}</p>
+  <p class="journey">{level_journey(first.conditions.level, reached, record.conditions)}</p>
   <Advice/>
   <p><button class="link" on.click={on.open_report()}>"See the map of your blind spots"</button></p>
-  <BareDials/>
+  <Options/>
   <Proceed label="Start another round"/>
 }

@@ -34,7 +34,9 @@ pub view Question(gauge: Gauge) {
       <Dial gauge={gauge} guide={drill.conditions.guide()} has_needle={false}/>
     </div>
     <div class="entry">
-      <label for="reading">"Reading, in {instrument.unit}"</label>
+      <label for="reading">
+        if instrument.unit.is_empty() { "Reading" } else { "Reading, in {instrument.unit}" }
+      </label>
       <input
         id="reading"
         inputmode="decimal"

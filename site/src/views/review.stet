@@ -8,11 +8,14 @@ import ../words { headline, level_news, state_of, verdict_on, working }
 import ./dial { Dial }
 
 pub view Review(marks: Marks, answer: Answer?) {
-  (was, now) = record.latest_step
-  next = Conditions { ..record.conditions, level: now.level }
-
   <h2>{headline(marks)}</h2>
-  <p class="level-news">{level_news(was.level, next, now.is_halfway)}</p>
+  <p class="level-news">
+    if record.latest_step is some((was, now)) {
+      {level_news(was.level, Conditions { ..record.conditions, level: now.level }, now.is_halfway)}
+    } else {
+      "This panel doesn't count, since a new face or scale has restarted the plant's record."
+    }
+  </p>
   <ul class="findings">
     for outcome in [Outcome.missed, :caught, :false_alarm] {
       for finding in marks.findings key finding.place {

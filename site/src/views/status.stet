@@ -6,13 +6,13 @@ import ../rules/round { panels_in_round }
 import ../words { seconds }
 
 pub view Status() {
-  standing = record.standing
+  standing = record.logbook_of(drill.upcoming).standing
   played = drill.round.played
 
   <div class="status-strip">
     <div class="caption">
       <b class="level">"Level {standing.level}"</b>
-      <span>"{seconds(record.conditions.glance_ms())} a glance"</span>
+      <span>"{seconds(drill.next_conditions.glance_ms())} a glance"</span>
     </div>
     <div class="lamps" aria-hidden="true">
       for rung in 1..=top_level {
