@@ -15,6 +15,8 @@ import ./views/my_plant { MyPlant }
 import ./views/summary { Summary }
 
 claim before record.erase() { dialog.confirm returned true }
+claim before record.restart_with(_) { dialog.confirm returned true }
+claim never uses plant.save except [record.save_setup, record.restart_with]
 
 // A round is only ever thrown away along with the record.
 claim before Session.make(_, move, _, _, _, _) { move != :start_over or record.erase called }
@@ -29,6 +31,7 @@ claim never uses Storage.set except [
   record.add,
   record.choose_bare_dials,
   record.erase,
+  record.restart_with,
   plant.save,
   plant.choose,
 ]

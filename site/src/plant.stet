@@ -31,7 +31,10 @@ pub fn read_again() { @store.read_again() }
 
 pub fn choose(is_plant: Bool) { @store.change(saved => saved.is_chosen = is_plant) }
 
-pub fn save(accepted: Setup) {
-  text = accepted.text()
-  @store.change(saved => saved.lines = text)
+pub fn save(plant: Plant) {
+  text = plant.setup.text()
+  @store.change(saved => {
+    saved.lines = text
+    saved.restarts = plant.restarts
+  })
 }

@@ -4,8 +4,9 @@ import storage
 import ./plant
 import ./rules/ladder { Conditions, Standing }
 import ./rules/logbook { Entry, Evidence, Logbook }
-import ./rules/plant_book { PlantBook }
+import ./rules/plant_book { PlantBook, edition_of }
 import ./rules/session { Marked }
+import ./rules/setup { Setup }
 import ./rules/source { Plant, Source }
 
 // This is the practice panel's. Any save replaces text that couldn't be read, so `was_lost`
@@ -75,6 +76,32 @@ fn add_to_practice(entry: Entry) -> (Standing, Standing) {
     saved.was_lost = false
     (was, saved.logbook.standing)
   })
+}
+
+// Returns false, and saves nothing, if the setup would restart the plant's record.
+pub fn save_setup(setup: Setup) -> Bool {
+  claim before plant.save(_) { PlantBook.is_restarted_by returned false }
+
+  plant.read_again()
+  book = @plant_store.value
+  if book.is_restarted_by(setup, plant.saved) { return false }
+  plant.save(book.plant_for(setup, plant.saved))
+  true
+}
+
+// Saving the setup is what restarts the record, so neither can happen without the other. This then
+// clears away the old panels.
+pub fn restart_with(setup: Setup) {
+  // Another tab may have saved the same scales while this one was asking.
+  if save_setup(setup) { return }
+  restarted = @plant_store.value.plant_for(setup, plant.saved)
+  plant.save(restarted)
+  if not plant.is_unsaved { @plant_store.set(PlantBook(edition_of(restarted))) }
+}
+
+// Whether a round with these gauges has lost its record to a new face or scale.
+pub fn is_restarted(source: Source) -> Bool {
+  source is :plant(dealt) and not @plant_store.value.takes(dealt, plant.saved)
 }
 
 pub fn choose_bare_dials(is_bare: Bool) {

@@ -47,6 +47,16 @@ pub fn PlantBook.takes(self, dealt: Plant, saved: Plant?) -> Bool {
   current == edition_of(dealt)
 }
 
+pub fn PlantBook.is_restarted_by(self, setup: Setup, saved: Plant?) -> Bool {
+  @current(saved) is some(current) and current.shapes != shapes_of(setup)
+}
+
+// The plant that saving this setup makes.
+pub fn PlantBook.plant_for(self, setup: Setup, saved: Plant?) -> Plant {
+  restarts = @current(saved)?.restarts else 0
+  Plant { setup, restarts: if @is_restarted_by(setup, saved) { restarts + 1 } else { restarts } }
+}
+
 // Returns the standing before and after, or none if the panel's record has been restarted.
 pub fn PlantBook.record(
   edit self,

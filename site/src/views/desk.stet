@@ -156,8 +156,14 @@ view RoundOver(on.open_report) {
   reached = record.conditions_for(drill.source).level
 
   <h2>"Round complete"</h2>
-  <p class="journey">{level_journey(first.conditions.level, reached, record.conditions)}</p>
-  <Advice/>
+  if record.is_restarted(drill.source) {
+    <p class="journey">
+      "A new face or scale has restarted the plant's record, so this round isn't in it."
+    </p>
+  } else {
+    <p class="journey">{level_journey(first.conditions.level, reached, record.conditions)}</p>
+    <Advice/>
+  }
   <p><button class="link" on.click={on.open_report()}>"See the map of your blind spots"</button></p>
   <Options/>
   <Proceed label="Start another round"/>

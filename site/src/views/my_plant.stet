@@ -1,6 +1,8 @@
 // Where the operator sets up the plant's own twelve gauges.
+import widgets/dialog
 import ../form
 import ../plant
+import ../record
 import ../rules/place { Place }
 import ./board { Preview }
 import ./gauge_fields { GaugeFields }
@@ -9,10 +11,24 @@ import ./transfer { Transfer }
 pub view MyPlant() {
   var has_saved = false
 
-  fn save() {
+  action save() {
+    skip if running
+
     @has_saved = false
     setup = form.submit() else return
-    plant.save(setup)
+    if not record.save_setup(setup) {
+      if not await dialog.confirm(
+        "Restart the plant's record?",
+        detail: "A gauge has a new face or scale. Saving it takes My plant back to level 1, and forgets its panels. The practice panel keeps its record.",
+        accept: "Save and restart",
+        is_destructive: true,
+      ) {
+        return
+      }
+
+      record.restart_with(setup)
+    }
+
     form.follow_saved()
     @has_saved = true
   }
