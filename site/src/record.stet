@@ -30,6 +30,9 @@ pub live entries = logbook_of(plant.chosen).entries
 pub live evidence = Evidence.of(@entries)
 pub live conditions = conditions_for(plant.chosen)
 
+// Whether there's anything to erase, in either record.
+pub live has_panels = not @store.value.logbook.entries.is_empty() or @plant_store.value.has_panels()
+
 // What this tab's latest panel did to the standing, or none if it didn't count. Another tab may
 // move the standing before or after that.
 pub var latest_step: (Standing, Standing)? = none
@@ -121,8 +124,10 @@ pub fn erase() {
   @store.read_again()
   fresh = Saved { prefers_bare_dials: @store.value.prefers_bare_dials }
   for key in Storage.keys(:local) {
-    if key == slot_key or key.starts_with("{slot_key}.") { _ = Storage.set(:local, key, none) }
+    slot = key.cut('.').0
+    if slot == slot_key or slot == plant_key { _ = Storage.set(:local, key, none) }
   }
 
   @store.set(fresh)
+  @plant_store.set(PlantBook(none))
 }

@@ -33,6 +33,8 @@ pub PlantBook is Json
 
 pub fn PlantBook.new(edition: Edition?) -> PlantBook { PlantBook { edition } }
 
+pub fn PlantBook.has_panels(self) -> Bool { not @logbook.entries.is_empty() }
+
 // In each of these, `saved` is the plant that's saved now, if that can be read.
 pub fn PlantBook.current(self, saved: Plant?) -> Edition? {
   if saved is some(plant) { edition_of(plant) } else { @edition }

@@ -13,6 +13,15 @@ pub fn Source.instruments(self) -> List<Instrument> {
   if self is :plant(plant) { plant.setup.instruments } else { built_in }
 }
 
+pub fn Source.label(self) -> Str {
+  if self == :practice { "Practice panel" } else { "My plant" }
+}
+
+// On the practice panel, no gauge has a place of its own.
+pub fn Source.name_at(self, place: Place) -> Text? {
+  if self is :plant(plant) { plant.setup.at(place).label } else { none }
+}
+
 // The panel has this source's gauges, and the plant's are each at their own place.
 pub spec fn Source.is_behind(self, panel: Panel) -> Bool {
   match self {

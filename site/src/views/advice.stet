@@ -1,17 +1,23 @@
 // The operator's weaknesses, in words.
 import ../record
+import ../rules/logbook { Evidence }
+import ../rules/source { Source }
 import ../rules/weakness { weakest_instrument, weakest_place, weakest_scale, weakest_zone }
 
-pub view Advice() {
-  live place = weakest_place(record.evidence)
-  live zone = weakest_zone(record.evidence)
-  live instrument = weakest_instrument(record.evidence)
-  live scale = weakest_scale(record.evidence)
+pub view Advice(source: Source) {
+  live evidence = Evidence.of(record.logbook_of(source).entries)
+  live place = weakest_place(@evidence)
+  live zone = weakest_zone(@evidence)
+
+  // A plant's place and dial are one, so the line about the place covers both.
+  live instrument = if source == :practice { weakest_instrument(@evidence) } else { none }
+  live scale = weakest_scale(@evidence)
 
   <ul class="advice">
     if @place is some(weak) {
+      name = source.name_at(weak.subject).map(it => " ({it})") else ""
       <li>
-        <b>"Look at the {weak.subject.label}."</b>
+        <b>"Look at the {weak.subject.label}{name}."</b>
         " You missed trouble there {weak.tally.lapses} times in {weak.tally.chances()}."
       </li>
     } else if @zone is some(weak) {

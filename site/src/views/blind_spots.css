@@ -26,7 +26,7 @@ section {
 
 h2 { margin: 0; font-size: 1.5rem }
 h3 { margin: 0; font-size: 1.15rem }
-.left-out { margin: 0 }
+.left-out, .whose { margin: 0 }
 section > p { margin: -0.6rem 0 0; color: var(--muted-foreground) }
 
 .nothing-yet { align-items: center; gap: 1.2rem; padding-block: 5rem; text-align: center }

@@ -14,6 +14,7 @@ import ./totals { Totals }
 pub view BlindSpots(on.practice) {
   <div class="report">
     <LostRecord source={plant.chosen}/>
+    <p class="whose">"Your record on: "<b>{plant.chosen.label()}</b></p>
     if record.entries.is_empty() {
       <section class="nothing-yet">
         <h2>"Nothing to show yet"</h2>
@@ -24,6 +25,12 @@ pub view BlindSpots(on.practice) {
       </section>
     } else {
       <Findings/>
+    }
+    if record.has_panels {
+      <footer>
+        <span class="muted">"Your record is kept only in this browser."</span>
+        <button on.click={ask_to_erase()}>"Erase my record"</button>
+      </footer>
     }
   </div>
 }
@@ -41,12 +48,12 @@ view Findings() {
       " On a panel with three or more false alarms, a catch is only a guess."
     </p>
   }
-  <Advice/>
+  <Advice source={plant.chosen}/>
   <div class="pair">
     <section>
       <h3>"Where trouble gets past you"</h3>
       <p>"The share of bad readings that you never noticed, at each place on the panel."</p>
-      <PlaceMap evidence={evidence}/>
+      <PlaceMap source={plant.chosen} evidence={evidence}/>
     </section>
     <section>
       <h3>"Scales that you misread"</h3>
@@ -65,18 +72,14 @@ view Findings() {
   <section>
     <h3>"Dial by dial"</h3>
     <p class="narrow-only">"Scroll the table sideways for more."</p>
-    <DialTable evidence={evidence}/>
+    <DialTable source={plant.chosen} evidence={evidence}/>
   </section>
-  <footer>
-    <span class="muted">"Your record is kept only in this browser."</span>
-    <button on.click={ask_to_erase()}>"Erase my record"</button>
-  </footer>
 }
 
 action ask_to_erase() {
   skip if running
 
-  detail = "You'll go back to level 1, and the drill will forget your blind spots."
+  detail = "This erases both records, the practice panel's and My plant's. You'll go back to level 1, and the drill will forget your blind spots. Your plant's setup and your choice of panel are kept."
   if await dialog.confirm(
     "Erase your record?",
     detail: detail,

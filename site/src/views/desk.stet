@@ -162,7 +162,7 @@ view RoundOver(on.open_report) {
     </p>
   } else {
     <p class="journey">{level_journey(first.conditions.level, reached, record.conditions)}</p>
-    <Advice/>
+    <Advice source={drill.source}/>
   }
   <p><button class="link" on.click={on.open_report()}>"See the map of your blind spots"</button></p>
   <Options/>

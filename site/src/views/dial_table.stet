@@ -1,9 +1,10 @@
 // Each instrument's record, in a table that can be sorted.
 import fields
 import extra/data_table { column }
-import ../rules/amount { show }
-import ../rules/instrument { Instrument, built_in }
+import ../rules/instrument { Instrument }
 import ../rules/logbook { Evidence }
+import ../rules/source { Source }
+import ../words { with_unit }
 
 data Line {
   dial: Text,
@@ -21,7 +22,7 @@ fn line_for(instrument: Instrument, evidence: Evidence) -> Line {
   (noticing, reading) = (evidence.noticing_of(instrument.id), evidence.reading_of(instrument.id))
   Line {
     dial: instrument.label,
-    tick: "{show(instrument.step)} {instrument.unit}",
+    tick: with_unit(instrument.step, instrument),
     out_of_range: noticing.chances(),
     missed: noticing.lapses,
     asked: reading.chances(),
@@ -30,8 +31,8 @@ fn line_for(instrument: Instrument, evidence: Evidence) -> Line {
   }
 }
 
-pub view DialTable(evidence: Evidence) {
-  live lines = built_in.map(instrument => line_for(instrument, evidence))
+pub view DialTable(source: Source, evidence: Evidence) {
+  live lines = source.instruments().map(instrument => line_for(instrument, evidence))
   live columns = [
     column("dial", "Dial"),
     column("tick", "One tick", sortable: false),

@@ -12,9 +12,10 @@
   list-style: none;
 }
 
-li { display: grid; justify-items: center; gap: 0.2rem; margin: 0; text-align: center }
+li { display: grid; align-content: start; justify-items: center; gap: 0.2rem; margin: 0; text-align: center }
 svg { width: min(84%, 5.5rem); height: auto }
-small { color: inherit; font-size: clamp(0.66rem, 2.6vw, 0.85rem) }
+.gauge-name { overflow-wrap: anywhere; line-height: 1.2 }
+small, .gauge-name { color: inherit; font-size: clamp(0.66rem, 2.6vw, 0.85rem) }
 
 .ring { fill: #12232a; stroke: #ffffff30; stroke-width: 3.5 }
 .ring.tested { stroke: var(--caught) }

@@ -1,12 +1,13 @@
 // A map of the panel, which is redder where more trouble has gone unnoticed.
 import ../rules/logbook { Evidence }
 import ../rules/place { Place, Zone }
+import ../rules/source { Source }
 import ../rules/tally { Tally }
 
-pub view PlaceMap(evidence: Evidence) {
+pub view PlaceMap(source: Source, evidence: Evidence) {
   <ul class="map">
     for place in Place.all {
-      <Spot place={place} tally={evidence.noticing_at(place)}/>
+      <Spot place={place} name={source.name_at(place)} tally={evidence.noticing_at(place)}/>
     }
   </ul>
   <dl class="zones">
@@ -16,8 +17,10 @@ pub view PlaceMap(evidence: Evidence) {
   </dl>
 }
 
-view Spot(place: Place, tally: Tally) {
-  <li id="spot-{place.name}" aria-label="{place.label}: {misses(tally)}">
+view Spot(place: Place, name: Text?, tally: Tally) {
+  named = name.map(it => " ({it})") else ""
+
+  <li id="spot-{place.name}" aria-label="{place.label}{named}: {misses(tally)}">
     <svg viewBox="0 0 40 40" aria-hidden="true">
       <circle class="ring" class.tested={tally.chances() > 0} cx="20" cy="20" r="17"/>
       if tally.lapse_percent() is some(percent) {
@@ -34,6 +37,7 @@ view Spot(place: Place, tally: Tally) {
         <text x="20" y="20">"{percent}%"</text>
       }
     </svg>
+    if name is some(gauge) { <b class="gauge-name">{gauge}</b> }
     <small>{misses(tally)}</small>
   </li>
 }
