@@ -7,14 +7,17 @@ import ./rules/source { Plant, Source }
 
 // The setup is kept as its twelve lines, and has to pass every rule again whenever it's read. The
 // first one that's saved is chosen.
-data SavedSetup { lines: Text, restarts: Int = 0, is_chosen: Bool = true }
+data SavedSetup { lines: Text, restarts: Int = 0, is_chosen: Bool = true, saves: Int = 0 }
 
 SavedSetup is Json
 
 live store = storage.slot("gauge-round-glances-setup", SavedSetup { lines: "" })
 
 pub live lines = @store.value.lines
-pub live saved = @store.value.plant()
+
+// A slot holds on to its last value if the text is damaged while the page is open.
+pub live saved = if @store.is_unreadable { none } else { @store.value.plant() }
+pub live is_broken = @saved is none and (@store.is_unreadable or @store.found is not none)
 pub live is_unsaved = @store.has_failed
 
 pub live chosen: Source = match @saved {
@@ -36,5 +39,8 @@ pub fn save(plant: Plant) {
   @store.change(saved => {
     saved.lines = text
     saved.restarts = plant.restarts
+
+    // A slot skips a save that's the same as its last value, even if its text is now damaged.
+    saved.saves += 1
   })
 }

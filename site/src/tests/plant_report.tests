@@ -97,12 +97,13 @@ test "either record can be erased while the other, empty one is chosen" {
     choose(tab, "Practice panel")
   }
 
+  tab.click("Bare dials")
   was_plant = tab.is_checked(role(:radio, "My plant"))
   erase(tab)
   expect not tab.is_visible("Erase my record")
     and both_records() == [("Level 1", 0), ("Level 1", 0)]
   tab.reload()
-  expect tab.is_checked(role(:radio, "My plant")) == was_plant
+  expect tab.is_checked(role(:radio, "My plant")) == was_plant and tab.is_checked("Bare dials")
 }
 
 test "erasing leaves no copy of the plant's record, and keeps the setup even if storage is full" {

@@ -6,7 +6,7 @@ import ../record
 import ./advice { Advice }
 import ./dial_table { DialTable }
 import ./level_chart { LevelChart }
-import ./lost_record { LostRecord }
+import ./lost_record { BrokenSetup, LostRecord }
 import ./places { PlaceMap }
 import ./scales { ScaleList }
 import ./totals { Totals }
@@ -14,6 +14,7 @@ import ./totals { Totals }
 pub view BlindSpots(on.practice) {
   <div class="report">
     <LostRecord source={plant.chosen}/>
+    <BrokenSetup/>
     <p class="whose">"Your record on: "<b>{plant.chosen.label()}</b></p>
     if record.entries.is_empty() {
       <section class="nothing-yet">

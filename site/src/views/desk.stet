@@ -6,7 +6,7 @@ import ../rules/place { Place }
 import ../screens
 import ../words { guide_hint, level_journey, seconds, state_of }
 import ./advice { Advice }
-import ./lost_record { LostRecord }
+import ./lost_record { BrokenSetup, LostRecord }
 import ./question { Question }
 import ./review { Review }
 import ./status { Status }
@@ -14,6 +14,7 @@ import ./status { Status }
 pub view Desk(on.open_report) {
   <section class="desk" aria-label="Instructions">
     <LostRecord source={drill.upcoming}/>
+    <BrokenSetup/>
     <Status/>
     match drill.phase {
       :warm_up(tried) => <Welcome tried={tried}/>

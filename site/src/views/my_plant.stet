@@ -6,6 +6,7 @@ import ../record
 import ../rules/place { Place }
 import ./board { Preview }
 import ./gauge_fields { GaugeFields }
+import ./lost_record { BrokenSetup }
 import ./transfer { Transfer }
 
 pub view MyPlant() {
@@ -35,6 +36,7 @@ pub view MyPlant() {
 
   <div class="my-plant">
     <section class="about">
+      <BrokenSetup/>
       <h2>"Drill on your own panel"</h2>
       <p>
         "Give each place the gauge that it has at your plant. A tick is worth 1, 2, 2.5 or 5 times a power of ten, and a scale ends at a numeral, 10 to 30 ticks along. Leave a limit empty if the gauge has only one."

@@ -1,0 +1,113 @@
+// A saved setup that can't be read or breaks a rule, and a plant's record that can't be read.
+import json
+import test_tabs { BrowserTab, css, open_tab, role }
+import ../rules/ladder { Standing }
+import ../rules/samples { plant_entry, plant_lines }
+import ./eyes { only_text }
+import ./fitter {
+  both_records, choose, field, open_form, open_plant, paste, record_of, save_change, saved_lines,
+}
+import ./history { History, save, save_plant, seven_panels }
+import ./operator { open_panel, report }
+
+with test_tabs
+
+const setup_key = "gauge-round-glances-setup"
+const message = "Your saved plant setup can't be used, so new rounds use the practice panel."
+
+fn saved_as(lines: Str) -> Text { "\{\"lines\":{json.quote(lines)}}" }
+
+// How many of the screens show the message. This leaves the drill showing.
+fn screens_that_tell(tab: BrowserTab) -> Int {
+  ["My plant", "Blind spots", "Drill"].count(screen => {
+    tab.click(role(:tab, screen))
+    tab.texts(css(".broken-setup")) == [message]
+  })
+}
+
+fn open_broken(text: Str) -> BrowserTab {
+  tab = open_plant()
+  save(tab, seven_panels())
+  save_plant(tab, History { standing: Standing { level: 3 }, entries: [plant_entry([], [])] })
+  tab.store(:local, setup_key, text)
+  tab
+}
+
+test "a setup that's unreadable or breaks a rule is never dealt, and every screen says so" {
+  set_time_limit(240s)
+  tab = open_broken(
+    each(
+      "not a setup",
+      "\{}",
+      saved_as(""),
+      saved_as(plant_lines.lines()[1..].join("\n")),
+      saved_as(plant_lines.replace("6.5,8.5", "6.7,7.5")),
+      saved_as(plant_lines.replace("Inlet pH", "outlet PH")),
+    )
+  )
+  if each(false, true) { tab.reload() }
+  expect screens_that_tell(tab) == 3 and tab.count(role(:radio)) == 0
+  expect tab.texts(css("#board .name")).has("Sludge bed") and record_of(tab) == ("Level 2", 7)
+  expect open_panel(tab).any(sight => sight.name == "Sludge bed")
+  report(tab, [])
+  expect record_of(tab).1 == 8 and screens_that_tell(tab) == 3
+}
+
+test "nothing is said if there's no setup, or a good one" {
+  tab = open_tab("/")
+  expect screens_that_tell(tab) == 0
+  tab.store(:local, setup_key, saved_as(plant_lines))
+  expect screens_that_tell(tab) == 0 and only_text(tab, "#a1 .name") == "Raw flow"
+}
+
+test "a setup that breaks a rule can be mended in the form, and its record is still there" {
+  tab = open_broken(saved_as(plant_lines.replace("6.5,8.5", "6.5,85")))
+  open_form(tab)
+  expect tab.value(field("c4", "High limit")) == "85"
+  save_change(tab, "c4", "High limit", "8.5")
+  expect screens_that_tell(tab) == 0 and both_records() == [("Level 3", 1), ("Level 2", 7)]
+}
+
+test "other scales in place of an unreadable setup are asked about, as ever" {
+  tab = open_broken("not a setup")
+  tab.reload()
+  open_form(tab)
+  tab.click("Save")
+  tab.click("Save and restart")
+  expect screens_that_tell(tab) == 0 and both_records() == [("Level 1", 0), ("Level 2", 7)]
+}
+
+test "a round in play goes on, and counts, if the saved setup is damaged meanwhile" {
+  tab = open_plant()
+  _ = open_panel(tab)
+  tab.store(:local, setup_key, "not a setup")
+  report(tab, [])
+  expect open_panel(tab)[0].name == "Raw flow"
+  open_form(tab)
+  paste(tab, plant_lines)
+  tab.click("Save")
+  expect both_records() == [("Level 1", 1), ("Level 1", 0)]
+}
+
+test "a record that can't be read costs neither the setup nor the other record" {
+  set_time_limit(240s)
+  tab = open_broken(saved_as(plant_lines))
+  is_plant = each(true, false)
+  tab.store(
+    :local,
+    if is_plant { "gauge-round-glances-plant" } else { "gauge-round-glances" },
+    "\{",
+  )
+  expect saved_lines() == plant_lines
+    and both_records()
+      == if is_plant { [("Level 1", 0), ("Level 2", 7)] } else { [("Level 3", 1), ("Level 1", 0)] }
+
+  // The message is about the chosen record, and stays until one of its own panels is saved.
+  expect tab.count(css(".lost-record")) == Int(is_plant)
+  _ = open_panel(tab)
+  report(tab, [])
+  tab.reload()
+  expect tab.count(css(".lost-record")) == 0
+  choose(tab, "Practice panel")
+  expect tab.count(css(".lost-record")) == Int(not is_plant)
+}
