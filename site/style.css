@@ -47,7 +47,7 @@ body { background: light-dark(#eef2f2, #0d1417) }
 }
 
 /* On a phone, the title takes two lines so that all three tabs fit beside it. */
-@media (width < 30rem) {
+@media (width < 34rem) {
   .frame h1 { font-size: 0.85rem; line-height: 1.05; white-space: normal }
   .frame [role="tablist"] { gap: 0.8rem }
 }

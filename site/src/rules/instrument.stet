@@ -132,6 +132,11 @@ pub fn Instrument.on_scale(self, hundredths: Int) -> Amount? {
 
 pub fn Instrument.has_numeral_at(self, tick: Tick) -> Bool { tick % @scale().span == 0 }
 
+pub fn Instrument.numerals(self) -> List<Amount> {
+  span = @scale().span
+  List.filled_by(@last / span + 1, nth => @amount_at(nth * span))
+}
+
 // The limits as they're printed under the gauge.
 pub fn Instrument.limits(self) -> Text {
   (low, high) = (show(@lowest_allowed()), show(@highest_allowed()))

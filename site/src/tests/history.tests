@@ -6,7 +6,8 @@ import ../rules/logbook { Entry }
 import ../rules/marking { Answer }
 import ../rules/place { Place }
 import ../rules/plant_book { Edition, edition_of }
-import ../rules/samples { entry, head_loss_read_as, plant_entry, sample_plant }
+import ../rules/samples { entry, head_loss_read_as, plant_entry, plant_lines, setup_of }
+import ../rules/source { Plant }
 
 // This is saved just as a logbook is, and unlike one it can be made up.
 pub data History { standing: Standing = Standing {}, entries: List<Entry> = [] }
@@ -22,9 +23,9 @@ pub fn save(tab: BrowserTab, logbook: History) {
 data StoredPlant { edition: Edition, logbook: History }
 StoredPlant is Json
 
-// The same for the plant's record, on the ticket's setup as it was first saved.
-pub fn save_plant(tab: BrowserTab, logbook: History) {
-  stored = StoredPlant { edition: edition_of(sample_plant()), logbook }
+// The same for the plant's record, on a setup as it was first saved.
+pub fn save_plant(tab: BrowserTab, logbook: History, lines: Str = plant_lines) {
+  stored = StoredPlant { edition: edition_of(Plant { setup: setup_of(lines) }), logbook }
   tab.store(:local, "gauge-round-glances-plant", json.encode(stored))
 }
 

@@ -1,7 +1,9 @@
 // What an operator needs has to be legible in any window, and not only in a few well-known ones.
 import test_tabs { BoundingBox, BrowserTab, css, open_tab, wait }
-import ./history { open_with_text }
-import ./operator { open_panel }
+import ../rules/samples { plant_entry }
+import ./fitter { open_plant }
+import ./history { History, open_with_text, save_plant }
+import ./operator { answer, open_panel, report }
 
 with test_tabs
 
@@ -25,9 +27,36 @@ fn is_inside(inner: BoundingBox, outer: BoundingBox) -> Bool {
     and inner.y + inner.height < outer.y + outer.height + 1.0
 }
 
+// The widest names, units and limits that a plant may have, in several scripts.
+fn widest_lines() -> Text {
+  letters = ["W", "M", "@", "水", "Ж", "😀"]
+  List
+    .filled_by(12, i => {
+      letter = letters[i / 2]
+      name = if i % 2 == 0 {
+        letter.repeat(14)
+      } else {
+        "{letter.repeat(4)} {letter.repeat(4)} {letter.repeat(4)}"
+      }
+
+      "{name},{letter.repeat(6)},{["round", "fan", "upright"][i % 3]},2000,9000,250,4444,8888"
+    })
+    .join("\n")
+}
+
+type Gauges = practice | plant | widest
+
+fn open_on(gauges: Gauges) -> BrowserTab {
+  match gauges {
+    :practice => open_tab("/")
+    :plant => open_plant()
+    :widest => open_plant(lines: widest_lines())
+  }
+}
+
 test "in every window, each gauge's name and limits are whole, and under its own dial" {
-  set_time_limit(240s)
-  tab = open_tab("/")
+  set_time_limit(360s)
+  tab = open_on(each(Gauges.all))
   _ = open_panel(tab)
   wrong = windows().filter(((width, height)) => {
     tab.resize(width, height)
@@ -45,8 +74,8 @@ test "in every window, each gauge's name and limits are whole, and under its own
 
 // At 50 pixels, the closest ticks are a pixel and a half apart.
 test "in every window, the whole panel is in sight, and each dial is big enough to judge" {
-  set_time_limit(240s)
-  tab = open_tab("/")
+  set_time_limit(360s)
+  tab = open_on(each(Gauges.all))
   _ = open_panel(tab)
   wrong = windows().filter(((width, height)) => {
     tab.resize(width, height)
@@ -83,6 +112,27 @@ test "in every window, word of a lost record is in sight, and covers none of the
   })
 
   expect wrong == []
+}
+
+test "the widest names don't spill from the question, the review, the report or the form" {
+  set_time_limit(240s)
+  (width, height) = each((320, 480), (568, 320), (1024, 720))
+  tab = open_on(:widest)
+  save_plant(
+    tab,
+    History { entries: List.filled(3, plant_entry([:a1], [])) },
+    lines: widest_lines(),
+  )
+  tab.resize(width, height)
+  spills = "html, .desk, .desk h2, .lesson, .advice li, .map li, .plate"
+  report(tab, open_panel(tab)[..1])
+  expect not tab.overflows_horizontally(css(spills))
+  answer(tab, 9000.0)
+  expect not tab.overflows_horizontally(css(spills))
+  for screen in ["Blind spots", "My plant"] {
+    tab.click(screen)
+    expect not tab.overflows_horizontally(css(spills))
+  }
 }
 
 // Each height gets one panel of a round. This uses the keys, since a click scrolls to its target.

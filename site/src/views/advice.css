@@ -13,6 +13,7 @@ li {
   border-radius: 10px;
   background: var(--destructive-soft);
   line-height: 1.35;
+  overflow-wrap: anywhere;
 }
 
 li.scale { background: color-mix(in srgb, var(--misread) 22%, var(--card)) }

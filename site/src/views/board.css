@@ -107,23 +107,34 @@
 .window :global(svg) { position: absolute; inset: 0 }
 
 .plate {
+  --room: 21cqw;
   display: grid;
   min-width: 72%;
+  max-width: 100%;
   padding: 0.25cqw 1cqw;
   border-radius: 5px;
   background: #0e181b;
   font-size: clamp(10px, 1.8cqw, 17px);
   line-height: 1.22;
   text-align: center;
-  white-space: nowrap;
+  white-space: normal;
+  overflow-wrap: anywhere;
 }
 
 .name { color: #b5c8cc; font-weight: 400 }
-.limits b { font-size: 1.12em; font-variant-numeric: tabular-nums }
-.unit { color: #b5c8cc; font-size: 0.85em; font-weight: 400 }
+
+/* A name shrinks to fit one line. At its smallest, two lines take about the height of one. */
+.name span {
+  display: inline-block;
+  font-size: clamp(0.62em, var(--room) / var(--ems), 1em);
+  line-height: 1;
+}
+
+.limits b { font-size: min(1.12em, var(--room) / var(--ems)); font-variant-numeric: tabular-nums }
+.unit { color: #b5c8cc; font-size: min(0.85em, 7cqw / var(--ems)); font-weight: 400 }
 
 @container (width < 480px) {
-  .plate { width: 100%; padding-inline: 0 }
+  .plate { --room: 23.5cqw; width: 100%; padding-inline: 0 }
   .unit { display: none }
   .mount { padding-bottom: 9px }
 }
@@ -131,7 +142,7 @@
 /* On a phone that's on its side, a low plate leaves the dials room to be read. */
 @media (orientation: landscape) and (height < 30rem) {
   .board { padding: 4px }
-  .mount { padding-block: 1px 6px }
+  .mount { gap: 2px; margin-block: 1px; padding-block: 1px 6px }
   .tag { line-height: 1.1 }
   .plate { font-size: 10px; line-height: 1 }
   .unit { display: none }
@@ -143,8 +154,7 @@
       justify-content: center;
       align-items: baseline;
       column-gap: 0.4em;
-      padding-inline: 0.3em;
-      line-height: 1.22;
+      padding: 1px 0.3em;
     }
   }
 }

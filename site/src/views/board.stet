@@ -1,4 +1,5 @@
 // The steel panel that the gauges are mounted on, as it looks in each phase of the drill.
+import unicode
 import widgets/shortcuts { KeyCaps }
 import ../drill
 import ../keys { key_for }
@@ -98,11 +99,30 @@ fn calm_gauge(drafts: [Draft], place: Place) -> Gauge? {
   calm[calm.size / 2]
 }
 
+// board.css makes long words smaller, so that they take no room from the dial.
 view Plate(instrument: Instrument) {
   <span class="plate">
-    <span class="name">{instrument.label}</span>
+    <span class="name"><span style.--ems={ems_in(instrument.label)}>{instrument.label}</span></span>
     <span class="limits">
-      <b>{instrument.limits()}</b>" "<span class="unit">{instrument.unit}</span>
+      <b style.--ems={ems_in(instrument.limits())}>{instrument.limits()}</b>" "
+      <span class="unit" style.--ems={ems_in(instrument.unit)}>{instrument.unit}</span>
     </span>
   </span>
+}
+
+// About how wide some words are. If they turn out wider, they wrap.
+fn ems_in(words: Str) -> F64 {
+  var hundredths = 0
+  for letter in words.chars {
+    hundredths += match letter {
+      ' ' | '.' | '-' | '/' | 'I' | 'f' | 'i' | 'j' | 'l' | 'r' | 't' => 30
+      'M' | 'W' | 'm' | 'w' | '@' | '%' => 100
+      'A'..='Z' => 72
+      '!'..='~' | '–' => 56
+      _ if unicode.char_width(letter) == 2 => 125
+      else => if unicode.is_upper(letter) { 100 } else { 75 }
+    }
+  }
+
+  F64(max(hundredths, 1)) / 100.0
 }

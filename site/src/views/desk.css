@@ -9,6 +9,7 @@
   border-radius: 16px;
   background: var(--card);
   overflow-y: auto;
+  overflow-wrap: anywhere;
 }
 
 .desk :global(h2) { margin: 0; font-size: 1.5rem; line-height: 1.15 }

@@ -16,14 +16,14 @@
 .numeral {
   fill: #1b2428;
   stroke: #fbf7ea;
-  stroke-width: 3;
+  stroke-width: calc(1em / 6);
   paint-order: stroke;
-  font: 700 18px var(--font-dial);
+  font-family: var(--font-dial);
+  font-weight: 700;
   text-anchor: middle;
   dominant-baseline: central;
 }
 
-.fan .numeral { font-size: 16px }
 .needle { fill: #d5281b }
 .wrong-needle { fill: #7c4dd633; stroke: #6a39c9; stroke-width: 1.3; stroke-dasharray: 4 2.5 }
 .hub { fill: #1b2428; stroke: #77868c; stroke-width: 2 }

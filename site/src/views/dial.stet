@@ -4,7 +4,7 @@ import ../rules/gauge { Gauge }
 import ../rules/geometry { needle_offset, offset, travel }
 import ../rules/instrument { Face, Instrument }
 import ../rules/ladder { Guide }
-import ./faces { artwork, carry, numeral_center, pivot_y, track }
+import ./faces { artwork, carry, numeral_center, numeral_size, numeral_width, pivot_y, track }
 
 // A needle that's hidden isn't drawn at all. `ghost` adds a dashed one, for a wrong answer.
 pub view Dial(gauge: Gauge, guide: Guide, has_needle: Bool, ghost: Amount? = none) {
@@ -56,11 +56,21 @@ view Ticks(instrument: Instrument) {
 
 // These are drawn last, so that a needle never hides the number that it's read by.
 view Numerals(instrument: Instrument) {
-  for tick in 0..=instrument.last {
-    if not instrument.has_numeral_at(tick) { continue }
-    amount = instrument.amount_at(tick)
+  amounts = instrument.numerals()
+  size = numeral_size(instrument.face, amounts.map(amount => show(amount)))
+
+  for amount in amounts {
     (x, y) = numeral_center(instrument.face, offset(instrument, amount))
-    <text class="numeral" x={x.to_fixed(2)} y={y.to_fixed(2)}>{show(amount)}</text>
+    <text
+      class="numeral"
+      x={x.to_fixed(2)}
+      y={y.to_fixed(2)}
+      font-size={size.to_fixed(2)}
+      textLength={(size * numeral_width(show(amount))).to_fixed(2)}
+      lengthAdjust="spacingAndGlyphs"
+    >
+      {show(amount)}
+    </text>
   }
 }
 

@@ -45,6 +45,30 @@ pub fn numeral_center(face: Face, offset: Offset) -> (F64, F64) {
   point_on_arc(face, offset, if face == :fan { 78.0 } else { 55.0 })
 }
 
+// How wide a numeral is drawn, as a share of its font's size. It's held to this in any font, since
+// a phone may have no narrow one.
+pub fn numeral_width(numeral: Str) -> F64 {
+  0.456 * F64(numeral.size) - if numeral.has('.') { 0.228 } else { 0.0 }
+}
+
+// The font size at which these evenly spaced numerals clear the ticks, the casing and each other.
+pub fn numeral_size(face: Face, numerals: [Text]) -> F64 {
+  widest = numerals.map(it => numeral_width(it)).max_by(it => it) else panic("a scale has numerals")
+  size = if face == :fan { min(16.0, 24.0 / widest) } else { min(18.0, 29.0 / widest) }
+  if face == :upright { return size }
+
+  // On an arc, a numeral's neighbor may be in any direction, so its diagonal has to fit the gap.
+  whole = numerals.size - 1
+  (from, to) = (
+    numeral_center(face, Offset { part: 0, whole }),
+    numeral_center(face, Offset { part: 1, whole }),
+  )
+  fitted = (to.0 - from.0).hypot(to.1 - from.1) / widest.hypot(1.2)
+
+  // Small print is rounded up to whole pixels, so it gets some room to spare.
+  if fitted >= size { size } else { 0.88 * fitted }
+}
+
 // The line that runs through the ticks, from the low end of the scale to the high one.
 pub fn track(face: Face) -> Text {
   if face == :upright { return "M99 178 v{-F64(travel(face)) / 100.0}" }
