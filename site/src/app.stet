@@ -6,6 +6,7 @@ import ./keys
 import ./plant
 import ./record
 import ./rules/logbook { Logbook }
+import ./rules/plant_book { PlantBook }
 import ./rules/session { Marked, Session }
 import ./screens { Screen, show }
 import ./views/blind_spots { BlindSpots }
@@ -16,7 +17,10 @@ import ./views/summary { Summary }
 
 claim before record.erase() { dialog.confirm returned true }
 claim before record.restart_with(_) { dialog.confirm returned true }
-claim never uses plant.save except [record.save_setup, record.restart_with]
+
+claim before plant.save(_) {
+  PlantBook.is_restarted_by returned false or dialog.confirm returned true
+}
 
 // A round is only ever thrown away along with the record.
 claim before Session.make(_, move, _, _, _, _) { move != :start_over or record.erase called }

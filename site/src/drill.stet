@@ -31,12 +31,10 @@ fn new_session() -> Session {
 // A new panel is dealt from the saved record, and is shown for the saved level's glance.
 fn advance(move: Move) -> Marked? {
   claim Session.make.calls.size == 1
-  claim before Session.make(_, given, _, chosen, seen, next) {
-    given == move
-      and chosen == old plant.chosen
-      and seen == old @evidence
-      and next == old @next_conditions
-  }
+  claim before Session.make(_, given, _, _, _, _) { given == move }
+  claim before Session.make(_, _, _, chosen, _, _) { chosen == old plant.chosen }
+  claim before Session.make(_, _, _, _, seen, _) { seen == old @evidence }
+  claim before Session.make(_, _, _, _, _, next) { next == old @next_conditions }
 
   var rng = fresh_rng()
   @session.make(move, edit rng, plant.chosen, @evidence, @next_conditions)

@@ -15,9 +15,18 @@ live store = storage.slot("gauge-round-glances-setup", SavedSetup { lines: "" })
 
 pub live lines = @store.value.lines
 
-// A slot holds on to its last value if the text is damaged while the page is open.
-pub live saved = if @store.is_unreadable { none } else { @store.value.plant() }
-pub live is_broken = @saved is none and (@store.is_unreadable or @store.found is not none)
+// A slot holds on to its last value if its text is damaged while the page is open. This is a copy
+// of `is_unreadable`, which the prover can't follow into drill.stet's claims.
+var is_damaged = false
+
+task watch_for_damage {
+  restart on @store.is_unreadable
+
+  @is_damaged = @store.is_unreadable
+}
+
+pub live saved = if @is_damaged { none } else { @store.value.plant() }
+pub live is_broken = @saved is none and (@is_damaged or @store.found is not none)
 pub live is_unsaved = @store.has_failed
 
 pub live chosen: Source = match @saved {

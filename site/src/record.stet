@@ -3,7 +3,7 @@ import json { Json }
 import storage
 import ./plant
 import ./rules/ladder { Conditions, Standing }
-import ./rules/logbook { Entry, Evidence, Logbook }
+import ./rules/logbook { Evidence, Logbook }
 import ./rules/plant_book { PlantBook, edition_of }
 import ./rules/session { Marked }
 import ./rules/setup { Setup }
@@ -50,16 +50,18 @@ pub fn was_lost(source: Source) -> Bool {
   @store.is_unreadable or @store.value.was_lost
 }
 
+// A panel goes to the record of the gauges that it was dealt from, and never to the other.
 pub fn add(take marked: Marked) {
-  source = copy marked.source
-  entry = marked.hand_over()
-  @latest_step = match source {
-    :practice => add_to_practice(entry)
-    :plant(dealt) => add_to_plant(entry, dealt)
+  @latest_step = match copy marked.source {
+    :practice => add_to_practice(take marked)
+    :plant(dealt) => add_to_plant(take marked, dealt)
   }
 }
 
-fn add_to_plant(entry: Entry, dealt: Plant) -> (Standing, Standing)? {
+fn add_to_plant(take marked: Marked, dealt: Plant) -> (Standing, Standing)? {
+  proved require marked.source == :plant(dealt)
+
+  entry = marked.hand_over()
   plant.read_again()
   saved = plant.saved
   @plant_store.change(book => {
@@ -69,7 +71,10 @@ fn add_to_plant(entry: Entry, dealt: Plant) -> (Standing, Standing)? {
   })
 }
 
-fn add_to_practice(entry: Entry) -> (Standing, Standing) {
+fn add_to_practice(take marked: Marked) -> (Standing, Standing) {
+  proved require marked.source == :practice
+
+  entry = marked.hand_over()
   @store.change(saved => {
     claim Logbook.record.calls.size == 1
     claim Logbook.new never called
@@ -83,8 +88,6 @@ fn add_to_practice(entry: Entry) -> (Standing, Standing) {
 
 // Returns false, and saves nothing, if the setup would restart the plant's record.
 pub fn save_setup(setup: Setup) -> Bool {
-  claim before plant.save(_) { PlantBook.is_restarted_by returned false }
-
   plant.read_again()
   book = @plant_store.value
   if book.is_restarted_by(setup, plant.saved) { return false }

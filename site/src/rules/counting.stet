@@ -223,6 +223,7 @@ proof fn trusted_findings_grow(
   }
 
   prove without_guesses(marks).count(is_counted) == Place.all.count(counts_at) by {
+    guesses_are_filtered(marks, is_counted)
     if marks.count(:false_alarm) >= 3 {
       counts_match(
         marks.findings,
@@ -234,6 +235,15 @@ proof fn trusted_findings_grow(
       counts_match(marks.findings, Place.all, is_counted, counts_at)
     }
   }
+}
+
+proof fn guesses_are_filtered(marks: Marks, is_counted: fn(Finding) -> Bool) {
+  claim without_guesses(marks).count(is_counted)
+    == if marks.count(:false_alarm) >= 3 {
+      marks.findings.count(it => it.outcome != :caught and is_counted(it))
+    } else {
+      marks.findings.count(is_counted)
+    }
 }
 
 proof fn trusted_is_appended(entries: [Entry]) {

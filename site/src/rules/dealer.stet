@@ -42,10 +42,29 @@ fn deal_plant(edit rng: Rng, setup: Setup, trouble: TroubleCount, evidence: Evid
   places = draw_order(edit rng, tickets)
   var gauges = List<Gauge>()
   for turn in 0..12 {
+    invariant gauges.size == turn and gauges.count(gauge => gauge.is_out()) == min(turn, trouble)
+    invariant every i in 0..turn {
+      gauges[i].instrument == setup.instruments[places[i]] and gauges[i].is_out() == (i < trouble)
+    }
+
     gauges.push(set_needle(edit rng, setup.instruments[places[turn]], turn < trouble))
   }
 
-  arrange(gauges, places)
+  panel = arrange(gauges, places)
+  prove every place: Place { tickets[Int(place)] == concern_at(place, setup, evidence) }
+  prove every place: Place {
+    places.find(Int(place)) is some(turn)
+      and panel.at(place).instrument == setup.at(place)
+      and panel.at(place).is_out() == (turn < trouble)
+  } by {
+    has_a_turn(places, Int(place))
+  }
+
+  prove every place: Place {
+    panel.at(place).is_out() == places[..trouble].has(Int(place))
+  }
+
+  panel
 }
 
 fn concern_at(place: Place, setup: Setup, evidence: Evidence) -> Size {

@@ -66,9 +66,60 @@ pub fn PlantBook.record(
   dealt: Plant,
   saved: Plant?,
 ) -> (Standing, Standing)? {
+  claim (result is not none) == (old self).takes(dealt, saved)
+  claim if result is none { identical(self, old self) }
+  claim Logbook.record.calls.size == Int(result is not none)
+
+  // The panel joins the record that the page was showing, and that's the one that it then shows.
+  claim if result is some((was, now)) {
+    (before, after) = ((old self).open(saved), @open(saved))
+    after.entries == (before.entries + [entry])[before.entries.size + 1 - after.entries.size..]
+      and after.entries.size == min(before.entries.size + 1, 120)
+      and (was, now) == (before.standing, after.standing)
+  }
+
   if not @takes(dealt, saved) { return none }
-  if @edition != edition_of(dealt) { self = PlantBook(edition_of(dealt)) }
+  @logbook = @open(saved)
+  @edition = edition_of(dealt)
   was = @logbook.standing
   @logbook.record(entry)
   (was, @logbook.standing)
+}
+
+spec fn have_the_same_scales(one: Setup, other: Setup) -> Bool {
+  every i in 0..12 {
+    (a, b) = (one.instruments[i], other.instruments[i])
+    a.face == b.face and a.start == b.start and a.step == b.step and a.last == b.last
+  }
+}
+
+// Nobody is asked, the record is as it was, and a round in play goes on counting.
+pub proof fn new_names_and_limits_keep_the_record(book: PlantBook, saved: Plant, setup: Setup) {
+  require have_the_same_scales(saved.setup, setup)
+
+  spec next = book.plant_for(setup, saved)
+  claim not book.is_restarted_by(setup, saved) and next.setup == setup
+  claim book.open(next) == book.open(saved) and book.takes(saved, next)
+}
+
+// `dealt` is any plant that was saved before this one, and the book is from no later.
+pub proof fn a_new_face_or_scale_restarts_the_record(
+  book: PlantBook,
+  saved: Plant,
+  setup: Setup,
+  dealt: Plant,
+) {
+  require not have_the_same_scales(saved.setup, setup) and dealt.restarts <= saved.restarts
+  require if book.edition is some(edition) { edition.restarts <= saved.restarts }
+
+  spec next = book.plant_for(setup, saved)
+  claim book.is_restarted_by(setup, saved) and next.setup == setup
+  claim book.open(next).standing == Standing { level: 1 } and book.open(next).entries.is_empty()
+  claim not book.takes(dealt, next) and book.takes(next, next)
+}
+
+// However the saves and the rounds overlap, a misreading is never put down to another scale.
+pub proof fn a_panel_counts_only_for_its_own_scales(book: PlantBook, dealt: Plant, saved: Plant) {
+  require book.takes(dealt, saved)
+  claim have_the_same_scales(dealt.setup, saved.setup)
 }

@@ -8,7 +8,13 @@ import ./place { Place }
 
 // The gauges are in reading order.
 pub type Setup { pub readonly instruments: List<Instrument> } where instruments.size == 12
-  claim every i, it in @instruments { it.id == :plant(Place.all[i], it.scale()) and has_room(it) }
+  claim every i, it in @instruments { is_fit_for(it, Place.all[i]) }
+
+// It's known by its own place, and can be dealt both in range and out.
+spec fn is_fit_for(instrument: Instrument, place: Place) -> Bool {
+  opaque
+  instrument.id == :plant(place, instrument.scale()) and has_room(instrument)
+}
 
 pub data Problem { place: Place, reason: Text }
 pub data Refusal { problems: List<Problem> }
@@ -17,8 +23,35 @@ pub data Refusal { problems: List<Problem> }
 pub fn Setup.of(drafts: [Draft]) -> Setup {
   require drafts.size == 12
 
+  // It's all or nothing, and a refusal names just the places that are wrong.
+  claim succeeds == every place: Place { check(drafts, place) succeeds }
+  claim if succeeds {
+    every place: Place { check(drafts, place) returns it and it == result.at(place) }
+  }
+
+  claim if fails refusal {
+    every place: Place {
+      refusal.problems.any(it => it.place == place) == (check(drafts, place) fails)
+    }
+  }
+
   var instruments = List<Instrument>(), problems = List<Problem>()
-  for place in Place.all {
+  for index, place in Place.all {
+    invariant problems.is_empty() == every i in 0..index { check(drafts, Place.all[i]) succeeds }
+    invariant if problems.is_empty() {
+      instruments.size == index and every i in 0..index {
+        check(drafts, Place.all[i]) returns it and it == instruments[i]
+      }
+    }
+
+    invariant if problems.is_empty() {
+      every i, it in instruments { is_fit_for(it, Place.all[i]) }
+    }
+
+    invariant every other: Place {
+      problems.any(it => it.place == other) == (Int(other) < index and check(drafts, other) fails)
+    }
+
     instrument = check(drafts, place) catch fault {
       problems.push(Problem { place, reason: fault.reason })
       continue
@@ -34,6 +67,7 @@ pub fn Setup.of(drafts: [Draft]) -> Setup {
 // The gauge at one place in the form.
 pub fn check(drafts: [Draft], place: Place) -> Instrument {
   require drafts.size == 12
+  claim if succeeds { is_fit_for(result, place) }
 
   design = drafts[Int(place)].read()
   name = unicode.name_key(design.label)
