@@ -4,7 +4,8 @@ import random { Rng }
 import test_tabs { BrowserTab, css, wait }
 import ../rules/ladder { Level, Standing }
 import ./eyes { Sight, only_text, places }
-import ./history { History, open_with }
+import ./fitter { open_plant }
+import ./history { History, open_with, save_plant }
 import ./operator { answer, asked_about, level, open_panel, proceed, trouble_in }
 
 with test_tabs
@@ -88,7 +89,7 @@ fn play(tab: BrowserTab, turn: Turn, edit model: Model) {
     wait(1s)
     match turn.reading {
       :right => answer(tab, asked.value)
-      :wrong => answer(tab, asked.high)
+      :wrong => answer(tab, if asked.value == asked.high { asked.low } else { asked.high })
       :passed => tab.click("I didn't read it")
     }
   }
@@ -131,11 +132,14 @@ fn random_turn(edit rng: Rng) -> Turn {
   Turn { flagging, reading: Reading.all[rng.below(Reading.all.size)], detour }
 }
 
-// A panel takes about a second to read, so this plays five seeded rounds and not hundreds.
+// A panel takes about a second to read, so this plays seven seeded rounds and not hundreds.
 test "the level and the report agree with a plain model" {
-  set_time_limit(240s)
-  start: Level = each(1, 3, 5, 9, 10)
-  tab = open_with(History { standing: Standing { level: start } })
+  set_time_limit(300s)
+  (start, is_plant): (Level, Bool) =
+    each((1, false), (3, false), (5, false), (9, false), (10, false), (2, true), (6, true))
+  history = History { standing: Standing { level: start } }
+  tab = if is_plant { open_plant() } else { open_with(history) }
+  if is_plant { save_plant(tab, history) }
   var rng = random.new(start), model = Model { level: start }
   for _ in 0..8 {
     play(tab, random_turn(edit rng), edit model)
