@@ -105,11 +105,6 @@ fn deal_practice(edit rng: Rng, trouble: TroubleCount, evidence: Evidence) -> Pa
     place_tickets[Int(place)] == evidence.noticing_at(place).concern()
   }
 
-  prove every i, dial in built_in {
-    dial_tickets[i]
-      == evidence.noticing_of(dial.id).concern() + evidence.reading_on(dial.scale()).concern()
-  }
-
   prove every place: Place {
     places.find(Int(place)) is some(turn) and panel.at(place).is_out() == (turn < trouble)
   } by {

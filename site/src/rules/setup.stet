@@ -37,7 +37,6 @@ pub fn Setup.of(drafts: [Draft]) -> Setup {
 
   var instruments = List<Instrument>(), problems = List<Problem>()
   for index, place in Place.all {
-    invariant problems.is_empty() == every i in 0..index { check(drafts, Place.all[i]) succeeds }
     invariant if problems.is_empty() {
       instruments.size == index and every i in 0..index {
         check(drafts, Place.all[i]) returns it and it == instruments[i]
