@@ -4,6 +4,7 @@ import ./rules/gauge { Gauge }
 import ./rules/instrument { Instrument }
 import ./rules/ladder { Conditions, Guide, Level, top_level }
 import ./rules/marking { Marks }
+import ./rules/place { Place }
 import ./rules/reading { Verdict, counted_from, numeral_below }
 
 pub fn seconds(ms: Int) -> Text { "{show(ms / 10)} seconds" }
@@ -31,6 +32,9 @@ pub fn state_of(gauge: Gauge) -> Text {
 
   "{with_unit(reading, instrument)}, {relation}"
 }
+
+// A place's name, to begin a line with.
+pub fn title_of(place: Place) -> Text { place.label[..1].upper_ascii() + place.label[1..] }
 
 pub fn with_unit(amount: Amount, instrument: Instrument) -> Text {
   if instrument.unit.is_empty() { show(amount) } else { "{show(amount)} {instrument.unit}" }

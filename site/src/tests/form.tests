@@ -58,8 +58,8 @@ test "a refusal names each bad place, keeps what was typed, and saves none of it
   for (place, label, text) in changes { tab.type(field(place, label), text) }
   tab.click("Save")
   expect refusals(tab) == [
-    "middle row, second from right: No tick out of range is at least two ticks' worth from each limit.",
-    "bottom right corner: No tick in range is at least two ticks' worth from each limit.",
+    "Middle row, second from right: No tick out of range is at least two ticks' worth from each limit.",
+    "Bottom right corner: No tick in range is at least two ticks' worth from each limit.",
   ]
 
   tab.click("Drill")
@@ -80,13 +80,13 @@ test "a refusal names each bad place, keeps what was typed, and saves none of it
 
 test "each of the ticket's bad gauges is refused" {
   (place, label, text, reason) = each(
-    ("b1", "Tick's worth", "3", "middle row, far left: A tick's worth must be 1, 2, 2.5 or 5"),
-    ("b1", "Tick's worth", "2", "middle row, far left: The end must be 10 to 30 ticks"),
-    ("b1", "End", "90", "middle row, far left: The end must be a numeral"),
-    ("b1", "High limit", "", "middle row, far left: It needs a low limit, a high limit or both."),
-    ("b1", "High limit", "60.25", "middle row, far left: The high limit 60.25 has more than four"),
-    ("a4", "Start", "-10", "top right corner: The start can't be negative."),
-    ("a3", "Name", "outlet PH", "top row, second from right: It has the same name"),
+    ("b1", "Tick's worth", "3", "Middle row, far left: A tick's worth must be 1, 2, 2.5 or 5"),
+    ("b1", "Tick's worth", "2", "Middle row, far left: The end must be 10 to 30 ticks"),
+    ("b1", "End", "90", "Middle row, far left: The end must be a numeral"),
+    ("b1", "High limit", "", "Middle row, far left: It needs a low limit, a high limit or both."),
+    ("b1", "High limit", "60.25", "Middle row, far left: The high limit 60.25 has more than four"),
+    ("a4", "Start", "-10", "Top right corner: The start can't be negative."),
+    ("a3", "Name", "outlet PH", "Top row, second from right: It has the same name"),
   )
   tab = open_plant()
   save_change(tab, place, label, text)
@@ -111,7 +111,7 @@ test "a pasted face that isn't known stays in the form, and is refused" {
   tab.type(css("#lines"), plant_lines.replace("upright", "square"))
   tab.click("Save")
   expect tab.value(field("a4", "Face")) == "square"
-  expect refusals(tab) == ["top right corner: The face must be round, fan or upright."]
+  expect refusals(tab) == ["Top right corner: The face must be round, fan or upright."]
 }
 
 test "a form follows another tab's save, unless something has been typed in it" {

@@ -15,7 +15,6 @@ fieldset.is-bad { border-color: var(--destructive) }
 
 /* A legend that floats is laid out like any other item in the grid. */
 legend { float: left; grid-column: 1 / -1; margin: 0; padding: 0; font-weight: 700 }
-legend::first-letter { text-transform: uppercase }
 
 label { grid-column: span 2; gap: 0.15rem; margin: 0; font-size: 0.85rem }
 label[data-field="Name"] { grid-column: span 4 }

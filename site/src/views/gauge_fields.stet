@@ -4,6 +4,7 @@ import ../rules/draft { Draft }
 import ../rules/instrument { Face }
 import ../rules/place { Place }
 import ../rules/setup { check }
+import ../words { title_of }
 
 fn reason_at(drafts: [Draft], place: Place) -> Text? {
   _ = check(drafts, place) catch fault { return fault.reason }
@@ -17,7 +18,7 @@ pub view GaugeFields(place: Place) {
   fn set(changed: Draft) { form.change(place, changed) }
 
   <fieldset id="fields-{place.name}" class.is-bad={@reason is not none}>
-    <legend>{place.label}</legend>
+    <legend>{title_of(place)}</legend>
     <Field label="Name" text={@draft.name} on.type={set(Draft { ..@draft, name: value })}/>
     <Field label="Unit" text={@draft.unit} on.type={set(Draft { ..@draft, unit: value })}/>
     <label data-field="Face">

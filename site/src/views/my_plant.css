@@ -48,7 +48,6 @@ footer, .alert { grid-column: 1 / -1; margin: 0 }
 footer button { flex: none; min-width: 7rem }
 .alert { display: block }
 ul { margin: 0.3rem 0 0 }
-li::first-letter { text-transform: uppercase }
 
 @media (width < 60rem) {
   .my-plant { grid-template: "about" "preview" "form" / minmax(0, 1fr) }

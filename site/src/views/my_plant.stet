@@ -4,6 +4,7 @@ import ../form
 import ../plant
 import ../record
 import ../rules/place { Place }
+import ../words { title_of }
 import ./board { Preview }
 import ./gauge_fields { GaugeFields }
 import ./lost_record { BrokenSetup }
@@ -68,7 +69,7 @@ view Refusal() {
     <b>"This setup can't be used until these gauges are mended."</b>
     <ul>
       for problem in form.problems key problem.place {
-        <li><b>"{problem.place.label}:"</b>" {problem.reason}"</li>
+        <li><b>"{title_of(problem.place)}:"</b>" {problem.reason}"</li>
       }
     </ul>
   </div>
