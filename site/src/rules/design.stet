@@ -17,6 +17,7 @@ pub data Design {
   step: Amount,
   low: Amount?,
   high: Amount?,
+  is_tagged: Bool = false,
 }
 
 pub fn Design.build(self, place: Place) -> Instrument {
@@ -29,7 +30,7 @@ pub fn Design.build(self, place: Place) -> Instrument {
   claim if succeeds {
     (result.label, result.unit, result.face) == (@label, @unit, @face)
       and (result.start, result.end(), result.step) == (@start, @end, @step)
-      and (result.low, result.high) == (@low, @high)
+      and (result.low, result.high, result.is_tagged) == (@low, @high, @is_tagged)
   }
 
   scale = scale_for(@step)
@@ -47,6 +48,7 @@ pub fn Design.build(self, place: Place) -> Instrument {
     last,
     low: @low,
     high: @high,
+    is_tagged: @is_tagged,
   }
 
   for tick in 0..=last {

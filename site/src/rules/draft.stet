@@ -13,6 +13,7 @@ pub data Draft {
   worth: Text,
   low: Text,
   high: Text,
+  is_tagged: Bool,
 }
 
 pub fn Draft.of(instrument: Instrument) -> Draft {
@@ -25,6 +26,7 @@ pub fn Draft.of(instrument: Instrument) -> Draft {
     worth: show(instrument.step),
     low: instrument.low.map(it => show(it)) else "",
     high: instrument.high.map(it => show(it)) else "",
+    is_tagged: instrument.is_tagged,
   }
 }
 
@@ -40,6 +42,7 @@ pub fn Draft.read(self) -> Design {
     step: read_amount("tick's worth", @worth),
     low: read_limit("low limit", @low),
     high: read_limit("high limit", @high),
+    is_tagged: @is_tagged,
   }
 }
 

@@ -52,6 +52,7 @@ pub fn DialId.scale(self) -> Scale {
 }
 
 // A scale runs from `start` in steps of `step` to its `last` tick. The limits needn't be on ticks.
+// One that's tagged is out of service.
 pub data Instrument {
   id: DialId,
   label: Text,
@@ -62,6 +63,7 @@ pub data Instrument {
   last: Tick,
   low: Amount?,
   high: Amount?,
+  is_tagged: Bool = false,
 }
   where scale_for(step) == some(id.scale())
     and last >= 10
@@ -97,6 +99,8 @@ pub const built_in: List<Instrument> = [
 claim built_in.size == 12 and every i in 0..12 {
   built_in[i].id is not :plant(_, _) and every j in 0..i { built_in[j].id != built_in[i].id }
 }
+
+claim every instrument in built_in { not instrument.is_tagged }
 
 fn row(
   id: DialId,

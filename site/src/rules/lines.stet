@@ -3,13 +3,15 @@ import unicode
 import ./design { Fault }
 import ./draft { Draft }
 
-pub fn write_lines(drafts: [Draft]) -> Text {
-  drafts
-    .map(it => "{it.name},{it.unit},{it.face},{it.start},{it.end},{it.worth},{it.low},{it.high}")
-    .join("\n")
+pub fn write_lines(drafts: [Draft]) -> Text { drafts.map(write_line).join("\n") }
+
+fn write_line(draft: Draft) -> Text {
+  Draft { name, unit, face, start, end, worth, low, high, is_tagged } = draft
+  tag = if is_tagged { ",out" } else { "" }
+  "{name},{unit},{face},{start},{end},{worth},{low},{high}{tag}"
 }
 
-// This only finds the fields. What's in them is checked when they're saved.
+// This only finds the fields. What's in the first eight is checked when they're saved.
 pub fn read_lines(text: Str) -> List<Draft> {
   claim if succeeds { result.size == 12 }
 
@@ -19,22 +21,37 @@ pub fn read_lines(text: Str) -> List<Draft> {
   }
 
   var drafts = List<Draft>()
-  for index, line in lines {
-    drafts.push(read_line(line) else fail Fault {
-      reason: "Each line needs eight fields, even if a limit is empty, and gauge {index + 1}'s doesn't have them.",
-    })
-  }
-
+  for index, line in lines { drafts.push(read_line(line, index + 1)) }
   drafts
 }
 
-// A spreadsheet's cell may have a comma in it, and a line of commas may be padded with tabs.
-fn read_line(line: Str) -> Draft? {
-  split_at(line, ',') else split_at(line, '\t') else split_at(line.replace("\t", ","), ',')
+fn read_line(line: Str, number: Int) -> Draft {
+  fields = fields_of(line) else fail Fault {
+    reason: "Each line needs eight fields, even if a limit is empty, and gauge {number}'s doesn't have them. Only \"out\" may follow.",
+  }
+
+  if fields.get(8) is some(ninth) and not ninth.is_empty() and not says_out(fields) {
+    fail Fault { reason: "A ninth field must be \"out\" or empty, and gauge {number}'s isn't." }
+  }
+
+  [name, unit, face, start, end, worth, low, high, ..] =
+    fields else panic("there are eight or nine")
+  is_tagged = says_out(fields)
+  Draft { name, unit, face: face.lower_ascii(), start, end, worth, low, high, is_tagged }
 }
 
-fn split_at(line: Str, separator: u8) -> Draft? {
+fn says_out(fields: [Text]) -> Bool { fields.get(8) is some(it) and it.equals_no_case_ascii("out") }
+
+// A spreadsheet's cell may have a comma in it, and a line of commas may be padded with tabs.
+fn fields_of(line: Str) -> List<Text>? {
+  mixed = split_at(line.replace("\t", ","), ',')
+
+  // A tagged line with one tab in it would otherwise pass for eight fields.
+  if mixed is some(fields) and says_out(fields) { return mixed }
+  split_at(line, ',') else split_at(line, '\t') else mixed
+}
+
+fn split_at(line: Str, separator: u8) -> List<Text>? {
   fields = line.split(separator).list().map(field => Text(unicode.trim(field)))
-  [name, unit, face, start, end, worth, low, high] = fields else return none
-  Draft { name, unit, face: face.lower_ascii(), start, end, worth, low, high }
+  if fields.size is 8 | 9 { fields } else { none }
 }

@@ -1,4 +1,4 @@
-import ./samples { plant_lines }
+import ./samples { lines_with_tags, plant_lines }
 
 test "tabs, blank lines, spaces and line endings make no difference" {
   pasted = each(
@@ -29,8 +29,36 @@ test "there have to be twelve lines" {
   }
 }
 
-test "each line has to have eight fields" {
-  expect read_lines(plant_lines.replace("10,80,", each("10,80", "10,80,,"))) fails Fault {
-    reason: "Each line needs eight fields, even if a limit is empty, and gauge 10's doesn't have them.",
+test "each line has to have eight fields, or nine" {
+  expect read_lines(
+    plant_lines.replace("10,80,", each("10,80", "10,80,,,", "10,80,,out,"))
+  ) fails Fault {
+    reason: "Each line needs eight fields, even if a limit is empty, and gauge 10's doesn't have them. Only \"out\" may follow.",
+  }
+}
+
+test "a ninth field of out tags its own gauge, in any case and after a comma or a tab" {
+  lines = lines_with_tags([:b2, :c2])
+  pasted = each(
+    lines,
+    lines.replace(",", "\t"),
+    lines.replace(",", " ,\t"),
+    lines.replace(",out", each(",OUT", ", Out \r", "\tout")),
+    lines.replace("DP,", "DP\t"),
+  )
+  drafts = read_lines(pasted)
+  expect drafts.filter(it => it.is_tagged).map(it => it.name) == ["Filter 2 DP", "UV dose"]
+  expect write_lines(drafts) == lines
+}
+
+test "an empty ninth field means in service" {
+  lines = plant_lines.lines().map(line => line + each(",", ", ")).join("\n")
+  expect write_lines(read_lines(lines.replace(",", each(",", "\t")))) == plant_lines
+}
+
+test "any other ninth field is refused, with its gauge's number" {
+  lines = lines_with_tags([:b2]).replace(",out", each(",off", ",in", ",0", ",out of service"))
+  expect read_lines(lines.replace(",", each(",", "\t"))) fails Fault {
+    reason: "A ninth field must be \"out\" or empty, and gauge 6's isn't.",
   }
 }

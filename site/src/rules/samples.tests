@@ -26,6 +26,12 @@ pub const plant_lines = """
   Outlet pH,pH,round,4,10,0.2,6.5,8.5
   """
 
+// The same, with the gauges at these places out of service.
+pub fn lines_with_tags(tagged: [Place]) -> Text {
+  lines = plant_lines.lines()
+  Place.all.map(it => lines[Int(it)] + if tagged.has(it) { ",out" } else { "" }).join("\n")
+}
+
 pub fn setup_of(lines: Str) -> Setup { Setup.from_text(lines) else panic("that setup is refused") }
 
 pub fn dial(id: DialId) -> Instrument {

@@ -1,5 +1,5 @@
 import ./instrument { built_in }
-import ./samples { plant_lines, setup_of }
+import ./samples { lines_with_tags, plant_lines, setup_of }
 
 fn problems_in(drafts: [Draft]) -> List<Text> {
   _ = Setup.of(drafts) catch refusal {
@@ -63,15 +63,28 @@ test "two gauges can't have one name, in any case" {
   ]
 }
 
-test "whatever is accepted is read back from its own text" (name: Text, unit: Text) {
+test "whatever is accepted is read back from its own text" (
+  name: Text,
+  unit: Text,
+  is_tagged: Bool,
+) {
   draft = Draft {
     ..read_lines(plant_lines)[0],
     name: name.first_bytes(14),
     unit: unit.first_bytes(6),
+    is_tagged,
   }
 
   setup = Setup.of(with_first(draft)) catch _ { return }
   expect Setup.from_text(setup.text()) == setup
+}
+
+test "a tag stays with its gauge, whose other fields still have to be valid" {
+  lines = lines_with_tags([:b2, :c2])
+  expect Place.all.filter(place => setup_of(lines).at(place).is_tagged) == [:b2, :c2]
+  expect setup_of(lines).text() == lines
+  expect problems_in(read_lines(lines.replace("5,,70,out", "3,,70,out")))
+    == ["b2: A tick's worth must be 1, 2, 2.5 or 5 times a power of ten."]
 }
 
 test "no text makes a setup by accident" (text: Text) { expect Setup.from_text(text) is none }
