@@ -4,7 +4,7 @@ import ./rules/draft { Draft }
 import ./rules/instrument { built_in }
 import ./rules/lines { read_lines }
 import ./rules/place { Place }
-import ./rules/setup { Problem, Setup }
+import ./rules/setup { Refusal, Setup }
 
 // This is none until something is typed, so that an untouched form follows another tab's save.
 var typed: List<Draft>? = none
@@ -15,7 +15,7 @@ pub live drafts = @typed else @saved_drafts
 pub live has_changes = @drafts != @saved_drafts
 
 // Why the form was last refused.
-pub var problems = List<Problem>()
+pub var refusal: Refusal? = none
 
 pub fn change(place: Place, draft: Draft) {
   var changed = copy @drafts
@@ -25,14 +25,14 @@ pub fn change(place: Place, draft: Draft) {
 
 pub fn fill(text: Str) {
   @typed = read_lines(text)
-  @problems = []
+  @refusal = none
 }
 
 // The form's setup, unless any gauge in it is refused.
 pub fn submit() -> Setup? {
-  @problems = []
-  Setup.of(@drafts) catch refusal {
-    @problems = refusal.problems
+  @refusal = none
+  Setup.of(@drafts) catch refused {
+    @refusal = refused
     Window.scroll_into_view("refusal")
     none
   }

@@ -6,9 +6,13 @@ import ./instrument { Instrument }
 import ./lines { read_lines, write_lines }
 import ./place { Place }
 
+// With fewer, flagging them all could pay. panel.stet says why.
+pub const least_in_service = 4
+
 // The gauges are in reading order.
 pub type Setup { pub readonly instruments: List<Instrument> } where instruments.size == 12
   claim every i, it in @instruments { is_fit_for(it, Place.all[i]) }
+  claim @instruments.count(it => not it.is_tagged) >= least_in_service
 
 // It's known by its own place, and can be dealt both in range and out.
 spec fn is_fit_for(instrument: Instrument, place: Place) -> Bool {
@@ -17,14 +21,15 @@ spec fn is_fit_for(instrument: Instrument, place: Place) -> Bool {
 }
 
 pub data Problem { place: Place, reason: Text }
-pub data Refusal { problems: List<Problem> }
+pub data Refusal { problems: List<Problem>, has_too_many_tags: Bool }
 
 // This is the only way to make a setup.
 pub fn Setup.of(drafts: [Draft]) -> Setup {
   require drafts.size == 12
 
   // It's all or nothing, and a refusal names just the places that are wrong.
-  claim succeeds == every place: Place { check(drafts, place) succeeds }
+  spec has_enough = drafts.count(it => not it.is_tagged) >= 4
+  claim succeeds == (has_enough and every place: Place { check(drafts, place) succeeds })
   claim if succeeds {
     every place: Place { check(drafts, place) returns it and it == result.at(place) }
   }
@@ -34,6 +39,8 @@ pub fn Setup.of(drafts: [Draft]) -> Setup {
       refusal.problems.any(it => it.place == place) == (check(drafts, place) fails)
     }
   }
+
+  claim if fails refusal { refusal.has_too_many_tags != has_enough }
 
   var instruments = List<Instrument>(), problems = List<Problem>()
   for index, place in Place.all {
@@ -59,14 +66,17 @@ pub fn Setup.of(drafts: [Draft]) -> Setup {
     instruments.push(instrument)
   }
 
-  if not problems.is_empty() { fail Refusal { problems } }
+  has_too_many_tags = drafts.count(it => not it.is_tagged) < least_in_service
+  if has_too_many_tags or not problems.is_empty() { fail Refusal { problems, has_too_many_tags } }
   Setup { instruments }
 }
 
 // The gauge at one place in the form.
 pub fn check(drafts: [Draft], place: Place) -> Instrument {
   require drafts.size == 12
-  claim if succeeds { is_fit_for(result, place) }
+  claim if succeeds {
+    is_fit_for(result, place) and result.is_tagged == drafts[Int(place)].is_tagged
+  }
 
   design = drafts[Int(place)].read()
   name = unicode.name_key(design.label)

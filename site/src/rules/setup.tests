@@ -88,3 +88,13 @@ test "a tag stays with its gauge, whose other fields still have to be valid" {
 }
 
 test "no text makes a setup by accident" (text: Text) { expect Setup.from_text(text) is none }
+
+test "four gauges have to stay in service" {
+  count = each(0..=12)
+  drafts = read_lines(lines_with_tags(Place.all[..count]))
+  if count <= 8 {
+    expect Setup.of(drafts).drafts() == drafts
+  } else {
+    expect Setup.of(drafts) fails Refusal { problems: [], has_too_many_tags: true }
+  }
+}

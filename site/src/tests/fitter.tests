@@ -29,6 +29,13 @@ pub fn save_change(tab: BrowserTab, place: Str, label: Str, text: Str) {
   tab.click("Save")
 }
 
+// Ticks or clears these places' boxes and presses Save, which leaves the form showing.
+pub fn toggle_tags(tab: BrowserTab, toggled: [Text]) {
+  open_form(tab)
+  for place in toggled { tab.click(field(place, "Out of service")) }
+  tab.click("Save")
+}
+
 pub fn copied_lines(tab: BrowserTab) -> Text? {
   open_form(tab)
   tab.click("Copy the setup")

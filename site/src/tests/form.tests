@@ -1,12 +1,19 @@
 // The My plant screen.
 import test_tabs { BrowserTab, css, open_tab }
-import ../rules/samples { plant_lines }
-import ./eyes { only_text }
-import ./fitter { copied_lines, field, open_form, open_plant, paste, save_change, saved_lines }
+import ../rules/place { Place }
+import ../rules/samples { lines_with_tags, plant_lines }
+import ./eyes { only_text, places }
+import ./fitter {
+  copied_lines, field, open_form, open_plant, paste, save_change, saved_lines, toggle_tags,
+}
 
 with test_tabs
 
 fn refusals(tab: BrowserTab) -> List<Text> { tab.texts(css("#refusal li")) }
+
+fn ticked(tab: BrowserTab) -> List<Text> {
+  places.filter(place => tab.is_checked(field(place, "Out of service")))
+}
 
 test "the form starts with the built-in twelve, and they can be saved as they are" {
   tab = open_tab("/")
@@ -142,4 +149,46 @@ test "on a phone, the screen fits, and each refusal comes into view" {
     expect box.y > -1.0 and box.y + box.height < 481.0
     expect not tab.overflows_horizontally(css("html"))
   }
+}
+
+test "a ticked box is saved with the rest, and is copied as a ninth field" {
+  tab = open_plant()
+  toggle_tags(tab, ["b2", "c2"])
+  tab.reload()
+  expect copied_lines(tab)
+    == plant_lines
+      .replace("Filter 2 DP,kPa,round,0,100,5,,70", "Filter 2 DP,kPa,round,0,100,5,,70,out")
+      .replace("UV dose,mJ/cm²,round,0,200,10,80,", "UV dose,mJ/cm²,round,0,200,10,80,,out")
+  expect ticked(tab) == ["b2", "c2"]
+}
+
+test "a paste ticks just the boxes of the lines that say out, and clears the others" {
+  lines = lines_with_tags([:b2, :c2])
+  tab = open_tab("/")
+  open_form(tab)
+  paste(tab, each(lines, lines.replace(",", "\t"), lines.replace(",out", ",OUT")))
+  expect ticked(tab) == ["b2", "c2"]
+  paste(tab, each(plant_lines, plant_lines.replace("\n", ",\n") + ","))
+  expect ticked(tab) == [] and copied_lines(tab) == plant_lines
+}
+
+test "pasting any other ninth field names its gauge, and leaves the form as it was" {
+  tab = open_plant()
+  open_form(tab)
+  tab.click(field("c2", "Out of service"))
+  paste(tab, lines_with_tags([:b2]).replace(",out", ",off").replace("Raw flow", "Intake flow"))
+  expect only_text(tab, ".news") == `A ninth field must be "out" or empty, and gauge 6's isn't.`
+  expect copied_lines(tab) == lines_with_tags([:c2])
+}
+
+test "a ninth tag is refused, by Copy as by Save, and eight are saved" {
+  tab = open_plant()
+  toggle_tags(tab, places[..9])
+  expect refusals(tab) == [
+    "Too many are out of service. At least 4 must stay in service, or the drill can't tell a good scan from flagging them all.",
+  ]
+
+  expect copied_lines(tab) is none and ticked(tab) == places[..9] and saved_lines() == plant_lines
+  toggle_tags(tab, ["c1"])
+  expect refusals(tab) == [] and saved_lines() == lines_with_tags(Place.all[..8])
 }

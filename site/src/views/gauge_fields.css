@@ -18,7 +18,9 @@ legend { float: left; grid-column: 1 / -1; margin: 0; padding: 0; font-weight: 7
 
 label { grid-column: span 2; gap: 0.15rem; margin: 0; font-size: 0.85rem }
 label[data-field="Name"] { grid-column: span 4 }
+label[data-field="Out of service"] { grid-column: 1 / -1; justify-self: start; gap: 0.5rem }
 
 /* The margin keeps a field that's tabbed to from hiding under the Save button. */
-input, select { width: 100%; min-width: 0; scroll-margin-bottom: 5rem }
+input, select { scroll-margin-bottom: 5rem }
+input:not([type="checkbox"]), select { width: 100%; min-width: 0 }
 .reason { grid-column: 1 / -1 }

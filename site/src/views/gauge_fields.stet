@@ -39,6 +39,14 @@ pub view GaugeFields(place: Place) {
     />
     <Field label="Low limit" text={@draft.low} on.type={set(Draft { ..@draft, low: value })}/>
     <Field label="High limit" text={@draft.high} on.type={set(Draft { ..@draft, high: value })}/>
+    <label data-field="Out of service">
+      <input
+        type="checkbox"
+        checked={@draft.is_tagged}
+        on.change={set(Draft { ..@draft, is_tagged: checked })}
+      />
+      "Out of service"
+    </label>
     if @reason is some(reason) { <small class="reason danger">{reason}</small> }
   </fieldset>
 }

@@ -4,6 +4,7 @@ import ../form
 import ../plant
 import ../record
 import ../rules/place { Place }
+import ../rules/setup { Refusal, least_in_service }
 import ../words { title_of }
 import ./board { Preview }
 import ./gauge_fields { GaugeFields }
@@ -59,16 +60,22 @@ pub view MyPlant() {
           }
         </p>
       </footer>
-      if not form.problems.is_empty() { <Refusal/> }
+      if form.refusal is some(refusal) { <Reasons refusal={refusal}/> }
     </form>
   </div>
 }
 
-view Refusal() {
+view Reasons(refusal: Refusal) {
   <div id="refusal" class="alert danger" role="alert">
     <b>"This setup can't be used until these gauges are mended."</b>
     <ul>
-      for problem in form.problems key problem.place {
+      if refusal.has_too_many_tags {
+        <li>
+          <b>"Too many are out of service."</b>
+          " At least {least_in_service} must stay in service, or the drill can't tell a good scan from flagging them all."
+        </li>
+      }
+      for problem in refusal.problems key problem.place {
         <li><b>"{title_of(problem.place)}:"</b>" {problem.reason}"</li>
       }
     </ul>
