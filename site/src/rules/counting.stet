@@ -117,23 +117,23 @@ pub proof fn a_dial_has_its_own_misses(played: Played, dial: DialId) {
   )
 }
 
-// Nobody can make a place, a zone or a dial look better by flagging the whole panel.
+// Nobody can make a place, a zone or a dial look better by flagging all that's in service.
 pub proof fn flagging_everything_mends_nothing(played: Played, place: Place, dial: DialId) {
-  require every it: Place { played.report.flags.has(it) }
+  require every it: Place { played.report.flags.has(it) or played.panel.is_tagged_at(it) }
 
   spec (was, now) = (Evidence.of(played.earlier()), Evidence.of(played.entries))
   claim now.noticing_at(place) == was.noticing_at(place)
   claim now.noticing_in(place.zone) == was.noticing_in(place.zone)
   claim now.noticing_of(dial) == was.noticing_of(dial)
 
-  // At most three gauges are out, so the other flags are all false alarms.
+  // At least three gauges in service have nothing wrong, and those flags are false alarms.
   counts_match(
     played.panel.gauges,
     Place.all,
-    it => not it.is_out(),
-    it => played.at(it) == :false_alarm,
+    it => not it.instrument.is_tagged and not it.is_out(),
+    it => not played.panel.is_tagged_at(it) and played.at(it) == :false_alarm,
   )
-  prove Place.all.count(it => played.at(it) == :false_alarm) >= 9
+  prove Place.all.count(it => played.at(it) == :false_alarm) >= 3
   a_place_has_its_own_misses(played, place)
   a_zone_has_its_own_misses(played, place.zone)
   a_dial_has_its_own_misses(played, dial)

@@ -4,19 +4,20 @@ import ./gauge { Gauge, fair_gauges }
 import ./hat { draw_order, has_a_turn, is_order }
 import ./instrument { Instrument, built_in }
 import ./logbook { Evidence }
-import ./panel { Panel, TroubleCount }
+import ./panel { Panel, TroubleCount, allows_for_tags }
 import ./place { Place }
 import ./setup { Setup }
 import ./source { Source }
 
-pub fn deal(edit rng: Rng, source: Source, trouble: TroubleCount, evidence: Evidence) -> Panel {
-  claim result.trouble_count() == trouble and source.is_behind(result)
+pub fn deal(edit rng: Rng, source: Source, planned: TroubleCount, evidence: Evidence) -> Panel {
+  claim result.trouble_count() == source.trouble_for(planned) and source.is_behind(result)
   claim if source == :practice {
     any deal_practice(_, _, given) returned dealt { given == evidence and dealt == result }
   } else {
     any deal_plant(_, _, _, given) returned dealt { given == evidence and dealt == result }
   }
 
+  trouble = source.trouble_for(planned)
   match source {
     :practice => deal_practice(edit rng, trouble, evidence)
     :plant(plant) => deal_plant(edit rng, plant.setup, trouble, evidence)
@@ -25,21 +26,24 @@ pub fn deal(edit rng: Rng, source: Source, trouble: TroubleCount, evidence: Evid
 
 // The plant's gauges stay put, so one draw settles both the place and the dial.
 fn deal_plant(edit rng: Rng, setup: Setup, trouble: TroubleCount, evidence: Evidence) -> Panel {
+  proved require trouble <= setup.room_for_trouble()
   claim result.trouble_count() == trouble
   claim every place: Place { result.at(place).instrument == setup.at(place) }
 
   // A place has tickets for its own misses, and for the misreadings of every scale like its own.
+  // The trouble is at the first places to be drawn that are in service.
   claim any draw_order(_, tickets) returned order {
-    tickets.size == 12 and order.size == 12 and every place: Place {
+    working = order.filter(it => not setup.instruments[it].is_tagged)
+    tickets.size == 12 and order.size == 12 and working.size >= trouble and every place: Place {
       tickets[Int(place)]
           == evidence.noticing_at(place).concern()
             + evidence.reading_on(setup.at(place).scale()).concern()
-        and result.at(place).is_out() == order[..trouble].has(Int(place))
+        and result.at(place).is_out() == working[..trouble].has(Int(place))
     }
   }
 
   tickets = Place.all.map(place => concern_at(place, setup, evidence))
-  places = draw_order(edit rng, tickets)
+  places = tagged_last(draw_order(edit rng, tickets), setup)
   var gauges = List<Gauge>()
   for turn in 0..12 {
     invariant gauges.size == turn and gauges.count(gauge => gauge.is_out()) == min(turn, trouble)
@@ -65,6 +69,12 @@ fn deal_plant(edit rng: Rng, setup: Setup, trouble: TroubleCount, evidence: Evid
   }
 
   panel
+}
+
+// Passing over the tagged places leaves the others the same odds against each other.
+fn tagged_last(drawn: [Int], setup: Setup) -> List<Int> {
+  drawn.filter(it => not setup.instruments[it].is_tagged)
+    + drawn.filter(it => setup.instruments[it].is_tagged)
 }
 
 fn concern_at(place: Place, setup: Setup, evidence: Evidence) -> Size {
@@ -162,7 +172,7 @@ fn set_needles(edit rng: Rng, dials: [Int], trouble: TroubleCount) -> List<Gauge
 
 // Mounts each gauge at the place that was drawn in its turn.
 fn arrange(gauges: [Gauge], places: [Int]) -> Panel {
-  proved require gauges.size == 12 and is_order(places, 12)
+  proved require gauges.size == 12 and is_order(places, 12) and allows_for_tags(gauges)
   claim every turn in 0..12 { result.gauges[places[turn]] == gauges[turn] }
   claim is_permutation(result.gauges, gauges)
   claim result.trouble_count() == gauges.count(gauge => gauge.is_out())

@@ -1,7 +1,7 @@
 import ./instrument { DialId }
 import ./logbook { Entry }
 import ./marking { Answer }
-import ./samples { entry, head_loss_read_as, plant_entry, sample_plant }
+import ./samples { entry, head_loss_read_as, plant_entry, plant_with_tags, sample_plant }
 
 test "every instrument can be dealt both in range and out" {
   instrument = each(built_in)
@@ -92,9 +92,9 @@ test "the plant's gauges stay in their places, with just the trouble that was pl
 }
 
 // How many of 6,000 of the plant's panels have their one trouble at each place.
-fn plant_trouble_after(entries: [Entry]) -> List<Int> {
+fn plant_trouble_after(entries: [Entry], tagged: [Place] = []) -> List<Int> {
   var rng = random.new(7), counts = List.filled(12, 0)
-  (source, evidence) = (Source.plant(sample_plant()), Evidence.of(entries))
+  (source, evidence) = (Source.plant(plant_with_tags(tagged)), Evidence.of(entries))
   for _ in 0..6000 {
     for index, gauge in deal(edit rng, source, 1, evidence).gauges {
       if gauge.is_out() { counts[index] += 1 }
@@ -115,4 +115,27 @@ test "the plant's trouble leans toward every scale like one that's misread" {
   misread = plant_entry([:a2], [:a2], answer: Answer { place: :a2, amount: 3300 })
   counts = plant_trouble_after(List.filled(6, misread))
   expect Place.all.filter(place => counts[Int(place)] > 600) == [:a2, :a4, :c4]
+}
+
+// With ten in service an even share is 600. A place has 60 tickets, or 116 after these misses.
+test "a tagged gauge gets no trouble however it's been missed, and the rest lean as ever" {
+  missed = List.filled(6, plant_entry([:b2], []))
+  even = plant_trouble_after(missed, tagged: [:b2, :c2])
+  expect (even[5], even[9]) == (0, 0) and even.count(count => 520 < count < 680) == 10
+
+  counts = plant_trouble_after(missed + List.filled(6, plant_entry([:c1], [])), tagged: [:b2, :c2])
+  expect (counts[5], counts[9]) == (0, 0) and 960 < counts[8] < 1160
+  expect counts.count(count => 470 < count < 630) == 9
+}
+
+test "four gauges in service have room for one bad reading, five for two, and more for three" (
+  seed: Int,
+  planned: TroubleCount,
+) {
+  (in_service, room) = each((4, 1), (5, 2), (6, 3), (11, 3))
+  var rng = random.new(seed), places: List<Place> = Place.all
+  rng.shuffle(edit places)
+  panel = deal(edit rng, :plant(plant_with_tags(places[in_service..])), planned, Evidence.of([]))
+  expect panel.trouble_count() == min(planned, room)
+  expect places[in_service..].all(place => not panel.at(place).is_out())
 }

@@ -94,8 +94,9 @@ pub proof fn the_level_follows_the_table(standing: Standing, panel: Panel, repor
 
 spec fn half_steps(standing: Standing) -> Int { 2 * standing.level + Int(standing.is_halfway) }
 
+// A gauge that's out of service can't be flagged, so "everything" needn't include it.
 pub proof fn flagging_everything_earns_nothing(standing: Standing, panel: Panel, report: Report) {
-  require every place: Place { report.flags.has(place) }
+  require every place: Place { report.flags.has(place) or panel.is_tagged_at(place) }
 
   spec next = standing.after(mark(panel, report))
   claim next.level <= standing.level and not next.is_halfway

@@ -1,7 +1,7 @@
 // The plant's record, which is only good for the faces and scales that it was made on.
 import json { Json }
 import ./amount { Amount }
-import ./instrument { Face, Tick }
+import ./instrument { Face, Instrument, Tick }
 import ./ladder { Standing }
 import ./logbook { Entry, Logbook }
 import ./setup { Setup }
@@ -100,6 +100,16 @@ pub proof fn new_names_and_limits_keep_the_record(book: PlantBook, saved: Plant,
   spec next = book.plant_for(setup, saved)
   claim not book.is_restarted_by(setup, saved) and next.setup == setup
   claim book.open(next) == book.open(saved) and book.takes(saved, next)
+}
+
+pub proof fn tags_cost_no_level_and_no_panel(book: PlantBook, saved: Plant, setup: Setup) {
+  require every i, it in setup.instruments {
+    was = saved.setup.instruments[i]
+    it == Instrument { ..was, is_tagged: it.is_tagged }
+  }
+
+  claim not book.is_restarted_by(setup, saved)
+  claim book.open(book.plant_for(setup, saved)) == book.open(saved)
 }
 
 // `dealt` is any plant that was saved before this one, and the book is from no later.

@@ -70,6 +70,10 @@ pub fn missed_of(place: Place, missed: Size, chances: Size) -> List<Entry> {
 
 pub fn sample_plant() -> Plant { Plant { setup: setup_of(plant_lines) } }
 
+pub fn plant_with_tags(tagged: [Place]) -> Plant {
+  Plant { setup: setup_of(lines_with_tags(tagged)) }
+}
+
 // Each needle is at the lowest tick that it may have.
 pub fn plant_entry(trouble: [Place], flags: [Place], answer: Answer? = none) -> Entry {
   setup = sample_plant().setup

@@ -53,12 +53,14 @@ pub type Session {
   pub readonly conditions: Conditions,
 }
   claim @source.is_behind(@panel)
-  // The panel in play has just the trouble that the round planned for it.
+  // The panel in play has just the trouble that the round planned for it, if there's room.
   claim if is_in_play(@phase) {
-    @round.next_trouble() is some(planned) and planned == @panel.trouble_count()
+    @round.next_trouble() is some(planned)
+      and @source.trouble_for(planned) == @panel.trouble_count()
   }
   claim every i, entry in @round.played { was_clean(entry) == (@round.plan[i] == 0) }
-  claim if @phase is :lead_in | :glance { @flags.is_empty() }
+  claim if @phase is :warm_up(_) | :lead_in | :glance { @flags.is_empty() }
+  claim every place in @flags { not @panel.is_tagged_at(place) }
   claim if @phase == :summary { @round.is_over() }
   claim if @phase is :asking(place) { askable(@panel, @flags).has(place) }
   // The review shows the marks of this panel and these flags.
@@ -137,10 +139,14 @@ pub fn Session.make(
       and @round.plan == was.round.plan
   }
 
-  // A pick flags or clears its own gauge, and nothing else touches the flags of a panel in play.
+  claim if move is :pick(place) and was.panel.is_tagged_at(place) { identical(self, was) }
+
+  // Any other pick flags or clears its own gauge, and nothing else touches the flags of a panel in
+  // play.
   claim if is_in_play(was.phase) and move != :start_over {
     every place: Place {
-      is_picked = was.phase == :flagging and move == :pick(place)
+      is_picked =
+        was.phase == :flagging and move == :pick(place) and not was.panel.is_tagged_at(place)
       @flags.has(place) == (was.flags.has(place) != is_picked)
     }
   }
@@ -181,6 +187,7 @@ pub fn Session.make(
       @source = chosen
       @phase = :warm_up(none)
     }
+    (_, :pick(place)) if @panel.is_tagged_at(place) => {}
     (:warm_up(_), :pick(place)) => @phase = :warm_up(place)
     (:review(_, _), :proceed) if @round.is_over() => @phase = :summary
     (:warm_up(_) | :interrupted | :review(_, _) | :summary, :proceed) =>
@@ -220,6 +227,12 @@ pub proof fn some_panels_have_nothing_wrong(session: Session) {
     and 1 <= session.round.played.count(entry => was_clean(entry)) <= 3
 }
 
+pub proof fn a_tagged_gauge_is_passed_over(session: Session, place: Place) {
+  require session.panel.is_tagged_at(place)
+  claim session.phase != :asking(place)
+  claim if session.phase is :review(marks, _) { marks.findings[Int(place)].outcome == :quiet }
+}
+
 fn Session.deal_next(
   edit self,
   edit rng: Rng,
@@ -237,7 +250,7 @@ fn Session.deal_next(
 }
 
 fn Session.toggle(edit self, place: Place) {
-  proved require @phase == :flagging
+  proved require @phase == :flagging and not @panel.is_tagged_at(place)
 
   if @flags.has(place) { @flags.retain(other => other != place) } else { @flags.push(place) }
 }

@@ -1,4 +1,5 @@
-import ./samples { sample_plant }
+import ./ladder { grade }
+import ./samples { plant_with_tags, sample_plant }
 
 fn play(edit session: Session, moves: [Move], chosen: Source = :practice) -> List<Entry> {
   var rng = random.new(3), entries = List<Entry>()
@@ -63,4 +64,34 @@ test "a round keeps its gauges through a paused glance, and the next takes the c
   expect session.phase == :summary and session.source == plant
   _ = play(edit session, [:proceed])
   expect session.source == :practice
+}
+
+test "picking a tagged gauge changes nothing, in any phase" {
+  var session = new_session(1)
+  plant = Source.plant(plant_with_tags([:b2]))
+  moves: List<Move> = [
+    :follow_choice, :pick(:a1), :proceed, :time_up, :time_up, :pick(:a1), :proceed, :proceed,
+  ]
+  for move in moves {
+    _ = play(edit session, [move], chosen: plant)
+    was = copy session
+    expect play(edit session, [:pick(:b2)]).is_empty() and session == was
+  }
+
+  expect session.phase is :review(_, _)
+}
+
+test "however many are tagged, picking every gauge is faulty, and its catches are guesses" (
+  seed: u8,
+) {
+  tagged = Place.all[..each(1, 6, 7, 8)]
+  var session = new_session(seed), entries = List<Entry>()
+  opening: List<Move> = [:proceed, :time_up, :time_up]
+  moves = opening + Place.all.map(place => Move.pick(place)) + [:proceed, :proceed]
+  plant = Source.plant(plant_with_tags(tagged))
+  for _ in 0..8 { entries += play(edit session, moves, chosen: plant) }
+  evidence = Evidence.of(entries)
+  expect entries.size == 8 and entries.all(entry => grade(entry.marks) == :faulty)
+  expect evidence.guess_count() == evidence.count(:caught) and evidence.count(:caught) >= 5
+  expect evidence.findings.all(it => (it.outcome == :quiet) == tagged.has(it.place))
 }

@@ -4,10 +4,11 @@ import ./design { Fault, has_room }
 import ./draft { Draft }
 import ./instrument { Instrument }
 import ./lines { read_lines, write_lines }
+import ./panel { TroubleCount, least_sound, most_trouble }
 import ./place { Place }
 
-// With fewer, flagging them all could pay. panel.stet says why.
-pub const least_in_service = 4
+// That leaves room for one bad reading.
+pub const least_in_service = least_sound + 1
 
 // The gauges are in reading order.
 pub type Setup { pub readonly instruments: List<Instrument> } where instruments.size == 12
@@ -90,6 +91,17 @@ pub fn check(drafts: [Draft], place: Place) -> Instrument {
 }
 
 pub fn Setup.at(self, place: Place) -> Instrument { @instruments[Int(place)] }
+
+pub fn Setup.room_for_trouble(self) -> TroubleCount {
+  spec in_service = @instruments.count(it => not it.is_tagged)
+  claim result == match in_service {
+    4 => 1
+    5 => 2
+    else => 3
+  }
+
+  min(@instruments.count(it => not it.is_tagged) - least_sound, most_trouble)
+}
 
 pub fn Setup.drafts(self) -> List<Draft> { @instruments.map(it => Draft.of(it)) }
 

@@ -1,6 +1,6 @@
 // The gauges that a round is dealt from.
 import ./instrument { Instrument, built_in }
-import ./panel { Panel }
+import ./panel { Panel, TroubleCount }
 import ./place { Place }
 import ./setup { Setup }
 
@@ -20,6 +20,11 @@ pub fn Source.label(self) -> Str {
 // On the practice panel, no gauge has a place of its own.
 pub fn Source.name_at(self, place: Place) -> Text? {
   if self is :plant(plant) { plant.setup.at(place).label } else { none }
+}
+
+// A plant with most of its gauges tagged may not have room for all that's planned.
+pub fn Source.trouble_for(self, planned: TroubleCount) -> TroubleCount {
+  if self is :plant(plant) { min(planned, plant.setup.room_for_trouble()) } else { planned }
 }
 
 // The panel has this source's gauges, and the plant's are each at their own place.
