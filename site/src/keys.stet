@@ -19,6 +19,7 @@ pub fn press(event: KeyEvent) {
   if drill.phase != :flagging { return }
   commands = Place.all.map(place => Command { id: place, label: place.label, keys: key_for(place) })
   place = @listener.press(event, commands) else return
+  if drill.panel.is_tagged_at(place) { return }
   drill.pick(place)
 
   // Enter comes next, and would otherwise press a gauge that had been clicked.

@@ -12,7 +12,17 @@ pub data Sight { place: Text, name: Text, value: F64, low: F64, high: F64 }
 
 pub fn Sight.is_out(self) -> Bool { @value < @low or @value > @high }
 
-pub fn see_panel(tab: BrowserTab) -> List<Sight> { places.map(place => see(tab, place)) }
+// An operator passes over a gauge that wears a tag.
+pub fn see_panel(tab: BrowserTab) -> List<Sight> {
+  tagged = tags_on(tab)
+  places.filter(place => not tagged.has(place)).map(place => see(tab, place))
+}
+
+// `prefix` is "preview-" for the preview's gauges.
+pub fn tags_on(tab: BrowserTab, prefix: Str = "") -> List<Text> {
+  if tab.count(css(".service-tag")) == 0 { return [] }
+  places.filter(place => tab.texts(css("#{prefix}{place} .service-tag")) == ["Out of service"])
+}
 
 pub fn see(tab: BrowserTab, place: Str) -> Sight {
   limits = only_text(tab, "#{place} .limits b").words().list()

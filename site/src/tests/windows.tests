@@ -1,6 +1,6 @@
 // What an operator needs has to be legible in any window, and not only in a few well-known ones.
 import test_tabs { BoundingBox, BrowserTab, css, open_tab, wait }
-import ../rules/samples { plant_entry }
+import ../rules/samples { lines_with_tags, plant_entry }
 import ./fitter { open_plant }
 import ./history { History, open_with_text, save_plant }
 import ./operator { answer, open_panel, report }
@@ -83,6 +83,24 @@ test "in every window, the whole panel is in sight, and each dial is big enough 
     not is_inside(tab.bounding_box(css(".board")), window)
       or tab.overflows_horizontally(css("html"))
       or tab.bounding_boxes(css(".dial")).any(dial => min(dial.width, dial.height) < 50.0)
+  })
+
+  expect wrong == []
+}
+
+// The tags are on an upright dial at the edge, a round one and a fan.
+test "in every window, a tag is whole, on its own dial, and no smaller than a name" {
+  set_time_limit(360s)
+  tagged = ":is(#a4, #b2, #b3)"
+  tab = open_plant(lines: lines_with_tags([:a4, :b2, :b3]))
+  _ = open_panel(tab)
+  wrong = windows().filter(((width, height)) => {
+    tab.resize(width, height)
+    (tags, dials) = (tab.bounding_boxes(css(".service-tag")), tab.bounding_boxes(css("{tagged} .dial")))
+    name = tab.bounding_box(css("#a1 .name span"))
+    tab.overflows_horizontally(css(".service-tag")) or any i in 0..3 {
+      not is_inside(tags[i], dials[i]) or tags[i].height < 2.0 * name.height
+    }
   })
 
   expect wrong == []

@@ -106,6 +106,25 @@
 .window { position: relative; width: 100% }
 .window :global(svg) { position: absolute; inset: 0 }
 
+/* It takes two lines, so that it fits a phone's dial in print that can be read. */
+.service-tag {
+  position: absolute;
+  top: 50%;
+  left: 50%;
+  translate: -50% -50%;
+  width: min-content;
+  padding: 0.15em 0.35em;
+  border: 1px solid #11191c;
+  border-radius: 0.3em;
+  color: #11191c;
+  background: #c9d3d6;
+  font-size: clamp(11px, 1.9cqw, 18px);
+  font-weight: 700;
+  line-height: 1.05;
+  text-align: center;
+  white-space: normal;
+}
+
 .plate {
   --room: 21cqw;
   display: grid;

@@ -7,6 +7,7 @@ import ../record
 import ../rules/draft { Draft }
 import ../rules/gauge { Gauge, fair_gauges }
 import ../rules/instrument { Instrument }
+import ../rules/ladder { Guide }
 import ../rules/place { Place }
 import ../rules/setup { check }
 import ./dial { Dial }
@@ -58,6 +59,15 @@ view Mount(place: Place) {
   live guide = if @is_warm_up { record.conditions.guide() } else { drill.conditions.guide() }
   live is_flagging = drill.phase == :flagging
 
+  // A click on a disabled button would take the focus away, and Enter would then do nothing.
+  if @gauge.instrument.is_tagged {
+    <div class="mount" id={place.name} on.mousedown={event.prevent_default()}>
+      <DialWindow gauge={@gauge} guide={@guide} has_needle={@has_needle}/>
+      <Plate instrument={@gauge.instrument}/>
+    </div>
+    return
+  }
+
   <button
     class="mount plain"
     id={place.name}
@@ -66,9 +76,7 @@ view Mount(place: Place) {
     aria-pressed={if @is_flagging { some(drill.flags.has(place)) } else { none }}
     on.click={drill.pick(place)}
   >
-    <span class="window">
-      <Dial gauge={@gauge} guide={@guide} has_needle={@has_needle}/>
-    </span>
+    <DialWindow gauge={@gauge} guide={@guide} has_needle={@has_needle}/>
     <Plate instrument={@gauge.instrument}/>
     if @is_flagging {
       <span class="key keyboard-only"><KeyCaps keys={key_for(place)}/></span>
@@ -83,7 +91,7 @@ pub view Preview(drafts: [Draft]) {
     for place in Place.all {
       <div class="mount" id="preview-{place.name}">
         if calm_gauge(drafts, place) is some(gauge) {
-          <span class="window"><Dial gauge={gauge} guide={:band} has_needle={true}/></span>
+          <DialWindow gauge={gauge} guide={:band} has_needle={true}/>
           <Plate instrument={gauge.instrument}/>
         } else {
           <span class="gap">"Needs mending"</span>
@@ -97,6 +105,15 @@ fn calm_gauge(drafts: [Draft], place: Place) -> Gauge? {
   instrument = check(drafts, place) catch _ { return none }
   calm = fair_gauges(instrument, false)
   calm[calm.size / 2]
+}
+
+view DialWindow(gauge: Gauge, guide: Guide, has_needle: Bool) {
+  is_tagged = gauge.instrument.is_tagged
+
+  <span class="window">
+    <Dial gauge={gauge} guide={guide} has_needle={has_needle and not is_tagged}/>
+    if is_tagged { <span class="service-tag">"Out of service"</span> }
+  </span>
 }
 
 // board.css makes long words smaller, so that they take no room from the dial.

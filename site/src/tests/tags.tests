@@ -1,0 +1,104 @@
+// Drilling with gauges that are tagged out of service.
+import test_tabs { BrowserTab, css, wait }
+import ../rules/samples { lines_with_tags }
+import ./eyes { only_text, places, see_panel, tags_on }
+import ./fitter { choose, field, open_form, open_panel_with, open_plant, save_change, toggle_tags }
+import ./history { neglect_of, save_plant }
+import ./operator { answer, heading, open_panel, proceed, trouble_in }
+
+with test_tabs
+
+fn open_tagged() -> BrowserTab { open_plant(lines: lines_with_tags([:b2, :c2])) }
+
+fn without_needles(tab: BrowserTab, prefix: Str = "") -> List<Text> {
+  places.filter(place => tab.count(css("#{prefix}{place} .needle")) == 0)
+}
+
+fn shows_two_tags(tab: BrowserTab, prefix: Str = "") -> Bool {
+  tags_on(tab, prefix: prefix) == ["b2", "c2"]
+    and without_needles(tab, prefix: prefix) == ["b2", "c2"]
+    and tab.texts(css(":is(#{prefix}b2, #{prefix}c2):has(.dial) .name"))
+      == ["Filter 2 DP", "UV dose"]
+}
+
+test "the preview, the warm-up and every phase show the two tags, and never their needles" {
+  set_time_limit(240s)
+  tab = open_plant()
+  toggle_tags(tab, ["b2", "c2"])
+  expect shows_two_tags(tab, prefix: "preview-")
+  tab.click("Drill")
+  if each(false, true) {
+    tab.reload()
+    tab.click("Bare dials")
+  }
+
+  expect shows_two_tags(tab) and trouble_in(see_panel(tab)).size == 1
+  for _ in 0..8 {
+    trouble = trouble_in(open_panel(tab))
+    expect shows_two_tags(tab)
+    proceed(tab)
+    expect tags_on(tab) == ["b2", "c2"]
+    tab.press("q")
+    proceed(tab)
+    expect tags_on(tab) == ["b2", "c2"]
+    answer(tab, 0.0)
+    expect shows_two_tags(tab)
+    expect tab.texts(css(":is([data-tag=caught], [data-tag=missed]) .name"))
+      == trouble.map(it => it.name)
+  }
+
+  proceed(tab)
+  choose(tab, "Practice panel")
+  expect open_panel(tab).size == 12 and tags_on(tab) == []
+}
+
+test "a tagged gauge's key and a click on it flag nothing" {
+  set_time_limit(240s)
+  tab = open_tagged()
+  save_plant(tab, neglect_of(:a2))
+  _ = open_panel_with(tab, "a2", value: 36.0)
+  proceed(tab)
+  tab.press("s")
+  tab.click(css("#c2"))
+  tab.press("w")
+  expect tab.texts(css("[data-tag] .name")) == ["Raw turbidity"]
+  expect tab.count(css(":is(#b2, #c2) .key")) == 0 and tab.count(css(".key")) == 10
+  proceed(tab)
+  answer(tab, 36.0)
+  expect heading(tab) == "Caught, and read correctly" and tab.count(css(".half-lit")) == 1
+}
+
+test "nor do they move the focus, so Enter does what it would have done" {
+  set_time_limit(120s)
+  tab = open_tagged()
+  _ = tab.bounding_box(css("#c2"))  // This moves the test to Chromium.
+  _ = open_panel(tab)
+  wait(11s)
+  tab.click(css("#a1"))
+  tab.press("s")
+  expect tab.is_focused(css("#a1"))
+  tab.press("w")
+  tab.click(css("#c2"))
+  expect tab.is_focused(css("#proceed"))
+  tab.press("enter")
+  expect tab.count(css("#reading")) == 1
+}
+
+test "in the warm-up, a click on a tagged gauge leaves the last verdict as it was" {
+  tab = open_tagged()
+  tab.click(css("#a1"))
+  verdict = only_text(tab, ".try-it")
+  tab.click(css("#b2"))
+  expect only_text(tab, ".try-it") == verdict and tab.texts(css("[data-tag] .name")) == ["Raw flow"]
+}
+
+test "a tag that's refused along with its gauge never reaches the drill" {
+  tab = open_plant()
+  open_form(tab)
+  tab.click(field("b2", "Out of service"))
+  save_change(tab, "b2", "Tick's worth", "3")
+  expect only_text(tab, "#refusal li").starts_with("Middle row, second from left: A tick's worth")
+  tab.click("Drill")
+  _ = open_panel(tab)
+  expect without_needles(tab) == [] and tags_on(tab) == []
+}
