@@ -1,7 +1,9 @@
 import ./instrument { DialId }
 import ./logbook { Entry }
 import ./marking { Answer }
-import ./samples { entry, head_loss_read_as, plant_entry, plant_with_tags, sample_plant }
+import ./samples {
+  entry, head_loss_read_as, outlet_missed, plant_entry, plant_with_tags, sample_plant,
+}
 
 test "every instrument can be dealt both in range and out" {
   instrument = each(built_in)
@@ -138,4 +140,11 @@ test "four gauges in service have room for one bad reading, five for two, and mo
   panel = deal(edit rng, :plant(plant_with_tags(places[in_service..])), planned, Evidence.of([]))
   expect panel.trouble_count() == min(planned, room)
   expect places[in_service..].all(place => not panel.at(place).is_out())
+}
+
+// Outlet pH has 105 of the 642 tickets, which is 981 panels in 6,000.
+test "a missed gauge has no trouble while it's tagged, and the most once it's untagged" {
+  expect plant_trouble_after(outlet_missed(), tagged: [:c4])[11] == 0
+  counts = plant_trouble_after(outlet_missed())
+  expect 880 < counts[11] < 1080 and counts[..11].all(count => count < 560)
 }

@@ -80,3 +80,9 @@ pub fn plant_entry(trouble: [Place], flags: [Place], answer: Answer? = none) -> 
   panel = Panel(Place.all.map(place => fair_gauges(setup.at(place), trouble.has(place))[0]))
   Entry { ..entry([], []), marks: mark(panel, Report { flags, answer }) }
 }
+
+// Twenty of the plant's panels. Outlet pH was missed 3 times in 3, and nothing else was missed.
+pub fn outlet_missed() -> List<Entry> {
+  caught = List.filled_by(17, i => Place.all[i % 11]).map(it => plant_entry([it], [it]))
+  List.filled(3, plant_entry([:c4], [])) + caught
+}

@@ -22,6 +22,10 @@ pub fn Source.name_at(self, place: Place) -> Text? {
   if self is :plant(plant) { plant.setup.at(place).label } else { none }
 }
 
+pub fn Source.is_tagged_at(self, place: Place) -> Bool {
+  self is :plant(plant) and plant.setup.at(place).is_tagged
+}
+
 // A plant with most of its gauges tagged may not have room for all that's planned.
 pub fn Source.trouble_for(self, planned: TroubleCount) -> TroubleCount {
   if self is :plant(plant) { min(planned, plant.setup.room_for_trouble()) } else { planned }

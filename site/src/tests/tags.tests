@@ -1,10 +1,13 @@
 // Drilling with gauges that are tagged out of service.
 import test_tabs { BrowserTab, css, wait }
-import ../rules/samples { lines_with_tags }
+import ../rules/ladder { Standing }
+import ../rules/samples { lines_with_tags, outlet_missed, plant_entry }
 import ./eyes { only_text, places, see_panel, tags_on }
-import ./fitter { choose, field, open_form, open_panel_with, open_plant, save_change, toggle_tags }
-import ./history { neglect_of, save_plant }
-import ./operator { answer, heading, open_panel, proceed, trouble_in }
+import ./fitter {
+  both_records, choose, field, open_form, open_panel_with, open_plant, save_change, toggle_tags,
+}
+import ./history { History, neglect_of, save, save_plant, seven_panels }
+import ./operator { answer, heading, open_panel, play_perfectly, proceed, trouble_in }
 
 with test_tabs
 
@@ -101,4 +104,47 @@ test "a tag that's refused along with its gauge never reaches the drill" {
   tab.click("Drill")
   _ = open_panel(tab)
   expect without_needles(tab) == [] and tags_on(tab) == []
+}
+
+fn map_and_advice(tab: BrowserTab) -> List<Text> {
+  tab.click("Blind spots")
+  said = tab.texts(css(".advice li, #spot-c4 small"))
+  tab.click("Drill")
+  said
+}
+
+// dealer.tests has the odds for this same record.
+test "tagging and untagging ask nothing, and keep the level, the panels and the advice" {
+  set_time_limit(240s)
+  tab = open_plant()
+  save_plant(tab, History { standing: Standing { level: 3 }, entries: outlet_missed() })
+  advice = "Look at the bottom right corner (Outlet pH). You missed trouble there 3 times in 3."
+  toggle_tags(tab, ["c4"])
+  expect only_text(tab, ".save-status") == "Saved." and both_records()[0] == ("Level 3", 20)
+  expect map_and_advice(tab) == [advice, "missed 3 of 3", "out of service"]
+
+  for _ in 0..8 { _ = play_perfectly(tab) }
+  expect map_and_advice(tab) == [advice, "missed 3 of 3", "out of service"]
+
+  records = both_records()
+  toggle_tags(tab, ["c4"])
+  expect only_text(tab, ".save-status") == "Saved." and both_records() == records
+  expect map_and_advice(tab) == [advice, "missed 3 of 3"] and records[0].1 == 28
+  proceed(tab)
+  expect open_panel(tab).size == 12 and without_needles(tab) == []
+}
+
+test "only the plant's map says what's out of service, and only at those places" {
+  tab = open_tagged()
+  save(tab, seven_panels())
+  save_plant(tab, History { entries: [plant_entry([], [])] })
+  tab.click("Blind spots")
+  expect places.filter(it => tab.has_text(css("#spot-{it}"), "out of service")) == ["b2", "c2"]
+  expect tab.attribute(css("#spot-c2"), "aria-label")
+    == "bottom row, second from left (UV dose): not tested, out of service"
+
+  tab.click("Drill")
+  choose(tab, "Practice panel")
+  tab.click("Blind spots")
+  expect not tab.has_text(css(".map"), "out of service")
 }

@@ -16,6 +16,7 @@ li { display: grid; align-content: start; justify-items: center; gap: 0.2rem; ma
 svg { width: min(84%, 5.5rem); height: auto }
 .gauge-name { overflow-wrap: anywhere; line-height: 1.2 }
 small, .gauge-name { color: inherit; font-size: clamp(0.66rem, 2.6vw, 0.85rem) }
+.tagged { padding-inline: 0.35em; border-radius: 0.3em; color: #11191c; background: #c9d3d6 }
 
 .ring { fill: #12232a; stroke: #ffffff30; stroke-width: 3.5 }
 .ring.tested { stroke: var(--caught) }

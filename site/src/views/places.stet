@@ -7,7 +7,7 @@ import ../rules/tally { Tally }
 pub view PlaceMap(source: Source, evidence: Evidence) {
   <ul class="map">
     for place in Place.all {
-      <Spot place={place} name={source.name_at(place)} tally={evidence.noticing_at(place)}/>
+      <Spot place={place} name={source.name_at(place)} is_tagged={source.is_tagged_at(place)} tally={evidence.noticing_at(place)}/>
     }
   </ul>
   <dl class="zones">
@@ -17,10 +17,11 @@ pub view PlaceMap(source: Source, evidence: Evidence) {
   </dl>
 }
 
-view Spot(place: Place, name: Text?, tally: Tally) {
+view Spot(place: Place, name: Text?, is_tagged: Bool, tally: Tally) {
   named = name.map(it => " ({it})") else ""
+  tag = if is_tagged { ", out of service" } else { "" }
 
-  <li id="spot-{place.name}" aria-label="{place.label}{named}: {misses(tally)}">
+  <li id="spot-{place.name}" aria-label="{place.label}{named}: {misses(tally)}{tag}">
     <svg viewBox="0 0 40 40" aria-hidden="true">
       <circle class="ring" class.tested={tally.chances() > 0} cx="20" cy="20" r="17"/>
       if tally.lapse_percent() is some(percent) {
@@ -39,6 +40,7 @@ view Spot(place: Place, name: Text?, tally: Tally) {
     </svg>
     if name is some(gauge) { <b class="gauge-name">{gauge}</b> }
     <small>{misses(tally)}</small>
+    if is_tagged { <small class="tagged">"out of service"</small> }
   </li>
 }
 
