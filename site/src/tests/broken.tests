@@ -43,6 +43,7 @@ test "a setup that's unreadable or breaks a rule is never dealt, and every scree
       saved_as(plant_lines.lines()[1..].join("\n")),
       saved_as(plant_lines.replace("6.5,8.5", "6.7,7.5")),
       saved_as(plant_lines.replace("Inlet pH", "outlet PH")),
+      saved_as(plant_lines.replace("\n", ",out\n")),
     )
   )
   if each(false, true) { tab.reload() }

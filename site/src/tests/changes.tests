@@ -1,10 +1,12 @@
 // What saving a changed setup does to the records, and to a round in play.
+import json
 import test_tabs { BrowserTab, css, open_tab }
 import ../rules/ladder { Standing }
 import ../rules/samples { plant_entry, plant_lines }
-import ./eyes { only_text }
+import ./eyes { only_text, tags_on }
 import ./fitter {
   both_records, open_form, open_panel_with, open_plant, paste, save_change, saved_lines,
+  toggle_tags,
 }
 import ./history { History, neglect_of, save, save_plant, seven_panels }
 import ./operator { answer, heading, open_panel, proceed, report }
@@ -82,6 +84,60 @@ test "a panel is marked by the limits that it showed, and its round keeps them" 
   proceed(tab)
   _ = open_panel(tab)
   expect only_text(tab, "#a2 .limits b") == "max 40"
+}
+
+test "a gauge that another tab tags is still caught, and keeps its needle until the next round" {
+  set_time_limit(240s)
+  (tab, other) = (open_plant(), open_tab("/"))
+  history = neglect_of(:a2)
+  save_plant(tab, history)
+  sight = open_panel_with(tab, "a2", value: 36.0)
+  toggle_tags(other, ["a2"])
+  expect not is_asking(other)
+  report(tab, [sight])
+  answer(tab, 36.0)
+  expect heading(tab) == "Caught, and read correctly"
+  other.click("Blind spots")
+  expect other.texts(css("#spot-a2 small")) == ["missed 9 of 10", "out of service"]
+
+  for _ in 0..7 {
+    expect open_panel(tab).size == 12 and tab.count(css("#a2 .needle")) == 1
+    report(tab, [])
+  }
+
+  proceed(tab)
+  _ = open_panel(tab)
+  expect tags_on(tab) == ["a2"] and tab.count(css("#a2 .needle")) == 0
+}
+
+test "a gauge that another tab untags can't be flagged for the rest of the round" {
+  (tab, other) = (open_with_records(), open_tab("/"))
+  toggle_tags(other, ["a2"])
+  _ = open_panel(tab)
+  toggle_tags(other, ["a2"])
+  for _ in 0..2 {
+    proceed(tab)
+    tab.press("w")
+    expect tab.is_visible("Nothing was wrong") and tags_on(tab) == ["a2"]
+    proceed(tab)
+    _ = open_panel(tab)
+  }
+
+  expect both_records().map(it => it.1) == [4, 7]
+}
+
+const plant_before_tags: [u8] = embed "plant_before_tags.json"
+
+test "a setup and a record from before there were tags are as they were, with all in service" {
+  tab = open_tab("/")
+  setup = `{"lines":` + json.quote(plant_lines) + `,"restarts":0,"is_chosen":true,"saves":1}`
+  tab.store(:local, "gauge-round-glances-setup", setup)
+  tab.store(:local, "gauge-round-glances-plant", plant_before_tags.utf8() else panic("it's text"))
+  tab.reload()
+  expect tab.count(css("#board .needle")) == 12 and saved_lines() == plant_lines
+  expect both_records()[0] == ("Level 4", 1)
+  tab.click("Blind spots")
+  expect only_text(tab, "#spot-c4 small") == "missed 1 of 1"
 }
 
 test "after a restart, the rest of a round in play counts nowhere, and says so" {

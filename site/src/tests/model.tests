@@ -3,7 +3,9 @@
 import random { Rng }
 import test_tabs { BrowserTab, css, wait }
 import ../rules/ladder { Level, Standing }
-import ./eyes { Sight, only_text, places }
+import ../rules/place { Place }
+import ../rules/samples { lines_with_tags }
+import ./eyes { Sight, only_text, places, tags_on }
 import ./fitter { open_plant }
 import ./history { History, open_with, save_plant }
 import ./operator { answer, asked_about, level, open_panel, proceed, trouble_in }
@@ -76,6 +78,9 @@ fn play(tab: BrowserTab, turn: Turn, edit model: Model) {
   flags = choose(sights, turn.flagging)
   proceed(tab)
   for sight in flags { tab.click(css("#{sight.place}")) }
+
+  // The model takes no notice of these.
+  for place in tags_on(tab) { tab.click(css("#{place}")) }
   match turn.detour {
     :change_of_mind => for _ in 0..2 { tab.click(css("#b2")) }
     :visit_the_report => for screen in ["Blind spots", "Drill"] { tab.click(screen) }
@@ -113,7 +118,7 @@ fn expect_report(tab: BrowserTab, model: Model) {
   for place in places {
     (missed, caught) =
       (model.missed.count(it => it == place), model.caught.count(it => it == place))
-    expect only_text(tab, "#spot-{place} small")
+    expect only_text(tab, "#spot-{place} small:first-of-type")
       == if missed + caught == 0 { "not tested" } else { "missed {missed} of {missed + caught}" }
   }
 
@@ -140,6 +145,18 @@ test "the level and the report agree with a plain model" {
   history = History { standing: Standing { level: start } }
   tab = if is_plant { open_plant() } else { open_with(history) }
   if is_plant { save_plant(tab, history) }
+  expect_a_round_to_agree(tab, start)
+}
+
+test "they agree with it too when gauges are tagged, down to the fewest in service" {
+  set_time_limit(300s)
+  (start, tags): (Level, Int) = each((3, 2), (7, 7), (4, 8))
+  tab = open_plant(lines: lines_with_tags(Place.all[..tags]))
+  save_plant(tab, History { standing: Standing { level: start } })
+  expect_a_round_to_agree(tab, start)
+}
+
+fn expect_a_round_to_agree(tab: BrowserTab, start: Level) {
   var rng = random.new(start), model = Model { level: start }
   for _ in 0..8 {
     play(tab, random_turn(edit rng), edit model)
