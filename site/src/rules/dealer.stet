@@ -54,6 +54,11 @@ fn deal_plant(edit rng: Rng, setup: Setup, trouble: TroubleCount, evidence: Evid
     gauges.push(set_needle(edit rng, setup.instruments[places[turn]], turn < trouble))
   }
 
+  prove every i in trouble..trouble + 3 {
+    not gauges[i].instrument.is_tagged and not gauges[i].is_out()
+  }
+
+  prove allows_for_tags(gauges)
   panel = arrange(gauges, places)
   prove every place: Place { tickets[Int(place)] == concern_at(place, setup, evidence) }
   prove every place: Place {
@@ -73,8 +78,34 @@ fn deal_plant(edit rng: Rng, setup: Setup, trouble: TroubleCount, evidence: Evid
 
 // Passing over the tagged places leaves the others the same odds against each other.
 fn tagged_last(drawn: [Int], setup: Setup) -> List<Int> {
-  drawn.filter(it => not setup.instruments[it].is_tagged)
-    + drawn.filter(it => setup.instruments[it].is_tagged)
+  proved require is_order(drawn, 12)
+  spec in_service = setup.instruments.count(it => not it.is_tagged)
+  claim is_order(result, 12)
+  claim result[..in_service] == drawn.filter(it => not setup.instruments[it].is_tagged)
+  claim every turn in 0..12 {
+    setup.instruments[result[turn]].is_tagged == (turn >= in_service)
+  }
+
+  working = drawn.filter(it => not setup.instruments[it].is_tagged)
+  prove working.size == in_service by { each_is_drawn_once(drawn, setup) }
+  places = working + drawn.filter(it => setup.instruments[it].is_tagged)
+  prove is_permutation(places, drawn)
+  places
+}
+
+proof fn each_is_drawn_once(drawn: [Int], setup: Setup) {
+  require is_order(drawn, 12)
+  claim drawn.count(it => not setup.instruments[it].is_tagged)
+    == setup.instruments.count(it => not it.is_tagged)
+
+  spec sorted = drawn.sorted()
+  prove is_permutation(sorted, drawn)
+  prove every i in 0..12 { 0 <= sorted[i] < 12 }
+  prove every i in 1..12 { sorted[i - 1] < sorted[i] }
+  prove every i in 0..12 { sorted[i] == i }
+  prove sorted.map(it => setup.instruments[it]) == setup.instruments
+  prove sorted.count(it => not setup.instruments[it].is_tagged)
+    == setup.instruments.count(it => not it.is_tagged)
 }
 
 fn concern_at(place: Place, setup: Setup, evidence: Evidence) -> Size {

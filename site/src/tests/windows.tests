@@ -96,7 +96,8 @@ test "in every window, a tag is whole, on its own dial, and no smaller than a na
   _ = open_panel(tab)
   wrong = windows().filter(((width, height)) => {
     tab.resize(width, height)
-    (tags, dials) = (tab.bounding_boxes(css(".service-tag")), tab.bounding_boxes(css("{tagged} .dial")))
+    (tags, dials) =
+      (tab.bounding_boxes(css(".service-tag")), tab.bounding_boxes(css("{tagged} .dial")))
     name = tab.bounding_box(css("#a1 .name span"))
     tab.overflows_horizontally(css(".service-tag")) or any i in 0..3 {
       not is_inside(tags[i], dials[i]) or tags[i].height < 2.0 * name.height

@@ -7,7 +7,12 @@ import ../rules/tally { Tally }
 pub view PlaceMap(source: Source, evidence: Evidence) {
   <ul class="map">
     for place in Place.all {
-      <Spot place={place} name={source.name_at(place)} is_tagged={source.is_tagged_at(place)} tally={evidence.noticing_at(place)}/>
+      <Spot
+        place={place}
+        name={source.name_at(place)}
+        is_tagged={source.is_tagged_at(place)}
+        tally={evidence.noticing_at(place)}
+      />
     }
   </ul>
   <dl class="zones">

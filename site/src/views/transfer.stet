@@ -42,7 +42,9 @@ pub view Transfer() {
       on.input={fill(value)}
       on.paste.prevent={fill(event.text)}
     ></textarea>
-    <small>"Twelve lines in reading order: name, unit, face, start, end, worth, low, high. Add \"out\" for a gauge that's out of service."</small>
+    <small>
+      "Twelve lines in reading order: name, unit, face, start, end, worth, low, high. Add \"out\" for a gauge that's out of service."
+    </small>
   </label>
   <div class="row">
     <button type="button" on.click={copy_lines()}>"Copy the setup"</button>
