@@ -134,6 +134,9 @@ pub proof fn flagging_everything_mends_nothing(played: Played, place: Place, dia
     it => not played.panel.is_tagged_at(it) and played.at(it) == :false_alarm,
   )
   prove Place.all.count(it => played.at(it) == :false_alarm) >= 3
+
+  // So no place has a miss or a catch that counts.
+  prove every it: Place { played.at(it) != :missed and not played.is_noticed_at(it) }
   a_place_has_its_own_misses(played, place)
   a_zone_has_its_own_misses(played, place.zone)
   a_dial_has_its_own_misses(played, dial)

@@ -98,12 +98,10 @@ proof fn each_is_drawn_once(drawn: [Int], setup: Setup) {
   claim drawn.count(it => not setup.instruments[it].is_tagged)
     == setup.instruments.count(it => not it.is_tagged)
 
+  // Once they're sorted, each place is at its own index.
   spec sorted = drawn.sorted()
-  prove is_permutation(sorted, drawn)
-  prove every i in 0..12 { 0 <= sorted[i] < 12 }
   prove every i in 1..12 { sorted[i - 1] < sorted[i] }
   prove every i in 0..12 { sorted[i] == i }
-  prove sorted.map(it => setup.instruments[it]) == setup.instruments
   prove sorted.count(it => not setup.instruments[it].is_tagged)
     == setup.instruments.count(it => not it.is_tagged)
 }
