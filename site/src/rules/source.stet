@@ -28,6 +28,9 @@ pub fn Source.is_tagged_at(self, place: Place) -> Bool {
 
 // A plant with most of its gauges tagged may not have room for all that's planned.
 pub fn Source.trouble_for(self, planned: TroubleCount) -> TroubleCount {
+  spec in_service = @instruments().count(it => not it.is_tagged)
+  claim result == if in_service >= 6 { planned } else { min(planned, in_service - 3) }
+
   if self is :plant(plant) { min(planned, plant.setup.room_for_trouble()) } else { planned }
 }
 

@@ -7,7 +7,7 @@ import ./fitter {
   both_records, choose, field, open_form, open_panel_with, open_plant, save_change, toggle_tags,
 }
 import ./history { History, neglect_of, save, save_plant, seven_panels }
-import ./operator { answer, heading, open_panel, play_perfectly, proceed, trouble_in }
+import ./operator { answer, heading, open_panel, play_perfectly, proceed, report, trouble_in }
 
 with test_tabs
 
@@ -53,6 +53,21 @@ test "the preview, the warm-up and every phase show the two tags, and never thei
   proceed(tab)
   choose(tab, "Practice panel")
   expect open_panel(tab).size == 12 and tags_on(tab) == []
+}
+
+test "they're the same in a window 320 pixels wide, where nothing spills" {
+  set_time_limit(120s)
+  tab = open_tagged()
+  tab.resize(320, 480)
+  spills = css("html, .window, .service-tag")
+  open_form(tab)
+  expect shows_two_tags(tab, prefix: "preview-") and not tab.overflows_horizontally(spills)
+  tab.click("Drill")
+  expect shows_two_tags(tab) and not tab.overflows_horizontally(spills)
+  _ = open_panel(tab)
+  expect shows_two_tags(tab)
+  report(tab, [])
+  expect shows_two_tags(tab) and not tab.overflows_horizontally(spills)
 }
 
 test "a tagged gauge's key and a click on it flag nothing" {
