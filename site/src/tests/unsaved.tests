@@ -1,11 +1,14 @@
 // A setup that the browser had no room for.
-import test_tabs { BrowserTab, css }
+import random
+import test_tabs { BrowserTab, css, open_tab, wait }
 import ../rules/ladder { Standing }
 import ../rules/samples { plant_entry, plant_lines }
 import ./eyes { only_text }
-import ./fitter { both_records, open_plant, record_of, save_change, saved_lines }
+import ./fitter {
+  both_records, choose, field, open_form, open_plant, record_of, save_change, saved_lines,
+}
 import ./history { History, save_plant }
-import ./operator { open_panel, report }
+import ./operator { open_panel, proceed, report }
 
 with test_tabs
 
@@ -46,4 +49,74 @@ test "panels on a scale that couldn't be saved count in their tab, and cost the 
   save_change(tab, "a2", "End", "60")
   tab.click("Save and restart")
   expect both_records()[0] == ("Level 1", 0)
+}
+
+// What a new visit finds. `end` is Raw turbidity's.
+data Kept { end: Text, level: Text, panels: Int }
+
+fn kept() -> Kept {
+  tab = open_tab("/")
+  (level, panels) = record_of(tab)
+  open_form(tab)
+  end = tab.value(field("a2", "End"))
+  tab.close()
+  Kept { end, level, panels }
+}
+
+// Returns the end that Raw turbidity had in this round.
+fn play_a_round(tab: BrowserTab) -> Text {
+  for _ in 0..8 {
+    proceed(tab)
+    wait(1200ms)
+    report(tab, [])
+  }
+
+  end = only_text(tab, "#a2 text:last-of-type")
+  proceed(tab)
+  end
+}
+
+type Step = save_an_end | save_a_name | switch_panels | play | reload
+
+test "whatever is tried in two tabs, only a save or its own panels change what's kept" {
+  set_time_limit(240s)
+  var rng = random.new(each(0..6))
+  tabs = [open_at_level_three(), open_tab("/")]
+  for tab in tabs { tab.set_frame_rate(4) }
+  var was = kept()
+  for turn in 0..16 {
+    (tab, step) = (tabs[Int(rng.chance(0.25))], Step.all[rng.below(Step.all.size)])
+    var allowed: List<Kept> = [was]
+    tab.set_storage_full(step != :play and rng.chance(0.6))
+    match step {
+      :save_an_end | :save_a_name => {
+        open_form(tab)
+        if step == :save_a_name {
+          tab.type(field("a1", "Name"), "Flow {turn}")
+        } else {
+          tab.type(field("a2", "End"), ["50", "60", "40"][rng.below(3)])
+        }
+
+        end = tab.value(field("a2", "End"))
+        tab.click("Save")
+        is_asked = tab.is_visible("Restart the plant's record?")
+        if is_asked { tab.click("Save and restart") }
+        if only_text(tab, ".save-status") == "Saved." and end != was.end {
+          expect is_asked
+          allowed = [Kept { end, level: "Level 1", panels: 0 }]
+        }
+
+        tab.click("Drill")
+      }
+      :switch_panels => for panel in ["Practice panel", "My plant"] { choose(tab, panel) }
+      :play => if play_a_round(tab) == was.end {
+        allowed.push(Kept { ..was, level: "Level 1", panels: was.panels + 8 })
+      }
+      :reload => tab.reload()
+    }
+
+    tab.set_storage_full(false)
+    was = kept()
+    expect allowed.has(was)
+  }
 }
