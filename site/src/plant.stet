@@ -11,7 +11,12 @@ data SavedSetup { lines: Text, restarts: Int = 0, is_chosen: Bool = true, saves:
 
 SavedSetup is Json
 
-live store = storage.slot("gauge-round-glances-setup", SavedSetup { lines: "" })
+const slot_key = "gauge-round-glances-setup"
+
+// A slot holds on to a value that it couldn't save, so `store` has the setup that this tab uses.
+// Nothing writes to `on_device`, so that has the one that's really saved.
+live store = storage.slot(slot_key, SavedSetup { lines: "" })
+live on_device = storage.slot(slot_key, SavedSetup { lines: "" })
 
 pub live lines = @store.value.lines
 
@@ -25,12 +30,16 @@ task watch_for_damage {
   @is_damaged = @store.is_unreadable
 }
 
-pub live saved = if @is_damaged { none } else { @store.value.plant() }
-pub live is_broken = @saved is none and (@is_damaged or @store.found is not none)
+pub live in_use = if @is_damaged { none } else { @store.value.plant() }
+pub live saved = if @on_device.is_unreadable { none } else { @on_device.value.plant() }
+pub live is_broken = @in_use is none and (@is_damaged or @store.found is not none)
 pub live is_unsaved = @store.has_failed
 
-pub live chosen: Source = match @saved {
-  some(plant) if @store.value.is_chosen => :plant(plant)
+// The choice that was made while the setup in use wasn't saved.
+var unsaved_choice: Bool? = none
+
+pub live chosen: Source = match @in_use {
+  some(plant) if (@unsaved_choice else @store.value.is_chosen) => :plant(plant)
   else => :practice
 }
 
@@ -39,17 +48,32 @@ fn SavedSetup.plant(self) -> Plant? {
 }
 
 // Takes in another tab's save, in case word of it hasn't come yet.
-pub fn read_again() { @store.read_again() }
+pub fn read_again() {
+  @store.read_again()
+  @on_device.read_again()
+}
 
-pub fn choose(is_plant: Bool) { @store.change(saved => saved.is_chosen = is_plant) }
+// Saving the choice would save the setup with it, and only the form may do that.
+pub fn choose(is_plant: Bool) {
+  read_again()
+  if @in_use != @saved {
+    @unsaved_choice = is_plant
+  } else {
+    @unsaved_choice = none
+    @store.change(saved => saved.is_chosen = is_plant)
+  }
+}
 
 pub fn save(plant: Plant) {
-  text = plant.setup.text()
+  (text, choice) = (plant.setup.text(), @unsaved_choice.take())
   @store.change(saved => {
     saved.lines = text
     saved.restarts = plant.restarts
+    if choice is some(is_plant) { saved.is_chosen = is_plant }
 
     // A slot skips a save that's the same as its last value, even if its text is now damaged.
     saved.saves += 1
   })
+
+  @on_device.read_again()
 }

@@ -25,20 +25,36 @@ const plant_key = "gauge-round-glances-plant"
 live store = storage.slot(slot_key, Saved {})
 live plant_store = storage.slot(plant_key, PlantBook(none))
 
+// The record of faces and scales that the browser couldn't save. It lasts only as long as they do.
+var unsaved_book = PlantBook(none)
+
 // These three are for the panel that's chosen.
 pub live entries = logbook_of(plant.chosen).entries
 pub live evidence = Evidence.of(@entries)
 pub live conditions = conditions_for(plant.chosen)
 
-// Whether there's anything to erase, in either record.
-pub live has_panels = not @store.value.logbook.entries.is_empty() or @plant_store.value.has_panels()
+// Whether there's anything to erase, in any record.
+pub live has_panels = not @store.value.logbook.entries.is_empty()
+  or @plant_store.value.has_panels()
+  or @unsaved_book.has_panels()
 
 // What this tab's latest panel did to the standing, or none if it didn't count. Another tab may
 // move the standing before or after that.
 pub var latest_step: (Standing, Standing)? = none
 
 pub fn logbook_of(source: Source) -> Logbook {
-  if source == :practice { @store.value.logbook } else { @plant_store.value.open(plant.saved) }
+  match source {
+    :practice => @store.value.logbook
+    :plant(dealt) if has_unsaved_scales(dealt) => @unsaved_book.open(dealt)
+    :plant(_) => @plant_store.value.open(plant.saved)
+  }
+}
+
+// Whether this tab uses these faces and scales, though the saved record is for others.
+fn has_unsaved_scales(dealt: Plant) -> Bool {
+  plant.in_use is some(in_use)
+    and edition_of(in_use) == edition_of(dealt)
+    and not @plant_store.value.takes(dealt, plant.saved)
 }
 
 pub fn conditions_for(source: Source) -> Conditions {
@@ -63,6 +79,8 @@ fn add_to_plant(take marked: Marked, dealt: Plant) -> (Standing, Standing)? {
 
   entry = marked.hand_over()
   plant.read_again()
+  @plant_store.read_again()
+  if has_unsaved_scales(dealt) { return @unsaved_book.record(entry, dealt, dealt) }
   saved = plant.saved
   @plant_store.change(book => {
     claim PlantBook.record.calls.size == 1
@@ -102,12 +120,14 @@ pub fn restart_with(setup: Setup) {
   if save_setup(setup) { return }
   restarted = @plant_store.value.plant_for(setup, plant.saved)
   plant.save(restarted)
+  @unsaved_book = PlantBook(none)
   if not plant.is_unsaved { @plant_store.set(PlantBook(edition_of(restarted))) }
 }
 
 // Whether a round with these gauges has lost its record to a new face or scale.
 pub fn is_restarted(source: Source) -> Bool {
-  source is :plant(dealt) and not @plant_store.value.takes(dealt, plant.saved)
+  source is :plant(dealt)
+    and not (has_unsaved_scales(dealt) or @plant_store.value.takes(dealt, plant.saved))
 }
 
 pub fn choose_bare_dials(is_bare: Bool) {
@@ -133,4 +153,5 @@ pub fn erase() {
 
   @store.set(fresh)
   @plant_store.set(PlantBook(none))
+  @unsaved_book = PlantBook(none)
 }

@@ -51,6 +51,83 @@ test "panels on a scale that couldn't be saved count in their tab, and cost the 
   expect both_records()[0] == ("Level 1", 0)
 }
 
+test "going back to the saved scale asks nothing, and has its record" {
+  tab = open_at_level_three()
+  fail_to_restart(tab)
+  _ = open_panel(tab)
+  report(tab, [])
+  save_change(tab, "a2", "End", "50")
+  expect only_text(tab, ".save-status") == "Saved." and both_records()[0] == ("Level 3", 7)
+}
+
+test "saving that scale once there's room asks again, and then restarts the record" {
+  tab = open_at_level_three()
+  fail_to_restart(tab)
+  _ = open_panel(tab)
+  report(tab, [])
+  open_form(tab)
+  tab.click("Save")
+  expect kept() == Kept { end: "50", level: "Level 3", panels: 7 }
+  tab.click("Save and restart")
+  expect only_text(tab, ".save-status") == "Saved." and record_of(tab) == ("Level 1", 0)
+  expect kept() == Kept { end: "60", level: "Level 1", panels: 0 }
+}
+
+test "choosing a panel doesn't save that scale" {
+  tab = open_at_level_three()
+  fail_to_restart(tab)
+  choose(tab, "Practice panel")
+  expect tab.texts(css("#board .name")).has("Sludge bed")
+  choose(tab, "My plant")
+  expect only_text(tab, "#a2 text:last-of-type") == "60"
+  expect kept() == Kept { end: "50", level: "Level 3", panels: 7 }
+}
+
+test "a round on the saved scale goes on counting, and so does one with an unsaved name" {
+  tab = open_at_level_three()
+  if each(true, false) {
+    _ = open_panel(tab)
+    fail_to_restart(tab)
+  } else {
+    tab.set_storage_full(true)
+    save_change(tab, "a1", "Name", "Intake flow")
+    tab.set_storage_full(false)
+    tab.click("Drill")
+  }
+
+  _ = open_panel(tab)
+  report(tab, [])
+  expect kept().panels == 8
+}
+
+test "a tab that couldn't save a name leaves alone the record of another tab's new scale" {
+  set_time_limit(120s)
+  (tab, other) = (open_at_level_three(), open_tab("/"))
+  tab.set_storage_full(true)
+  save_change(tab, "a1", "Name", "Intake flow")
+  tab.set_storage_full(false)
+  save_change(other, "a2", "End", "60")
+  other.click("Save and restart")
+  for player in [other, tab] {
+    player.click("Drill")
+    _ = open_panel(player)
+    report(player, [])
+  }
+
+  expect kept() == Kept { end: "60", level: "Level 1", panels: 1 }
+}
+
+test "erasing forgets the panels of a scale that couldn't be saved too" {
+  tab = open_plant()
+  fail_to_restart(tab)
+  _ = open_panel(tab)
+  report(tab, [])
+  tab.click("Blind spots")
+  tab.click("Erase my record")
+  tab.click("Erase")
+  expect record_of(tab) == ("Level 1", 0)
+}
+
 // What a new visit finds. `end` is Raw turbidity's.
 data Kept { end: Text, level: Text, panels: Int }
 

@@ -68,7 +68,7 @@ view Welcome(tried: Place?) {
 
 view Options() {
   <div class="options">
-    if plant.saved is not none {
+    if plant.in_use is not none {
       <div class="choice" role="radiogroup" aria-label="Panel to drill on">
         <Choice label="Practice panel" is_plant={false}/>
         <Choice label="My plant" is_plant={true}/>
