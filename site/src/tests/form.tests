@@ -192,3 +192,38 @@ test "a ninth tag is refused, by Copy as by Save, and eight are saved" {
   toggle_tags(tab, ["c1"])
   expect refusals(tab) == [] and saved_lines() == lines_with_tags(Place.all[..8])
 }
+
+// The setup from a spreadsheet, whose last row ends with these cells.
+fn rows_ending(limits: Str) -> Text {
+  plant_lines
+    .replace(",", "\t")
+    .replace(
+      "Outlet pH\tpH\tround\t4\t10\t0.2\t6.5\t8.5",
+      "Outlet flow\tm³/h\tround\t0\t2000\t100\t{limits}",
+    )
+}
+
+test "a cell of 1,500 is never taken for two limits" {
+  tab = open_plant()
+  open_form(tab)
+  paste(tab, rows_ending("1,500"))
+  expect only_text(tab, ".news").contains("gauge 12's") and copied_lines(tab) == plant_lines
+
+  paste(tab, rows_ending("1,500\tout"))
+  expect ["Low limit", "High limit"].map(it => tab.value(field("c4", it))) == ["1,500", "out"]
+  tab.click("Save")
+  expect refusals(tab).size == 1 and saved_lines() == plant_lines
+
+  paste(tab, rows_ending("1500\t"))
+  tab.click("Save")
+  expect only_text(open_tab("/"), "#c4 .limits b") == "min 1500"
+}
+
+test "tabs may pad a line's commas, but a line that's parted by both is refused" {
+  tab = open_tab("/")
+  open_form(tab)
+  paste(tab, plant_lines.replace(",", ",\t"))
+  expect copied_lines(tab) == plant_lines
+  paste(tab, plant_lines.replace("m³/h,round,", "m³/h\tround\t").replace("Inlet", "Feed"))
+  expect only_text(tab, ".news").contains("gauge 1's") and copied_lines(tab) == plant_lines
+}
