@@ -1,3 +1,4 @@
+import random
 import ./samples { lines_with_tags, plant_lines }
 
 test "tabs, blank lines, spaces and line endings make no difference" {
@@ -60,5 +61,45 @@ test "any other ninth field is refused, with its gauge's number" {
   lines = lines_with_tags([:b2]).replace(",out", each(",off", ",in", ",0", ",out of service"))
   expect read_lines(lines.replace(",", each(",", "\t"))) fails Fault {
     reason: "A ninth field must be \"out\" or empty, and gauge 6's isn't.",
+  }
+}
+
+// The fields that this is read as, as the first of twelve lines. They're none if it's refused.
+fn fields_read(line: Str) -> List<Text>? {
+  drafts = read_lines(([Text(line)] + plant_lines.lines()[1..]).join("\n")) catch _ { return none }
+  Draft { name, unit, face, start, end, worth, low, high, is_tagged } = drafts[0]
+  [name, unit, face, start, end, worth, low, high] + if is_tagged { ["out"] } else { [] }
+}
+
+test "a spreadsheet's row is read as just its own cells, or refused, wherever it has commas" {
+  var rng = random.new(1)
+  for _ in 0..3000 {
+    cells = List.filled_by(
+      2 + rng.below(9),
+      _ => Text(["7", "7", "7", "", "out", "1,500", "1,2,3,4"][rng.below(7)]),
+    )
+
+    // With only one cell filled in, it's a line of commas.
+    if cells.count(it => not it.is_empty()) < 2 { continue }
+    expect fields_read(cells.join("\t")) == match cells[min(8, cells.size)..] {
+      [] if cells.size == 8 => some(cells)
+      [""] => some(List<Text>() + cells[..8])
+      ["out"] => some(cells)
+      else => none
+    }
+  }
+}
+
+test "however a line's fields are parted, it's read just when that's all by commas or all by tabs" {
+  fields: List<Text> = ["flow", "m³/h", "round", "0", "2000", "100", "600", "1500", "out"]
+  (count, comma) = (each(8, 9), each(",", ",\t", "\t,", " \t,\t "))
+  for tabs in 0..1 << (count - 1) {
+    var line = copy fields[0]
+    for i in 1..count {
+      line += (if (tabs >> (i - 1)) & 1 == 1 { "\t" } else { comma }) + fields[i]
+    }
+
+    is_uniform = tabs == 0 or tabs == (1 << (count - 1)) - 1
+    expect fields_read(line) == if is_uniform { some(List<Text>() + fields[..count]) } else { none }
   }
 }
