@@ -26,8 +26,12 @@ pub fn read_lines(text: Str) -> List<Draft> {
 }
 
 fn read_line(line: Str, number: Int) -> Draft {
-  fields = fields_of(line) else fail Fault {
-    reason: "Each line needs eight fields, even if a limit is empty, and gauge {number}'s doesn't have them. Only \"out\" may follow.",
+  fields = fields_of(line) else {
+    has_both = line.has(',') and line.has('\t')
+    hint = if has_both { " Part them by commas or by tabs, never by both." } else { "" }
+    fail Fault {
+      reason: "Each line needs eight fields, even if a limit is empty, and gauge {number}'s doesn't have them. Only \"out\" may follow.{hint}",
+    }
   }
 
   if fields.get(8) is some(ninth) and not ninth.is_empty() and not says_out(fields) {
@@ -44,14 +48,15 @@ fn says_out(fields: [Text]) -> Bool { fields.get(8) is some(it) and it.equals_no
 
 // A spreadsheet's cell may have a comma in it, and a line of commas may be padded with tabs.
 fn fields_of(line: Str) -> List<Text>? {
-  mixed = split_at(line.replace("\t", ","), ',')
+  by_commas = split_at(line, ',')
+  is_tabbed = by_commas.any(field => field.has('\t'))
+  fields = if is_tabbed { split_at(line, '\t') } else { by_commas }
 
-  // A tagged line with one tab in it would otherwise pass for eight fields.
-  if mixed is some(fields) and says_out(fields) { return mixed }
-  split_at(line, ',') else split_at(line, '\t') else mixed
+  // A comma at a cell's edge is a separator with its padding, so the line has both kinds.
+  if fields.any(field => field.starts_with(",") or field.ends_with(",")) { return none }
+  if fields.size is 8 | 9 { fields } else { none }
 }
 
-fn split_at(line: Str, separator: u8) -> List<Text>? {
-  fields = line.split(separator).list().map(field => Text(unicode.trim(field)))
-  if fields.size is 8 | 9 { fields } else { none }
+fn split_at(line: Str, separator: u8) -> List<Text> {
+  line.split(separator).list().map(field => Text(unicode.trim(field)))
 }

@@ -7,7 +7,8 @@ test "tabs, blank lines, spaces and line endings make no difference" {
     plant_lines.replace(",", "\t"),
     plant_lines.replace(",", " \t\u{a0}"),
     plant_lines.replace(",", " ,\t"),
-    plant_lines.replace(",round,", "\tRound\t"),
+    plant_lines.replace(",round,", "\t,Round,\t"),
+    "\t" + plant_lines.replace("\n", "\t\n"),
     "\u{feff}\n  " + plant_lines.replace("\n", "\r\n \t\t\r\n\r\n ") + "\n\n",
   )
   expect write_lines(read_lines(pasted)) == plant_lines
@@ -38,14 +39,20 @@ test "each line has to have eight fields, or nine" {
   }
 }
 
+test "a line that's parted by both commas and tabs is refused, and told why" {
+  (was, mixed) = each((",out", "\tout"), ("2 DP,", "2 DP\t"))
+  expect read_lines(lines_with_tags([:b2]).replace(was, mixed)) fails Fault {
+    reason: "Each line needs eight fields, even if a limit is empty, and gauge 6's doesn't have them. Only \"out\" may follow. Part them by commas or by tabs, never by both.",
+  }
+}
+
 test "a ninth field of out tags its own gauge, in any case and after a comma or a tab" {
   lines = lines_with_tags([:b2, :c2])
   pasted = each(
     lines,
     lines.replace(",", "\t"),
     lines.replace(",", " ,\t"),
-    lines.replace(",out", each(",OUT", ", Out \r", "\tout")),
-    lines.replace("DP,", "DP\t"),
+    lines.replace(",out", each(",OUT", ", Out \r", ",\tout")),
   )
   drafts = read_lines(pasted)
   expect drafts.filter(it => it.is_tagged).map(it => it.name) == ["Filter 2 DP", "UV dose"]
@@ -99,6 +106,8 @@ test "however a line's fields are parted, it's read just when that's all by comm
       line += (if (tabs >> (i - 1)) & 1 == 1 { "\t" } else { comma }) + fields[i]
     }
 
+    // With one bare comma among nine fields, it's a row of eight cells, as in the test above.
+    if line.split('\t').list().size == 8 and count == 9 and comma == "," { continue }
     is_uniform = tabs == 0 or tabs == (1 << (count - 1)) - 1
     expect fields_read(line) == if is_uniform { some(List<Text>() + fields[..count]) } else { none }
   }

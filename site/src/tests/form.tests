@@ -216,6 +216,7 @@ test "a cell of 1,500 is never taken for two limits" {
 
   paste(tab, rows_ending("1500\t"))
   tab.click("Save")
+  tab.click("Save and restart")
   expect only_text(open_tab("/"), "#c4 .limits b") == "min 1500"
 }
 
