@@ -1,6 +1,6 @@
-import test_tabs { css, open_tab }
+import test_tabs { css, open_tab, wait }
 import ./history { open_with, seven_panels }
-import ./operator { answer, asked_about, open_panel, report }
+import ./operator { answer, asked_about, heading, open_panel, report }
 
 with test_tabs
 
@@ -61,4 +61,40 @@ test "on a phone, the buttons don't hide why an answer was refused" {
   tab.press("enter")
   expect not tab.bounding_box(css(".entry [role=alert]")).overlaps(tab.bounding_box(css(".dock")))
   expect not tab.bounding_box(css("#reading")).overlaps(tab.bounding_box(css(".dock")))
+}
+
+// These use the keys, since a click scrolls to its target.
+test "in a short, narrow window, the panel stays in view through each glance of a round" {
+  set_time_limit(120s)
+  (width, height) = each((412, 330), (360, 340), (479, 320), (412, 350), (320, 320))
+  tab = open_tab("/")
+  tab.resize(width, height)
+  tab.set_frame_rate(4)
+  for _ in 0..8 {
+    tab.press("enter")
+    for pause in [1200ms, 2s] {
+      wait(pause)
+      board = tab.bounding_box(css(".board"))
+      expect heading(tab) == "Scan the panel"
+      expect board.y >= 0.0 and board.y + board.height <= F64(height)
+    }
+
+    tab.press("enter")
+    expect heading(tab) == "Which were out of range?"
+    wait(1s)
+    tab.press("enter")
+    wait(1s)
+  }
+}
+
+test "in a window that's too small for the panel, it stays where it was at Get ready" {
+  set_time_limit(120s)
+  tab = open_tab("/")
+  tab.resize(320, 256)
+  tab.press("enter")
+  board = tab.bounding_box(css(".board"))
+  for pause in [1200ms, 9s] {
+    wait(pause)
+    expect heading(tab) == "Scan the panel" and tab.bounding_box(css(".board")) == board
+  }
 }
