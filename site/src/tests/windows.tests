@@ -3,7 +3,7 @@ import test_tabs { BoundingBox, BrowserTab, css, open_tab, wait }
 import ../rules/samples { lines_with_tags, plant_entry }
 import ./fitter { open_plant }
 import ./history { History, open_with_text, save_plant }
-import ./operator { answer, open_panel, report }
+import ./operator { answer, heading, open_panel, report }
 
 with test_tabs
 
@@ -180,4 +180,69 @@ test "in every window, the whole question is in sight, and then its verdict" {
   })
 
   expect wrong == []
+}
+
+// Presses Enter until the next panel is about to open.
+fn get_ready(tab: BrowserTab) {
+  while heading(tab) != "Get ready" {
+    wait(550ms)
+    tab.press("enter")
+  }
+}
+
+fn shows_the_panel(tab: BrowserTab, width: Int, height: Int) -> Bool {
+  window = BoundingBox { x: 0.0, y: 0.0, width: F64(width), height: F64(height) }
+  (mounts, covers) = (tab.bounding_boxes(css(".mount")), tab.bounding_boxes(css(".shutter, .desk")))
+  heading(tab) == "Scan the panel"
+    and mounts.all(mount => is_inside(mount, window) and not covers.any(it => it.overlaps(mount)))
+}
+
+// What the operator does during "Get ready".
+type Fidget = nothing | scroll_down | click_the_panel
+
+test "in every window, a glance has the whole panel from its start, even if the window is turned" {
+  set_time_limit(240s)
+  width = each(widths)
+  tab = open_tab("/")
+  tab.set_frame_rate(4)
+  var turn = width
+  wrong = (heights + [340, 363]).filter(height => {
+    tab.resize(width, height)
+    get_ready(tab)
+    turn += 1
+    match Fidget.all[turn % Fidget.all.size] {
+      :nothing => {}
+      :scroll_down => tab.scroll_by(css(".shutter"), 0.0, 500.0)
+      :click_the_panel => tab.click(css(".shutter"))
+    }
+
+    wait(1200ms)
+    is_shown = shows_the_panel(tab, width, height)
+    tab.resize(height, width)
+    wait(1s)
+    is_still_shown = shows_the_panel(tab, height, width)
+    tab.press(if turn % 2 == 0 { "enter" } else { "space" })
+    not (is_shown and is_still_shown and heading(tab) == "Which were out of range?")
+  })
+
+  expect wrong == []
+}
+
+test "in any smaller window, the page stays just where the operator left it at Get ready" {
+  set_time_limit(240s)
+  (width, height) = each((320, 256), (319, 319), (240, 320), (479, 200), (640, 256), (1280, 300))
+  tab = open_tab("/")
+  tab.set_frame_rate(4)
+  tab.resize(width, height)
+  for scrolled in [0.0, 60.0, -60.0] {
+    get_ready(tab)
+    tab.scroll_by(css(".shutter span"), 0.0, scrolled)
+    board = tab.bounding_box(css(".board"))
+    for pause in [1200ms, 5s] {
+      wait(pause)
+      expect heading(tab) == "Scan the panel" and tab.bounding_box(css(".board")) == board
+    }
+
+    tab.press("enter")
+  }
 }
