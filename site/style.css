@@ -39,11 +39,12 @@ body { background: light-dark(#eef2f2, #0d1417) }
 .frame [role="tablist"] { flex: none; margin: 0 }
 .frame main, .frame [role="tabpanel"] { margin: 0; padding: 0 }
 
+/* The panel's least heights are in pixels, so that it fits a window of 320 with any size of font. */
 .station {
   display: grid;
   grid-template: minmax(0, 1fr) / minmax(0, 1fr) clamp(min(17rem, 40vw), 31vw, 26rem);
   gap: 16px;
-  height: clamp(17rem, 100dvh - var(--header) - 1rem, 56rem);
+  height: clamp(272px, 100dvh - var(--header) - 1rem, 56rem);
 }
 
 /* On a phone, the title takes two lines so that all three tabs fit beside it. */
@@ -61,7 +62,7 @@ body { background: light-dark(#eef2f2, #0d1417) }
    the height for that. views/desk.css has the same condition. */
 @media (orientation: portrait), (width < 30rem), (width < 40rem) and (height >= 30rem) {
   .station {
-    grid-template: minmax(min(104vw, max(62dvh, 20rem)), auto) 1fr / minmax(0, 1fr);
+    grid-template: minmax(min(104vw, max(62dvh, 320px)), auto) 1fr / minmax(0, 1fr);
     gap: 8px;
     height: auto;
     min-height: calc(100dvh - var(--header) - 1rem);

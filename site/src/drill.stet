@@ -66,6 +66,20 @@ task keep_time {
   make(:time_up)
 }
 
+// The page may have been scrolled since "Get ready", or the window may be turned. One that's too
+// small for the panel is left as the operator has it.
+task keep_panel_in_view {
+  run while @phase == :glance
+
+  loop {
+    if Window.matches_media("(width >= 320px) and (height >= 320px)") {
+      Window.scroll_into_view("board")
+    }
+
+    await Window.wait_for(["resize"])
+  }
+}
+
 task follow_choice {
   restart on plant.chosen
 

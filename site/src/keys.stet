@@ -1,4 +1,4 @@
-// The keys that flag gauges. They make a block of four by three, as the panel does.
+// The keys that end a glance, and those that flag gauges, which make a block as the panel does.
 import widgets/shortcuts { Command, Keys, Listener }
 import ./drill
 import ./rules/place { Place }
@@ -10,9 +10,17 @@ var listener = Listener()
 pub fn key_for(place: Place) -> Keys { letters[Int(place)] }
 
 pub fn press(event: KeyEvent) {
+  is_press = event.key is "Enter" | " "
+
   // A key that's held down would otherwise press each phase's button in turn.
   if event.repeat {
-    if event.key == "Enter" { event.prevent_default() }
+    if is_press { event.prevent_default() }
+    return
+  }
+
+  if is_press and drill.phase == :glance {
+    event.prevent_default()
+    drill.proceed()
     return
   }
 

@@ -28,6 +28,19 @@ test "wherever the focus was, letters and then Enter report just what's flagged"
   expect tab.count(css("#reading")) == 1 and tab.texts(css("[data-tag] .name")) == flagged
 }
 
+test "a key that's held down ends the glance, and doesn't go on to report the panel" {
+  key = each("enter", "space")
+  tab = open_tab("/")
+  _ = tab.bounding_box(css("#a1"))  // This moves the test to Chromium.
+  _ = open_panel(tab)
+  wait(1s)
+  tab.key_down(key)
+  wait(1s)
+  tab.key_repeat(key)
+  tab.key_up(key)
+  expect tab.is_visible("Which were out of range?")
+}
+
 test "a tablet isn't told to press letters that it doesn't show" {
   set_time_limit(120s)
   tab = open_blank_tab()

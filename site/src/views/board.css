@@ -78,7 +78,7 @@
 
 @keyframes burn { to { scale: 0 1 } }
 
-/* The shutter closes at once, so that the next panel is never seen early. */
+/* The shutter closes and opens at once, so that no gauge is seen early or late. */
 .shutter {
   position: absolute;
   inset: 0;
@@ -86,10 +86,9 @@
   place-items: center;
   background: repeating-linear-gradient(#47646b 0, #35505a 26px, #16262b 28px, #5c7a82 30px);
   translate: 0 -101%;
-  transition: translate 140ms ease-in;
 }
 
-.shutter.closed { translate: 0 0; transition: none }
+.shutter.closed { translate: 0 0 }
 
 .shutter span {
   padding: 0.5em 1.1em;

@@ -31,12 +31,13 @@ pub view Desk(on.open_report) {
   </section>
 }
 
+// The focus would scroll the page to the button, so in a glance keys.stet hears its keys instead.
 view Proceed(label: Str) {
   <div class="dock">
     <button
       id="proceed"
       class="primary proceed"
-      autofocus={screens.shows_drill}
+      autofocus={screens.shows_drill and drill.phase != :glance}
       on.click={drill.proceed()}
     >
       {label}
