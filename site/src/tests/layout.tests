@@ -98,3 +98,21 @@ test "in a window that's too small for the panel, it stays where it was at Get r
     expect heading(tab) == "Scan the panel" and tab.bounding_box(css(".board")) == board
   }
 }
+
+test "word that the browser can't save covers neither the panel nor the button, all round" {
+  set_time_limit(240s)
+  (width, height) = each((1280, 800), (1920, 950), (844, 340), (375, 600))
+  tab = open_tab("/")
+  tab.resize(width, height)
+  tab.set_frame_rate(4)
+  tab.set_storage_full(true)
+  tab.click("Bare dials")
+  tab.focus(css(".proceed"))
+  while heading(tab) != "Round complete" {
+    notice = tab.bounding_box(css("[role=alert]", showing: "couldn't be saved"))
+    expect not tab.bounding_boxes(css(".board, .proceed")).any(box => box.overlaps(notice))
+    expect notice.y > -1.0 and notice.y + notice.height < F64(height) + 1.0
+    tab.press("enter")
+    wait(2s)
+  }
+}
