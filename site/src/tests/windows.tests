@@ -1,7 +1,7 @@
 // What an operator needs has to be legible in any window, and not only in a few well-known ones.
 import test_tabs { BoundingBox, BrowserTab, css, open_tab, wait }
 import ../rules/samples { lines_with_tags, plant_entry }
-import ./fitter { open_plant }
+import ./fitter { choose, open_plant, save_change }
 import ./history { History, open_with_text, save_plant }
 import ./operator { answer, heading, open_panel, report }
 
@@ -245,4 +245,34 @@ test "in any smaller window, the page stays just where the operator left it at G
 
     tab.press("enter")
   }
+}
+
+// Each thing that the page saves.
+type Unsaved = dials | practice_panel | plant_panel | choice | setup
+
+test "whatever couldn't be saved, the page says so, and no notice covers the panel or the button" {
+  set_time_limit(360s)
+  unsaved = each(Unsaved.all)
+  tab = open_on(if unsaved is :dials | :practice_panel { :practice } else { :plant })
+  tab.set_frame_rate(4)
+  tab.set_storage_full(true)
+  match unsaved {
+    :dials => tab.click("Bare dials")
+    :practice_panel | :plant_panel => report(tab, open_panel(tab)[..0])
+    :choice => choose(tab, "Practice panel")
+    :setup => save_change(tab, "a1", "Name", "Intake flow")
+  }
+
+  for screen in ["Blind spots", "Drill"] { tab.click(screen) }
+  _ = open_panel(tab)
+  expect tab.count(css("[role=alert]"), showing: "couldn't be saved") == 1
+  wrong = (windows() + [(320, 320), (412, 330)]).filter(((width, height)) => {
+    tab.resize(width, height)
+    needed = tab.bounding_boxes(css(".board, .proceed"))
+    not shows_the_panel(tab, width, height)
+      or tab.bounding_boxes(css("[role=alert], [role=status]"))
+        .any(notice => needed.any(box => box.overlaps(notice)))
+  })
+
+  expect wrong == []
 }
