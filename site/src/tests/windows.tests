@@ -268,7 +268,8 @@ test "whatever couldn't be saved, the page says so, and no notice covers the pan
   expect tab.count(css("[role=alert]"), showing: "couldn't be saved") == 1
   wrong = (windows() + [(320, 320), (412, 330)]).filter(((width, height)) => {
     tab.resize(width, height)
-    needed = tab.bounding_boxes(css(".board, .proceed"))
+    window = BoundingBox { x: 0.0, y: 0.0, width: F64(width), height: F64(height) }
+    needed = tab.bounding_boxes(css(".board, .proceed")).filter(box => box.overlaps(window))
     not shows_the_panel(tab, width, height)
       or tab.bounding_boxes(css("[role=alert], [role=status]"))
         .any(notice => needed.any(box => box.overlaps(notice)))

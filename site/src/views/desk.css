@@ -28,6 +28,10 @@
 
 .desk :global(.dock button) { flex: 1; min-height: 3rem; font-size: 1.05rem }
 
+.desk :global(.notices) { display: block; flex: none; margin: 0; padding: 0.3em 0.7em; line-height: 1.25 }
+.desk :global(.notices > *) { display: flex; align-items: center; justify-content: space-between; gap: 0.5em }
+.desk :global(.notices button) { flex: none; margin: 0 }
+
 .try-it {
   min-height: 4.6rem;
   padding: 0.8rem;

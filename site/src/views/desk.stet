@@ -1,4 +1,5 @@
 // The column beside the panel, which says what's happening and has the button that moves on.
+import notices { Notices }
 import ../drill
 import ../plant
 import ../record
@@ -15,6 +16,12 @@ pub view Desk(on.open_report) {
   <section class="desk" aria-label="Instructions">
     <LostRecord source={drill.upcoming}/>
     <BrokenSetup/>
+    // Stet would put its notices over the foot of the window, as it does on the other screens. They
+    // come back from there only to a view that's new.
+    if screens.shows_drill {
+      <Notices class="notices alert warning"/>
+      <Notices status class="notices alert warning"/>
+    }
     <Status/>
     match drill.phase {
       :warm_up(tried) => <Welcome tried={tried}/>
