@@ -2,6 +2,7 @@
 import ./instrument { Instrument, Scale, built_in }
 import ./logbook { Evidence }
 import ./place { Place, Zone }
+import ./source { Source }
 import ./tally { Tally }
 
 pub data Weakness<T> { subject: T, tally: Tally }
@@ -81,6 +82,33 @@ pub fn weakest_place(evidence: Evidence) -> Weakness<Place>? {
   claim is_the_worst(result, Place.all, it => evidence.noticing_at(it))
 
   worst(Place.all.map(subject => Weakness { subject, tally: evidence.noticing_at(subject) }))
+}
+
+// The places that the advice names, in order, given the tags of these gauges.
+pub fn places_to_watch(evidence: Evidence, gauges: Source) -> List<Weakness<Place>> {
+  spec all = Place.all.map(subject => Weakness { subject, tally: evidence.noticing_at(subject) })
+  claim is_the_worst_of(result.last(), all)
+
+  // No tag hides a working gauge's blind spot, and the worst of those comes first.
+  claim every it in all {
+    if is_a_blind_spot(it, all) and not gauges.is_tagged_at(it.subject) {
+      result.first() is some(first)
+        and not gauges.is_tagged_at(first.subject)
+        and it.tally.concern() <= first.tally.concern()
+    }
+  }
+
+  // Only a tag on the worst place brings a second, which is a blind spot in service.
+  claim result.size <= 2
+  claim if result.size == 2 {
+    all.has(result[0])
+      and is_a_blind_spot(result[0], all)
+      and not gauges.is_tagged_at(result[0].subject)
+      and gauges.is_tagged_at(result[1].subject)
+  }
+
+  weakest = weakest_place(evidence) else return []
+  [weakest]
 }
 
 pub fn weakest_zone(evidence: Evidence) -> Weakness<Zone>? {

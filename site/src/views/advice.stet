@@ -2,11 +2,11 @@
 import ../record
 import ../rules/logbook { Evidence }
 import ../rules/source { Source }
-import ../rules/weakness { weakest_instrument, weakest_place, weakest_scale, weakest_zone }
+import ../rules/weakness { places_to_watch, weakest_instrument, weakest_scale, weakest_zone }
 
 pub view Advice(source: Source) {
   live evidence = Evidence.of(record.logbook_of(source).entries)
-  live place = weakest_place(@evidence)
+  live places = places_to_watch(@evidence, source)
   live zone = weakest_zone(@evidence)
 
   // A plant's place and dial are one, so the line about the place covers both.
@@ -14,13 +14,14 @@ pub view Advice(source: Source) {
   live scale = weakest_scale(@evidence)
 
   <ul class="advice">
-    if @place is some(weak) {
+    for weak in @places key weak.subject {
       name = source.name_at(weak.subject).map(it => " ({it})") else ""
       <li>
         <b>"Look at the {weak.subject.label}{name}."</b>
         " You missed trouble there {weak.tally.lapses} times in {weak.tally.chances()}."
       </li>
-    } else if @zone is some(weak) {
+    }
+    if @places.is_empty() and @zone is some(weak) {
       <li>
         <b>"Look at the {weak.subject.label.lower_ascii()} of the panel."</b>
         " You missed trouble there {weak.tally.lapses} times in {weak.tally.chances()}."
@@ -38,7 +39,7 @@ pub view Advice(source: Source) {
         " You misread them {weak.tally.lapses} times in {weak.tally.chances()}."
       </li>
     }
-    if @place is none and @zone is none and @instrument is none and @scale is none {
+    if @places.is_empty() and @zone is none and @instrument is none and @scale is none {
       <li class="clear">
         <b>"No blind spot stands out yet."</b>
         " It takes three or more slips in one place, zone, dial or scale, at a rate well above that of the rest."
