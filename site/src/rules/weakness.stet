@@ -25,8 +25,11 @@ fn all_but<T: Copy + Owned + Equal>(subject: T, candidates: [Weakness<T>]) -> Ta
   }
 }
 
-fn worst<T: Copy + Owned + Equal>(candidates: [Weakness<T>]) -> Weakness<T>? {
-  claim is_the_worst_of(result, candidates)
+fn blind_spots<T: Copy + Owned + Equal>(candidates: [Weakness<T>]) -> List<Weakness<T>> {
+  claim every it in result { candidates.has(it) and is_a_blind_spot(it, candidates) }
+  claim every it in candidates {
+    if is_a_blind_spot(it, candidates) { result.has(it) }
+  }
 
   prove every it in candidates {
     if all_but(it.subject, candidates) returns rest {
@@ -34,9 +37,13 @@ fn worst<T: Copy + Owned + Equal>(candidates: [Weakness<T>]) -> Weakness<T>? {
     }
   }
 
-  candidates
-    .filter(it => stands_out(it.tally, all_but(it.subject, candidates)))
-    .max_by(it => it.tally.concern())
+  candidates.filter(it => stands_out(it.tally, all_but(it.subject, candidates)))
+}
+
+fn worst<T: Copy + Owned + Equal>(candidates: [Weakness<T>]) -> Weakness<T>? {
+  claim is_the_worst_of(result, candidates)
+
+  blind_spots(candidates).max_by(it => it.tally.concern())
 }
 
 // A blind spot is named just when there is one. It has its own figures, and none is a greater
@@ -108,7 +115,12 @@ pub fn places_to_watch(evidence: Evidence, gauges: Source) -> List<Weakness<Plac
   }
 
   weakest = weakest_place(evidence) else return []
-  [weakest]
+  if not gauges.is_tagged_at(weakest.subject) { return [weakest] }
+
+  // A tagged place still counts among the others that a place is compared with.
+  places = Place.all.map(subject => Weakness { subject, tally: evidence.noticing_at(subject) })
+  working = blind_spots(places).filter(it => not gauges.is_tagged_at(it.subject))
+  if working.max_by(it => it.tally.concern()) is some(next) { [next, weakest] } else { [weakest] }
 }
 
 pub fn weakest_zone(evidence: Evidence) -> Weakness<Zone>? {

@@ -1,4 +1,4 @@
-import ./samples { entry, head_loss_read_as, missed_of }
+import ./samples { entry, head_loss_read_as, missed_of, plant_with_tags }
 
 fn place_after(missed: Size, caught: Size) -> Place? {
   weakest_place(Evidence.of(missed_of(:c4, missed, missed + caught)))?.subject
@@ -23,6 +23,12 @@ test "the shares aren't rounded" {
 test "guesses elsewhere don't make a place look worse than the rest" {
   entries = missed_of(:c4, 3, 4) + missed_of(:a1, 3, 4) + List.filled(20, entry([:b2], Place.all))
   expect weakest_place(Evidence.of(entries)) is none
+}
+
+// Beside only the gauges in service, a1 would be a blind spot.
+test "a tag doesn't change what counts as a blind spot" {
+  evidence = Evidence.of(missed_of(:c4, 9, 9) + missed_of(:a1, 3, 6) + missed_of(:b2, 0, 6))
+  expect places_to_watch(evidence, :plant(plant_with_tags([:c4]))).map(it => it.subject) == [:c4]
 }
 
 test "misreadings blame the scale, and misses blame the dial" {

@@ -135,12 +135,13 @@ test "tagging and untagging ask nothing, and keep the level, the panels and the 
   tab = open_plant()
   save_plant(tab, History { standing: Standing { level: 3 }, entries: outlet_missed() })
   advice = "Look at the bottom right corner (Outlet pH). You missed trouble there 3 times in 3."
+  tagged_advice = advice.replace("pH", "pH, out of service")
   toggle_tags(tab, ["c4"])
   expect only_text(tab, ".save-status") == "Saved." and both_records()[0] == ("Level 3", 20)
-  expect map_and_advice(tab) == [advice, "missed 3 of 3", "out of service"]
+  expect map_and_advice(tab) == [tagged_advice, "missed 3 of 3", "out of service"]
 
   for _ in 0..8 { _ = play_perfectly(tab) }
-  expect map_and_advice(tab) == [advice, "missed 3 of 3", "out of service"]
+  expect map_and_advice(tab) == [tagged_advice, "missed 3 of 3", "out of service"]
 
   records = both_records()
   toggle_tags(tab, ["c4"])

@@ -1,4 +1,5 @@
 // The operator's weaknesses, in words.
+import ../plant
 import ../record
 import ../rules/logbook { Evidence }
 import ../rules/source { Source }
@@ -6,7 +7,15 @@ import ../rules/weakness { places_to_watch, weakest_instrument, weakest_scale, w
 
 pub view Advice(source: Source) {
   live evidence = Evidence.of(record.logbook_of(source).entries)
-  live places = places_to_watch(@evidence, source)
+
+  // A round that's just ended may have older tags than those that are saved.
+  live latest: Source = if source != :practice and plant.in_use is some(now) {
+    :plant(now)
+  } else {
+    source
+  }
+
+  live places = places_to_watch(@evidence, @latest)
   live zone = weakest_zone(@evidence)
 
   // A plant's place and dial are one, so the line about the place covers both.
@@ -15,7 +24,8 @@ pub view Advice(source: Source) {
 
   <ul class="advice">
     for weak in @places key weak.subject {
-      name = source.name_at(weak.subject).map(it => " ({it})") else ""
+      tag = if @latest.is_tagged_at(weak.subject) { ", out of service" } else { "" }
+      name = source.name_at(weak.subject).map(it => " ({it}{tag})") else ""
       <li>
         <b>"Look at the {weak.subject.label}{name}."</b>
         " You missed trouble there {weak.tally.lapses} times in {weak.tally.chances()}."
