@@ -86,41 +86,50 @@ const unreadable_texts: List<Text> = [
 
 type Step = damage | damage_unheard | switch_dials | abandon_a_panel | finish_a_panel | reload
 
-// Switching the dials saves too, and so replaces the text that couldn't be read.
-test "whatever happens, the message shows just from a loss until the next panel is saved" {
-  set_time_limit(120s)
-  var rng = random.new(each(0..4)), is_lost = false
-  (tab, other) = (open_tab("/"), open_tab("/"))
+// What a tab should show.
+data Held { panels: Int = 0, is_lost: Bool = false }
+
+// A save replaces the text that couldn't be read, and the other tab takes it up.
+test "whatever happens, the message shows just from a real loss until the next panel is saved" {
+  set_time_limit(240s)
+  seed = each(0..6)
+  is_plant = seed >= 4
+  tabs = [if is_plant { open_plant() } else { open_tab("/") }, open_tab("/")]
+  tab = tabs[0]
+  var rng = random.new(seed), held = [Held {}, Held {}], is_damaged = false
   for _ in 0..20 {
     text = unreadable_texts[rng.below(unreadable_texts.size)]
-    match Step.all[rng.below(Step.all.size)] {
-      :damage => {
-        tab.store(:local, "gauge-round-glances", text)
-        is_lost = true
-      }
-      :damage_unheard => {
-        tab.store(:local, "gauge-round-glances", text, is_heard: false)
-        tab.click("Bare dials")
-        is_lost = true
-      }
-      :switch_dials => tab.click("Bare dials")
-      :abandon_a_panel => {
-        proceed(tab)
-        wait(2s)
-        tab.reload()
-      }
-      :finish_a_panel => {
-        proceed(tab)
-        wait(2s)
-        report(tab, [])
-        tab.reload()
-        is_lost = false
-      }
-      :reload => tab.reload()
+    step = Step.all[rng.below(Step.all.size)]
+    if step is :damage | :damage_unheard {
+      tab.store(:local, key_for(is_plant), text, is_heard: step == :damage or is_plant)
+      is_damaged = true
+      for edit it in held { it.is_lost = it.panels == 0 }
     }
 
-    telling: List<Text> = if is_lost { ["Blind spots", "Drill"] } else { [] }
-    expect screens_that_tell(tab) == telling and screens_that_tell(other) == telling
+    if step is :switch_dials | :damage_unheard {
+      tab.click("Bare dials")
+      if not is_plant { (held, is_damaged) = ([held[0], held[0]], false) }
+    }
+
+    if step is :abandon_a_panel | :finish_a_panel {
+      proceed(tab)
+      wait(2s)
+    }
+
+    if step == :finish_a_panel {
+      report(tab, [])
+      (held, is_damaged) = ([Held { panels: held[0].panels + 1 }; 2], false)
+    }
+
+    if step is :abandon_a_panel | :finish_a_panel | :reload {
+      tab.reload()
+      if is_damaged { held[0] = Held { is_lost: true } }
+    }
+
+    for i, it in held {
+      telling: List<Text> = if it.is_lost { ["Blind spots", "Drill"] } else { [] }
+      expect record_of(tabs[i]).1 == it.panels and screens_that_tell(tabs[i]) == telling
+    }
   }
 }
 
