@@ -45,7 +45,7 @@ pub var latest_step: (Standing, Standing)? = none
 pub fn logbook_of(source: Source) -> Logbook {
   match source {
     :practice => @store.value.logbook
-    :plant(dealt) if has_unsaved_scales(dealt) => @unsaved_book.open(dealt)
+    :plant(dealt) if has_unsaved_scales(dealt) => @unsaved_book.open(copy dealt)
     :plant(_) => @plant_store.value.open(plant.saved)
   }
 }
@@ -61,9 +61,30 @@ pub fn conditions_for(source: Source) -> Conditions {
   Conditions { level: logbook_of(source).standing.level, is_bare: @store.value.prefers_bare_dials }
 }
 
+// A slot holds on to its last value if its text is damaged while the page is open, and its next
+// save puts that back. So a record is lost only if the slot has none when it finds the damage.
+var is_practice_lost = false
+var is_plant_lost = false
+
+live is_practice_blank = @store.value.logbook == Logbook()
+
+task watch_practice_record {
+  restart on @store.is_unreadable
+
+  @is_practice_lost = @store.is_unreadable and @is_practice_blank
+}
+
+task watch_plant_record {
+  restart on @plant_store.is_unreadable
+
+  @is_plant_lost = @plant_store.is_unreadable and @plant_store.value.open(plant.saved) == Logbook()
+}
+
 pub fn was_lost(source: Source) -> Bool {
-  if source != :practice { return @plant_store.is_unreadable }
-  @store.is_unreadable or @store.value.was_lost
+  match source {
+    :practice => @is_practice_lost or (@store.value.was_lost and @is_practice_blank)
+    :plant(dealt) => @is_plant_lost and not has_unsaved_scales(dealt)
+  }
 }
 
 // A panel goes to the record of the gauges that it was dealt from, and never to the other.
@@ -80,7 +101,7 @@ fn add_to_plant(take marked: Marked, dealt: Plant) -> (Standing, Standing)? {
   entry = marked.hand_over()
   plant.read_again()
   @plant_store.read_again()
-  if has_unsaved_scales(dealt) { return @unsaved_book.record(entry, dealt, dealt) }
+  if has_unsaved_scales(dealt) { return @unsaved_book.record(entry, dealt, copy dealt) }
   saved = plant.saved
   @plant_store.change(book => {
     claim PlantBook.record.calls.size == 1
@@ -132,12 +153,12 @@ pub fn is_restarted(source: Source) -> Bool {
 
 pub fn choose_bare_dials(is_bare: Bool) {
   @store.read_again()
-  is_unreadable = @store.is_unreadable
+  is_lost = @store.is_unreadable and @is_practice_blank
   @store.change(saved => {
     claim Logbook.new never called
 
     saved.prefers_bare_dials = is_bare
-    if is_unreadable { saved.was_lost = true }
+    if is_lost { saved.was_lost = true }
   })
 }
 

@@ -99,6 +99,7 @@ test "a record that can't be read costs neither the setup nor the other record" 
     if is_plant { "gauge-round-glances-plant" } else { "gauge-round-glances" },
     "\{",
   )
+  tab.reload()
   expect saved_lines() == plant_lines
     and both_records()
       == if is_plant { [("Level 1", 0), ("Level 2", 7)] } else { [("Level 3", 1), ("Level 1", 0)] }
