@@ -54,6 +54,27 @@ test "names and units are measured in characters, and a unit may be empty" {
   expect problems_in(with_first(Draft { ..read_lines(plant_lines)[0], name, unit })) == []
 }
 
+// These are a soft hyphen, joiners, direction marks, fillers, a variation selector and a tag.
+test "no invisible character makes a name, though a name may have one" {
+  unseen = each(
+    "\u{ad}",
+    "\u{34f}",
+    "\u{200d}",
+    "\u{200e}",
+    "\u{202e}",
+    "\u{115f}",
+    "\u{3164}",
+    "\u{fe0f}",
+    "\u{e0041}",
+  )
+  flow = read_lines(plant_lines)[0]
+  for name in [Text(unseen), "{unseen}\u{a0}{unseen}", unseen.repeat(20)] {
+    expect problems_in(with_first(Draft { ..flow, name })) == ["a1: It needs a name."]
+  }
+
+  expect problems_in(with_first(Draft { ..flow, name: "{unseen}a{unseen}" })) == []
+}
+
 test "two gauges can't have one name, in any case" {
   (first, second) = each(("outlet PH", "Outlet pH"), ("débit", "DÉBIT"))
   lines = plant_lines.replace("Outlet pH", second).replace("Inlet pH", first)

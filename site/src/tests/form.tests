@@ -100,6 +100,14 @@ test "each of the ticket's bad gauges is refused" {
   expect refusals(tab)[0].starts_with(reason) and saved_lines() == plant_lines
 }
 
+test "a name that shows nothing is refused as an empty one" {
+  tab = open_plant()
+  save_change(tab, "a1", "Name", each("\u{200b}", "\u{200b} \u{2060}"))
+  expect refusals(tab) == ["Top left corner: It needs a name."] and saved_lines() == plant_lines
+  save_change(tab, "a1", "Name", "Raw\u{200c}flow")
+  expect refusals(tab) == [] and saved_lines() == plant_lines.replace("Raw flow", "Raw\u{200c}flow")
+}
+
 test "pasting eleven lines says that twelve are needed, and leaves the form as it was" {
   tab = open_plant()
   open_form(tab)
