@@ -31,7 +31,7 @@ pub fn Draft.of(instrument: Instrument) -> Draft {
 }
 
 pub fn Draft.read(self) -> Design {
-  if unicode.trim(@name).is_empty() { fail Fault { reason: "It needs a name." } }
+  if unicode.trim_where(@name, is_invisible).is_empty() { fail Fault { reason: "It needs a name." } }
   Design {
     label: read_words("name", @name, 14),
     unit: read_words("unit", @unit, 6),
@@ -45,6 +45,8 @@ pub fn Draft.read(self) -> Design {
     is_tagged: @is_tagged,
   }
 }
+
+fn is_invisible(letter: Char) -> Bool { letter.is_space() or unicode.is_default_ignorable(letter) }
 
 // A letter with its accents is one character, however it was typed.
 fn read_words(what: Str, typed: Str, most: Int) -> Text {

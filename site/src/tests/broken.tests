@@ -69,6 +69,14 @@ test "a setup that breaks a rule can be mended in the form, and its record is st
   expect screens_that_tell(tab) == 0 and both_records() == [("Level 3", 1), ("Level 2", 7)]
 }
 
+test "so can one that was saved when a name could be invisible" {
+  tab = open_broken(saved_as(plant_lines.replace("Raw flow", "\u{200b}")))
+  open_form(tab)
+  expect tab.texts(css(".reason")) == ["It needs a name."]
+  save_change(tab, "a1", "Name", "Raw flow")
+  expect saved_lines() == plant_lines and both_records() == [("Level 3", 1), ("Level 2", 7)]
+}
+
 test "other scales in place of an unreadable setup are asked about, as ever" {
   tab = open_broken("not a setup")
   tab.reload()
