@@ -236,3 +236,17 @@ test "tabs may pad a line's commas, but a line that's parted by both is refused"
   paste(tab, plant_lines.replace("m³/h,round,", "m³/h\tround\t").replace("Inlet", "Feed"))
   expect only_text(tab, ".news").contains("gauge 1's") and copied_lines(tab) == plant_lines
 }
+
+test "a refusal speaks of these gauges just when it names some" {
+  set_time_limit(120s)
+  (tags, is_bad) = each((9, false), (12, false), (9, true), (8, true), (0, true))
+  lines = lines_with_tags(Place.all[..tags])
+  tab = open_tab("/")
+  open_form(tab)
+  paste(tab, if is_bad { lines.replace("Chlorine", "") } else { lines })
+  tab.click(each("Save", "Copy the setup"))
+  said = only_text(tab, "#refusal")
+  expect said.starts_with("This setup can't be used") and said.contains("these gauges") == is_bad
+  expect said.contains("Too many are out of service.") == (tags > 8)
+  expect said.contains("Bottom row, second from right: It needs a name.") == is_bad
+}
