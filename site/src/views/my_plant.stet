@@ -66,8 +66,10 @@ pub view MyPlant() {
 }
 
 view Reasons(refusal: Refusal) {
+  until = if refusal.problems.is_empty() { "" } else { " until these gauges are mended" }
+
   <div id="refusal" class="alert danger" role="alert">
-    <b>"This setup can't be used until these gauges are mended."</b>
+    <b>"This setup can't be used{until}."</b>
     <ul>
       if refusal.has_too_many_tags {
         <li>
