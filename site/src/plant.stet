@@ -25,13 +25,13 @@ pub live lines = @store.value.lines
 var is_damaged = false
 
 task watch_for_damage {
-  restart on @store.is_unreadable
+  restart on @on_device.is_unreadable
 
-  @is_damaged = @store.is_unreadable
+  @is_damaged = @on_device.is_unreadable
 }
 
 pub live in_use = if @is_damaged { none } else { @store.value.plant() }
-pub live saved = if @on_device.is_unreadable { none } else { @on_device.value.plant() }
+pub live saved = if @is_damaged { none } else { @on_device.value.plant() }
 pub live is_broken = @in_use is none and (@is_damaged or @store.found is not none)
 pub live is_unsaved = @store.has_failed
 
