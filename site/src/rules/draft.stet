@@ -31,7 +31,10 @@ pub fn Draft.of(instrument: Instrument) -> Draft {
 }
 
 pub fn Draft.read(self) -> Design {
-  if unicode.trim_where(@name, is_invisible).is_empty() { fail Fault { reason: "It needs a name." } }
+  if unicode.trim_where(@name, is_invisible).is_empty() {
+    fail Fault { reason: "It needs a name." }
+  }
+
   Design {
     label: read_words("name", @name, 14),
     unit: read_words("unit", @unit, 6),
