@@ -1,7 +1,7 @@
 import test_tabs { BrowserTab, css, open_blank_tab, open_tab, wait }
 import ./eyes { places }
 import ./history { open_with, seven_panels }
-import ./operator { open_panel }
+import ./operator { heading, open_panel }
 
 with test_tabs
 
@@ -26,6 +26,20 @@ test "wherever the focus was, letters and then Enter report just what's flagged"
   flagged = tab.texts(css("[data-tag] .name"))
   tab.press("enter")
   expect tab.count(css("#reading")) == 1 and tab.texts(css("[data-tag] .name")) == flagged
+}
+
+test "Enter can't skip Get ready, and Space ends a glance only after its first half second" {
+  tab = open_tab("/")
+  tab.press("enter")
+  wait(600ms)
+  tab.press("enter")
+  expect heading(tab) == "Get ready"
+  wait(800ms)  // The glance opens at 1.2 seconds.
+  tab.press("space")
+  expect heading(tab) == "Scan the panel"
+  wait(600ms)
+  tab.press("space")
+  expect heading(tab) == "Which were out of range?"
 }
 
 test "a key that's held down ends the glance, and doesn't go on to report the panel" {

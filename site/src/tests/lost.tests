@@ -3,7 +3,7 @@ import random
 import test_tabs { BrowserTab, css, open_tab, wait }
 import ../rules/ladder { Standing }
 import ../rules/samples { entry, plant_entry }
-import ./fitter { open_plant, record_of }
+import ./fitter { choose, open_plant, record_of, save_change }
 import ./history { History, open_with, open_with_text, save, save_plant }
 import ./operator { level, open_panel, proceed, report }
 
@@ -138,5 +138,27 @@ test "the message stays if the panel couldn't be saved" {
   tab.set_storage_full(true)
   _ = open_panel(tab)
   report(tab, [])
+  expect screens_that_tell(tab) == ["Blind spots", "Drill"]
+}
+
+test "the message is about the saved record, so a scale that couldn't be saved has none" {
+  set_time_limit(120s)
+  tab = open_plant()
+  for is_plant in [false, true] { tab.store(:local, key_for(is_plant), "junk") }
+  tab.reload()
+  expect screens_that_tell(tab) == ["Blind spots", "Drill"]
+
+  tab.set_storage_full(true)
+  save_change(tab, "a2", "End", "60")
+  tab.click("Save and restart")
+  tab.set_storage_full(false)
+  expect screens_that_tell(tab) == []
+  tab.reload()
+  expect screens_that_tell(tab) == ["Blind spots", "Drill"]
+
+  save_change(tab, "a2", "End", "60")
+  tab.click("Save and restart")
+  expect screens_that_tell(tab) == []
+  choose(tab, "Practice panel")
   expect screens_that_tell(tab) == ["Blind spots", "Drill"]
 }

@@ -180,6 +180,33 @@ test "a tagged gauge's advice says so, and comes after that for the worst in ser
   expect tab.texts(css(".report .advice li")) == advice
 }
 
+test "a tagged place that's a blind spot is named in place of its zone, like any other" {
+  (misses, advice): (Size, Text) = each(
+    (
+      3,
+      "Look at the bottom right corner (Outlet pH, out of service). You missed trouble there 3 times in 3.",
+    ),
+    (2, "Look at the corners of the panel. You missed trouble there 5 times in 5."),
+  )
+  missed = List.filled(misses, Place.c4) + [:a1, :a4, :c1]
+  caught = Place.all.filter(it => it.zone != :corner)[..6].map(it => plant_entry([it], [it]))
+  tab = open_plant(lines: lines_with_tags([:c4]))
+  save_plant(tab, History { entries: missed.map(it => plant_entry([it], [])) + caught })
+  tab.click("Blind spots")
+  expect tab.texts(css(".report .advice li")) == [advice]
+}
+
+test "a round's summary keeps the round's own names" {
+  set_time_limit(120s)
+  tab = open_plant()
+  for _ in 0..8 { report(tab, open_panel(tab)[..0]) }
+  proceed(tab)
+  save_plant(tab, two_missed(4))
+  save_change(tab, "c4", "Name", "Final pH")
+  tab.click("Drill")
+  expect tab.texts(css(".desk .advice li")) == [outlet]
+}
+
 test "a round's summary goes by the tags that are saved, and not by the round's own" {
   set_time_limit(120s)
   was_tagged = each(false, true)

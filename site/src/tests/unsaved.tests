@@ -1,11 +1,11 @@
 // A setup that the browser had no room for.
 import random
-import test_tabs { BrowserTab, css, open_tab, wait }
+import test_tabs { BrowserTab, css, open_tab, role, wait }
 import ../rules/ladder { Standing }
 import ../rules/samples { plant_entry, plant_lines }
 import ./eyes { only_text }
 import ./fitter {
-  both_records, choose, field, open_form, open_plant, record_of, save_change, saved_lines,
+  both_records, choose, field, open_form, open_plant, paste, record_of, save_change, saved_lines,
 }
 import ./history { History, save_plant }
 import ./operator { open_panel, proceed, report }
@@ -22,9 +22,9 @@ fn open_at_level_three() -> BrowserTab {
 }
 
 // Storage has room again afterward, and the drill is showing.
-fn fail_to_restart(tab: BrowserTab) {
+fn fail_to_restart(tab: BrowserTab, end: Str = "60") {
   tab.set_storage_full(true)
-  save_change(tab, "a2", "End", "60")
+  save_change(tab, "a2", "End", end)
   tab.click("Save and restart")
   expect only_text(tab, ".save-status") == not_saved
   tab.set_storage_full(false)
@@ -115,6 +115,83 @@ test "a tab that couldn't save a name leaves alone the record of another tab's n
   }
 
   expect kept() == Kept { end: "60", level: "Level 1", panels: 1 }
+}
+
+test "a choice that's made on an unsaved setup is saved along with that setup" {
+  set_time_limit(120s)
+  tab = open_at_level_three()
+  tab.set_storage_full(true)
+  save_change(tab, "a1", "Name", "Intake flow")
+  tab.set_storage_full(false)
+  tab.click("Drill")
+  choose(tab, "Practice panel")
+  early = open_tab("/")
+  expect early.is_checked(role(:radio, "My plant")) and only_text(early, "#a1 .name") == "Raw flow"
+
+  open_form(tab)
+  tab.click("Save")
+  expect only_text(tab, ".save-status") == "Saved."
+  late = open_tab("/")
+  expect late.is_checked(role(:radio, "Practice panel"))
+  choose(late, "My plant")
+  expect only_text(late, "#a1 .name") == "Intake flow" and record_of(late) == ("Level 3", 7)
+}
+
+test "a second scale that couldn't be saved restarts the first one's record, and ends its round" {
+  set_time_limit(120s)
+  tab = open_at_level_three()
+  fail_to_restart(tab)
+  for _ in 0..2 {
+    _ = open_panel(tab)
+    report(tab, [])
+  }
+
+  expect record_of(tab).1 == 2
+  fail_to_restart(tab, end: "40")
+  expect record_of(tab).1 == 0
+  _ = open_panel(tab)
+  report(tab, [])
+  expect only_text(tab, ".level-news").starts_with("This panel doesn't count")
+  tab.reload()
+  expect kept() == Kept { end: "50", level: "Level 3", panels: 7 }
+}
+
+test "a first setup that couldn't be saved is gone after a reload, but its panels wait for it" {
+  set_time_limit(120s)
+  tab = open_tab("/")
+  open_form(tab)
+  paste(tab, plant_lines)
+  tab.set_storage_full(true)
+  tab.click("Save")
+  tab.set_storage_full(false)
+  expect only_text(tab, ".save-status") == not_saved
+  tab.click("Drill")
+  expect open_panel(tab).map(it => it.name) == plant_lines.lines().map(it => Text(it.cut(',').0))
+  report(tab, [])
+
+  tab.reload()
+  expect tab.count(role(:radio)) == 0 and tab.count(css(".broken-setup")) == 0
+  open_form(tab)
+  paste(tab, plant_lines)
+  tab.click("Save")
+  expect only_text(tab, ".save-status") == "Saved." and both_records().map(it => it.1) == [1, 0]
+}
+
+test "each screen says once that a save failed, until one works" {
+  tab = open_plant()
+  tab.set_storage_full(true)
+  save_change(tab, "a1", "Name", "Intake flow")
+  tab.set_storage_full(false)
+  notice = "Your changes couldn't be saved on this device"
+  for screen in ["My plant", "Blind spots", "Drill"] {
+    tab.click(role(:tab, screen))
+    expect tab.count(css("[role=alert]"), showing: notice) == 1
+  }
+
+  open_form(tab)
+  tab.click("Save")
+  tab.click("Drill")
+  expect tab.count(css("[role=alert]"), showing: notice) == 0
 }
 
 test "erasing forgets the panels of a scale that couldn't be saved too" {
