@@ -1,6 +1,6 @@
 #!/usr/bin/env python3
-"""Checks in Chromium's own pixels that needles, ticks, bands, limit marks, numerals and printed
-limits can be seen.
+"""Checks in Chromium's own pixels that needles, ticks, bands, limit marks, numerals, printed
+limits, names and an "Out of service" tag can be seen.
 
 site/src/tests/colors.tests takes the pictures, and says where to look.
 """
@@ -89,14 +89,15 @@ def ink_in(pixel, left, top, right, bottom):
     return ink / sum(counts.values())
 
 
-def faults_in(name, level, is_dark, colors):
-    call = f'photograph("{name}", {level}, {str(is_dark).lower()})'
+def faults_in(name, call, colors, prints):
+    """Takes a picture, which should have so many colors on each dial, and so many kinds of print
+    on all of them together."""
     command = ["stet", "eval", "-v", "site/src/tests/colors.tests", call]
     said = subprocess.run(command, stdout=subprocess.PIPE, text=True, check=True).stdout
     samples = re.findall(r"([abc][1-4]) ([a-z_]+) (\d+) (\d+)[;\"]", said)
     assert len({sample[:2] for sample in samples}) == 12 * colors, f"samples are missing: {said}"
-    boxes = re.findall(r"([abc][1-4]) (numeral|limits) (\d+ \d+ \d+ \d+)[;\"]", said)
-    assert len({box[:2] for box in boxes}) == 12 * 2, f"boxes are missing: {said}"
+    boxes = re.findall(r"([abc][1-4]) ([a-z]+) (\d+ \d+ \d+ \d+)[;\"]", said)
+    assert len({box[:2] for box in boxes}) == prints, f"boxes are missing: {said}"
     pixel = read_png(f"tmp/screenshots/{name}.png")
     return [
         f"{name}.png: expected {place}'s {color} at {x}, {y}, and found {pixel(int(x), int(y))}"
@@ -109,6 +110,7 @@ def faults_in(name, level, is_dark, colors):
     ]
 
 
-faults = faults_in("bands", level=1, is_dark=True, colors=4)
-faults += faults_in("marks", level=6, is_dark=False, colors=2)
+faults = faults_in("bands", 'photograph("bands", 1, true)', colors=4, prints=12 * 2)
+faults += faults_in("marks", 'photograph("marks", 6, false)', colors=2, prints=12 * 2)
+faults += faults_in("tagged", 'photograph_tagged("tagged")', colors=0, prints=12 + 1)
 sys.exit("\n".join(faults) if faults else 0)

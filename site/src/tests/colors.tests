@@ -2,7 +2,9 @@
 // color an operator needs to find at some points in it, and where there's print to be read.
 import test_tabs { BrowserTab, css, wait }
 import ../rules/ladder { Level, Standing }
-import ./eyes { Sight, attribute, outline, ruler_of }
+import ../rules/samples { lines_with_tags }
+import ./eyes { Sight, attribute, outline, places, ruler_of }
+import ./fitter { open_plant }
 import ./history { History, open_with }
 import ./operator { open_panel }
 import ./shapes { Point, mean_of, point_along }
@@ -15,14 +17,9 @@ type Color = needle | band | limit_mark | tick | face
 // corners of some print, with semicolons between them.
 pub fn photograph(name: Str, level: Level, is_dark: Bool) -> Text {
   tab = open_with(History { standing: Standing { level } })
-  tab.resize(1280, 800, pixel_ratio: pixel_ratio)
   tab.set_dark_mode(is_dark)
-  sights = open_panel(tab)
-  wait(1s)
-  tab.screenshot(name)
-
   var samples = List<Text>()
-  for sight in sights {
+  for sight in photograph_a_glance(tab, name) {
     box = tab.bounding_box(css("#{sight.place} svg"))
     unit = min(box.width, box.height) / 200.0
     on_scale = if level <= 5 { along_the_band(tab, sight) } else { on_the_marks(tab, sight) }
@@ -39,9 +36,27 @@ pub fn photograph(name: Str, level: Level, is_dark: Bool) -> Text {
   samples.join(";")
 }
 
-fn print_at(tab: BrowserTab, place: Str, name: Str, selector: Str) -> List<Text> {
+// The same for the names on a plant, and the tag on its Filter 2 DP.
+pub fn photograph_tagged(name: Str) -> Text {
+  tab = open_plant(lines: lines_with_tags([:b2]))
+  _ = photograph_a_glance(tab, name)
+  names = places.flat_map(place => print_at(tab, place, "name", ".name span"))
+
+  // The tag's border would pass for ink.
+  (names + print_at(tab, "b2", "tag", ".service-tag", inset: 3.0)).join(";")
+}
+
+fn photograph_a_glance(tab: BrowserTab, name: Str) -> List<Sight> {
+  tab.resize(1280, 800, pixel_ratio: pixel_ratio)
+  sights = open_panel(tab)
+  wait(1s)
+  tab.screenshot(name)
+  sights
+}
+
+fn print_at(tab: BrowserTab, place: Str, name: Str, selector: Str, inset: F64 = 0.0) -> List<Text> {
   tab.bounding_boxes(css("#{place} {selector}")).map(box => {
-    edges = [box.x, box.y, box.x + box.width, box.y + box.height]
+    edges = [box.x + inset, box.y + inset, box.x + box.width - inset, box.y + box.height - inset]
     "{place} {name} {edges.map(edge => "{(edge * pixel_ratio).floor()}").join(" ")}"
   })
 }
