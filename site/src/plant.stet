@@ -11,14 +11,16 @@ data SavedSetup { lines: Text, restarts: Int = 0, is_chosen: Bool = true, saves:
 
 SavedSetup is Json
 
+fn SavedSetup.plant(self) -> Plant? {
+  Plant { setup: try Setup.from_text(@lines), restarts: @restarts }
+}
+
 const slot_key = "gauge-round-glances-setup"
 
-// A slot holds on to a value that it couldn't save, so `store` has the setup that this tab uses.
-// Nothing writes to `on_device`, so that has the one that's really saved.
-live store = storage.slot(slot_key, SavedSetup { lines: "" })
+// Every write goes through `in_tab`, which holds on to a value that it couldn't save. So only
+// `on_device` has what a new visit would find.
+live in_tab = storage.slot(slot_key, SavedSetup { lines: "" })
 live on_device = storage.slot(slot_key, SavedSetup { lines: "" })
-
-pub live lines = @store.value.lines
 
 // A slot holds on to its last value if its text is damaged while the page is open. This is a copy
 // of `is_unreadable`, which the prover can't follow into drill.stet's claims.
@@ -30,49 +32,53 @@ task watch_for_damage {
   @is_damaged = @on_device.is_unreadable
 }
 
-pub live in_use = if @is_damaged { none } else { @store.value.plant() }
+// The plant that this tab deals from, and the one that's really saved.
+pub live in_use = if @is_damaged { none } else { @in_tab.value.plant() }
 pub live saved = if @is_damaged { none } else { @on_device.value.plant() }
-pub live is_broken = @in_use is none and (@is_damaged or @store.found is not none)
-pub live is_unsaved = @store.has_failed
 
-// The choice that was made while the setup in use wasn't saved.
-var unsaved_choice: Bool? = none
+// The form shows these even if they break a rule, so that they can be mended.
+pub live lines = @in_tab.value.lines
+
+pub live is_broken = @in_use is none and (@is_damaged or @in_tab.found is not none)
+
+// The write may have been of the choice alone, or of the setup that was already saved. So this
+// doesn't say whether `in_use` is `saved`.
+pub live did_last_write_fail = @in_tab.has_failed
+
+// A choice of panel that waits for the setup in use to be saved.
+var waiting_choice: Bool? = none
 
 pub live chosen: Source = match @in_use {
-  some(plant) if (@unsaved_choice else @store.value.is_chosen) => :plant(plant)
+  some(plant) if (@waiting_choice else @in_tab.value.is_chosen) => :plant(plant)
   else => :practice
-}
-
-fn SavedSetup.plant(self) -> Plant? {
-  Plant { setup: try Setup.from_text(@lines), restarts: @restarts }
 }
 
 // Takes in another tab's save, in case word of it hasn't come yet.
 pub fn read_again() {
-  @store.read_again()
+  @in_tab.read_again()
   @on_device.read_again()
 }
 
-// Saving the choice would save the setup with it, and only the form may do that.
+// Saving the choice saves the setup in use along with it, and only the form may save a new one.
 pub fn choose(is_plant: Bool) {
   read_again()
-  if @in_use != @saved {
-    @unsaved_choice = is_plant
+  if @in_use == @saved {
+    @waiting_choice = none
+    @in_tab.change(it => it.is_chosen = is_plant)
   } else {
-    @unsaved_choice = none
-    @store.change(saved => saved.is_chosen = is_plant)
+    @waiting_choice = is_plant
   }
 }
 
 pub fn save(plant: Plant) {
-  (text, choice) = (plant.setup.text(), @unsaved_choice.take())
-  @store.change(saved => {
-    saved.lines = text
-    saved.restarts = plant.restarts
-    if choice is some(is_plant) { saved.is_chosen = is_plant }
+  (text, choice) = (plant.setup.text(), @waiting_choice.take())
+  @in_tab.change(it => {
+    it.lines = text
+    it.restarts = plant.restarts
+    if choice is some(is_plant) { it.is_chosen = is_plant }
 
     // A slot skips a save that's the same as its last value, even if its text is now damaged.
-    saved.saves += 1
+    it.saves += 1
   })
 
   @on_device.read_again()

@@ -142,7 +142,7 @@ pub fn restart_with(setup: Setup) {
   restarted = @plant_store.value.plant_for(setup, plant.saved)
   plant.save(restarted)
   @unsaved_book = PlantBook(none)
-  if not plant.is_unsaved { @plant_store.set(PlantBook(edition_of(restarted))) }
+  if not plant.did_last_write_fail { @plant_store.set(PlantBook(edition_of(restarted))) }
 }
 
 // Whether a round with these gauges has lost its record to a new face or scale.

@@ -53,7 +53,7 @@ pub view MyPlant() {
         <p class="save-status" role="status">
           if form.has_changes {
             "These changes aren't saved."
-          } else if plant.is_unsaved {
+          } else if plant.did_last_write_fail {
             "This browser couldn't save the setup, so it lasts only until the page is closed."
           } else if @has_saved {
             "Saved."
