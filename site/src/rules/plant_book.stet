@@ -49,6 +49,22 @@ pub fn PlantBook.takes(self, dealt: Plant, saved: Plant?) -> Bool {
   current == edition_of(dealt)
 }
 
+// Where a plant's panels count. Faces and scales that couldn't be saved have a record in their tab,
+// for as long as it uses them. A round whose record has since been restarted counts nowhere.
+pub type Home = saved_record | tab_record | nowhere
+
+pub fn PlantBook.home_of(self, dealt: Plant, saved: Plant?, in_use: Plant?) -> Home {
+  claim (result == :saved_record) == @takes(dealt, saved)
+  claim if in_use == some(dealt) { result != :nowhere }
+  claim if result == :tab_record {
+    in_use is some(plant) and have_the_same_scales(dealt.setup, plant.setup)
+  }
+
+  if @takes(dealt, saved) { return :saved_record }
+  if in_use is some(plant) and edition_of(plant) == edition_of(dealt) { return :tab_record }
+  :nowhere
+}
+
 pub fn PlantBook.is_restarted_by(self, setup: Setup, saved: Plant?) -> Bool {
   @current(saved) is some(current) and current.shapes != shapes_of(setup)
 }
