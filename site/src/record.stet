@@ -1,6 +1,7 @@
 // The operator's two logbooks, which are saved in the browser and shared by its tabs.
 import json { Json }
 import storage
+import ./loss
 import ./plant
 import ./rules/ladder { Conditions, Standing }
 import ./rules/logbook { Evidence, Logbook }
@@ -9,8 +10,8 @@ import ./rules/session { Marked }
 import ./rules/setup { Setup }
 import ./rules/source { Plant, Source }
 
-// This is the practice panel's. Any save replaces text that couldn't be read, so `was_lost`
-// remembers it until a panel is saved.
+// This is the practice panel's. A switch of Bare dials replaces text that couldn't be read, so
+// `was_lost` notes the loss until a panel is saved.
 data Saved {
   logbook: Logbook = Logbook(),
   prefers_bare_dials: Bool = false,
@@ -24,6 +25,17 @@ const plant_key = "gauge-round-glances-plant"
 
 live practice_slot = storage.slot(practice_key, Saved {})
 live plant_slot = storage.slot(plant_key, PlantBook(none))
+
+// This is blank if the plant's slot still has the record of earlier faces or scales.
+live saved_plant_logbook = @plant_slot.value.open(plant.saved)
+
+live practice_loss = loss.watch(
+  @practice_slot.is_unreadable,
+  @practice_slot.value.logbook,
+  is_noted: @practice_slot.value.was_lost,
+)
+
+live plant_loss = loss.watch(@plant_slot.is_unreadable, @saved_plant_logbook)
 
 // The record of faces and scales that the browser couldn't save. It lasts only as long as they do.
 var tab_book = PlantBook(none)
@@ -54,7 +66,7 @@ pub fn logbook_of(source: Source) -> Logbook {
   :plant(dealt) = source else return @practice_slot.value.logbook
   match home_of(dealt) {
     :tab_record => @tab_book.open(copy dealt)
-    :saved_record | :nowhere => @plant_slot.value.open(plant.saved)
+    :saved_record | :nowhere => @saved_plant_logbook
   }
 }
 
@@ -65,29 +77,10 @@ pub fn conditions_for(source: Source) -> Conditions {
   }
 }
 
-// A slot holds on to its last value if its text is damaged while the page is open, and its next
-// save puts that back. So a record is lost only if the slot has none when it finds the damage.
-var is_practice_lost = false
-var is_plant_lost = false
-
-live is_practice_blank = @practice_slot.value.logbook == Logbook()
-
-task watch_practice_record {
-  restart on @practice_slot.is_unreadable
-
-  @is_practice_lost = @practice_slot.is_unreadable and @is_practice_blank
-}
-
-task watch_plant_record {
-  restart on @plant_slot.is_unreadable
-
-  @is_plant_lost = @plant_slot.is_unreadable and @plant_slot.value.open(plant.saved) == Logbook()
-}
-
 pub fn was_lost(source: Source) -> Bool {
   match source {
-    :practice => @is_practice_lost or (@practice_slot.value.was_lost and @is_practice_blank)
-    :plant(dealt) => @is_plant_lost and home_of(dealt) != :tab_record
+    :practice => @practice_loss.is_lost
+    :plant(dealt) => @plant_loss.is_lost and home_of(dealt) != :tab_record
   }
 }
 
@@ -153,7 +146,7 @@ pub fn restart_with(setup: Setup) {
 
 pub fn choose_bare_dials(is_bare: Bool) {
   @practice_slot.read_again()
-  is_lost = @practice_slot.is_unreadable and @is_practice_blank
+  is_lost = @practice_loss.has_nothing_left
   @practice_slot.change(it => {
     claim Logbook.new never called
 
