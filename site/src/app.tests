@@ -1,5 +1,6 @@
 import test_tabs { css, open_tab }
 import ./tests/eyes { only_text, see_panel }
+import ./tests/history { practice_key }
 
 with test_tabs
 
@@ -17,5 +18,5 @@ test "the warm-up says whether each gauge is the one, and records nothing" {
     expect only_text(tab, ".try-it").starts_with("{verdict} {sight.name} reads ")
   }
 
-  expect tab.stored(:local, "gauge-round-glances") is none
+  expect tab.stored(:local, practice_key) is none
 }

@@ -1,18 +1,16 @@
 // A saved setup that can't be read or breaks a rule, and a plant's record that can't be read.
 import json
 import test_tabs { BrowserTab, css, open_tab, role }
-import ../rules/ladder { Standing }
-import ../rules/samples { plant_entry, plant_lines }
+import ../rules/samples { plant_lines }
 import ./eyes { only_text }
 import ./fitter {
   both_records, choose, field, open_form, open_plant, paste, record_of, save_change, saved_lines,
 }
-import ./history { History, save, save_plant, seven_panels }
+import ./history { open_with_records, record_key, setup_key }
 import ./operator { open_panel, report }
 
 with test_tabs
 
-const setup_key = "gauge-round-glances-setup"
 const message = "Your saved plant setup can't be used, so new rounds use the practice panel."
 
 fn saved_as(lines: Str) -> Text { "\{\"lines\":{json.quote(lines)}}" }
@@ -25,27 +23,19 @@ fn screens_that_tell(tab: BrowserTab) -> Int {
   })
 }
 
-fn open_broken(text: Str) -> BrowserTab {
-  tab = open_plant()
-  save(tab, seven_panels())
-  save_plant(tab, History { standing: Standing { level: 3 }, entries: [plant_entry([], [])] })
-  tab.store(:local, setup_key, text)
-  tab
-}
-
 test "a setup that's unreadable or breaks a rule is never dealt, and every screen says so" {
   set_time_limit(240s)
-  tab = open_broken(
-    each(
-      "not a setup",
-      "\{}",
-      saved_as(""),
-      saved_as(plant_lines.lines()[1..].join("\n")),
-      saved_as(plant_lines.replace("6.5,8.5", "6.7,7.5")),
-      saved_as(plant_lines.replace("Inlet pH", "outlet PH")),
-      saved_as(plant_lines.replace("\n", ",out\n")),
-    )
+  text = each(
+    "not a setup",
+    "\{}",
+    saved_as(""),
+    saved_as(plant_lines.lines()[1..].join("\n")),
+    saved_as(plant_lines.replace("6.5,8.5", "6.7,7.5")),
+    saved_as(plant_lines.replace("Inlet pH", "outlet PH")),
+    saved_as(plant_lines.replace("\n", ",out\n")),
   )
+  tab = open_with_records(1)
+  tab.store(:local, setup_key, text)
   if each(false, true) { tab.reload() }
   expect screens_that_tell(tab) == 3 and tab.count(role(:radio)) == 0
   expect tab.texts(css("#board .name")).has("Sludge bed") and record_of(tab) == ("Level 2", 7)
@@ -62,7 +52,8 @@ test "nothing is said if there's no setup, or a good one" {
 }
 
 test "a setup that breaks a rule can be mended in the form, and its record is still there" {
-  tab = open_broken(saved_as(plant_lines.replace("6.5,8.5", "6.5,85")))
+  tab = open_with_records(1)
+  tab.store(:local, setup_key, saved_as(plant_lines.replace("6.5,8.5", "6.5,85")))
   open_form(tab)
   expect tab.value(field("c4", "High limit")) == "85"
   save_change(tab, "c4", "High limit", "8.5")
@@ -70,7 +61,8 @@ test "a setup that breaks a rule can be mended in the form, and its record is st
 }
 
 test "so can one that was saved when a name could be invisible" {
-  tab = open_broken(saved_as(plant_lines.replace("Raw flow", "\u{200b}")))
+  tab = open_with_records(1)
+  tab.store(:local, setup_key, saved_as(plant_lines.replace("Raw flow", "\u{200b}")))
   open_form(tab)
   expect tab.texts(css(".reason")) == ["It needs a name."]
   save_change(tab, "a1", "Name", "Raw flow")
@@ -78,7 +70,8 @@ test "so can one that was saved when a name could be invisible" {
 }
 
 test "other scales in place of an unreadable setup are asked about, as ever" {
-  tab = open_broken("not a setup")
+  tab = open_with_records(1)
+  tab.store(:local, setup_key, "not a setup")
   tab.reload()
   open_form(tab)
   tab.click("Save")
@@ -100,13 +93,10 @@ test "a round in play goes on, and counts, if the saved setup is damaged meanwhi
 
 test "a record that can't be read costs neither the setup nor the other record" {
   set_time_limit(240s)
-  tab = open_broken(saved_as(plant_lines))
+  tab = open_with_records(1)
+  tab.store(:local, setup_key, saved_as(plant_lines))
   is_plant = each(true, false)
-  tab.store(
-    :local,
-    if is_plant { "gauge-round-glances-plant" } else { "gauge-round-glances" },
-    "\{",
-  )
+  tab.store(:local, record_key(is_plant), "\{")
   tab.reload()
   expect saved_lines() == plant_lines
     and both_records()

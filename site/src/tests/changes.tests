@@ -1,29 +1,19 @@
 // What saving a changed setup does to the records, and to a round in play.
 import json
 import test_tabs { BrowserTab, css, open_tab }
-import ../rules/ladder { Standing }
-import ../rules/samples { plant_entry, plant_lines }
+import ../rules/samples { plant_lines }
 import ./eyes { only_text, tags_on }
 import ./fitter {
   both_records, open_form, open_panel_with, open_plant, paste, save_change, saved_lines,
   toggle_tags,
 }
-import ./history { History, neglect_of, save, save_plant, seven_panels }
+import ./history { neglect_of, open_with_records, plant_key, save_plant, setup_key }
 import ./operator { answer, heading, open_panel, proceed, report }
 
 with test_tabs
 
 const not_counted =
   "This panel doesn't count, since a new face or scale has restarted the plant's record."
-
-// The plant is at level 3 with two panels, and the practice panel at level 2 with seven.
-fn open_with_records() -> BrowserTab {
-  tab = open_plant()
-  save(tab, seven_panels())
-  entries = [plant_entry([:a2], []), plant_entry([:a2], [:a2])]
-  save_plant(tab, History { standing: Standing { level: 3 }, entries })
-  tab
-}
 
 fn is_asking(tab: BrowserTab) -> Bool { tab.is_visible("Restart the plant's record?") }
 
@@ -34,7 +24,7 @@ fn restart(tab: BrowserTab, end: Str) {
 
 test "a new name, unit or limit keeps the record, and past panels keep their marks" {
   (label, text) = each(("Name", "Haze"), ("Unit", ""), ("Low limit", "10"), ("High limit", "40"))
-  tab = open_with_records()
+  tab = open_with_records(2)
   save_change(tab, "a2", label, text)
   expect not is_asking(tab) and only_text(tab, ".save-status") == "Saved."
   expect both_records() == [("Level 3", 2), ("Level 2", 7)]
@@ -47,7 +37,7 @@ test "a new face or scale asks first, and restarts only the plant's record" {
   changed =
     each("fan,0,50,2,", "round,10,50,2,", "round,0,60,2,", "round,0,50,2.5,", "round,10,60,2,")
   lines = plant_lines.replace("round,0,50,2,", changed)
-  tab = open_with_records()
+  tab = open_with_records(2)
   open_form(tab)
   paste(tab, lines)
   tab.click("Save")
@@ -59,7 +49,7 @@ test "a new face or scale asks first, and restarts only the plant's record" {
   tab.click("Save")
   tab.click("Save and restart")
   expect saved_lines() == lines and both_records() == [("Level 1", 0), ("Level 2", 7)]
-  expect not (tab.stored(:local, "gauge-round-glances-plant") else "").contains("findings")
+  expect not (tab.stored(:local, plant_key) else "").contains("findings")
 }
 
 test "a panel is marked by the limits that it showed, and its round keeps them" {
@@ -111,7 +101,7 @@ test "a gauge that another tab tags is still caught, and keeps its needle until 
 }
 
 test "a gauge that another tab untags can't be flagged for the rest of the round" {
-  (tab, other) = (open_with_records(), open_tab("/"))
+  (tab, other) = (open_with_records(2), open_tab("/"))
   toggle_tags(other, ["a2"])
   _ = open_panel(tab)
   toggle_tags(other, ["a2"])
@@ -131,8 +121,8 @@ const plant_before_tags: [u8] = embed "plant_before_tags.json"
 test "a setup and a record from before there were tags are as they were, with all in service" {
   tab = open_tab("/")
   setup = `{"lines":` + json.quote(plant_lines) + `,"restarts":0,"is_chosen":true,"saves":1}`
-  tab.store(:local, "gauge-round-glances-setup", setup)
-  tab.store(:local, "gauge-round-glances-plant", plant_before_tags.utf8() else panic("it's text"))
+  tab.store(:local, setup_key, setup)
+  tab.store(:local, plant_key, plant_before_tags.utf8() else panic("it's text"))
   tab.reload()
   expect tab.count(css("#board .needle")) == 12 and saved_lines() == plant_lines
   expect both_records()[0] == ("Level 4", 1)
@@ -142,7 +132,7 @@ test "a setup and a record from before there were tags are as they were, with al
 
 test "after a restart, the rest of a round in play counts nowhere, and says so" {
   set_time_limit(120s)
-  (tab, other) = (open_with_records(), open_tab("/"))
+  (tab, other) = (open_with_records(2), open_tab("/"))
   _ = open_panel(tab)
   restart(other, "60")
   for number in 1..=8 {
@@ -160,7 +150,7 @@ test "after a restart, the rest of a round in play counts nowhere, and says so" 
 }
 
 test "going back to the old scale brings back neither its record nor its round" {
-  tab = open_with_records()
+  tab = open_with_records(2)
   _ = open_panel(tab)
   proceed(tab)
   for end in ["60", "50"] { restart(tab, end) }
@@ -171,14 +161,13 @@ test "going back to the old scale brings back neither its record nor its round" 
 }
 
 test "a tab that hasn't heard of a restart neither adds to the new record nor saves unasked" {
-  tab = open_with_records()
+  tab = open_with_records(2)
   _ = open_panel(tab)
   proceed(tab)
-  key = "gauge-round-glances-setup"
-  text = (tab.stored(:local, key) else "")
+  text = (tab.stored(:local, setup_key) else "")
     .replace("0,50,2", "0,60,2")
     .replace(`"restarts":0`, `"restarts":1`)
-  tab.store(:local, key, text, is_heard: false)
+  tab.store(:local, setup_key, text, is_heard: false)
   if each(true, false) {
     proceed(tab)
     expect only_text(tab, ".level-news") == not_counted
@@ -189,7 +178,7 @@ test "a tab that hasn't heard of a restart neither adds to the new record nor sa
 }
 
 test "two tabs that save the same new scale restart the record once" {
-  (tab, other) = (open_with_records(), open_tab("/"))
+  (tab, other) = (open_with_records(2), open_tab("/"))
   save_change(tab, "a2", "End", "60")
   restart(other, "60")
   other.click("Drill")
@@ -200,7 +189,7 @@ test "two tabs that save the same new scale restart the record once" {
 }
 
 test "a new scale that the browser couldn't save costs no record" {
-  tab = open_with_records()
+  tab = open_with_records(2)
   tab.set_storage_full(true)
   restart(tab, "60")
   tab.set_storage_full(false)

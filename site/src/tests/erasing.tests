@@ -1,5 +1,5 @@
 import test_tabs { BrowserTab, css }
-import ./history { open_with_text }
+import ./history { open_with_text, practice_key }
 import ./operator { open_panel, report }
 
 with test_tabs
@@ -19,7 +19,7 @@ test "erasing removes the copy of a record that couldn't be read, after a yes" {
   tab = open_with_text("not a record")
   play_and_ask_to_erase(tab)
   tab.click("Cancel")
-  expect keys_holding(tab, "not a record") == ["gauge-round-glances.unread"]
+  expect keys_holding(tab, "not a record") == ["{practice_key}.unread"]
   tab.click("Erase my record")
   tab.click("Erase")
   expect keys_holding(tab, "not a record") == []
@@ -34,18 +34,18 @@ test "however an old record came to be there, erasing leaves nothing of it" {
   set_time_limit(120s)
   (text, arrival, is_full) = (each(old_records), each(Arrival.all), each(false, true))
   tab = open_with_text(if arrival == :before_the_panel { text } else { "\{}" })
-  tab.store(:local, "gauge-round-glances-club", "another page's")
+  tab.store(:local, "{practice_key}-club", "another page's")
   if arrival == :before_the_panel { tab.set_storage_full(is_full) }
   play_and_ask_to_erase(tab)
   if arrival != :before_the_panel {
-    tab.store(:local, "gauge-round-glances", text, is_heard: arrival == :while_asking)
+    tab.store(:local, practice_key, text, is_heard: arrival == :while_asking)
     tab.set_storage_full(is_full)
   }
 
   expect keys_holding(tab, "Ines") != []
   tab.click("Erase")
   expect keys_holding(tab, "Ines") == [] and keys_holding(tab, "findings") == []
-  expect keys_holding(tab, "another page's") == ["gauge-round-glances-club"]
+  expect keys_holding(tab, "another page's") == ["{practice_key}-club"]
   expect tab.is_visible("Nothing to show yet") and tab.count(css(".lost-record")) == 0
 }
 

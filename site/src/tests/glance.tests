@@ -1,7 +1,7 @@
 import test_tabs { css, open_tab, wait }
 import ../rules/ladder { Level, Standing }
 import ./eyes { attribute, only_text, places }
-import ./history { History, open_with }
+import ./history { History, open_with, practice_key }
 import ./operator { answer, heading, open_panel, open_troubled_panel, report, trouble_in }
 
 with test_tabs
@@ -114,7 +114,7 @@ test "a glance that's hidden is replaced by another, and isn't marked" {
   tab.show()
   expect heading(tab) == "You looked away" and tab.count(css(".needle")) == 0
   expect open_panel(tab) != first and tab.is_visible("Panel 1 of 8")
-  expect tab.stored(:local, "gauge-round-glances") is none
+  expect tab.stored(:local, practice_key) is none
 }
 
 test "flags are kept while the tab is hidden" {

@@ -1,5 +1,5 @@
 // Catches on a panel with three or more false alarms are guesses.
-import test_tabs { BrowserTab, css }
+import test_tabs { css }
 import ../rules/logbook { Entry }
 import ../rules/place { Place }
 import ../rules/samples { entry }

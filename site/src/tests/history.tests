@@ -1,4 +1,4 @@
-// A made-up history, whose figures are few enough to work out by hand.
+// What the browser has saved, and tabs that start with a made-up history.
 import json { Json }
 import test_tabs { BrowserTab, open_tab }
 import ../rules/ladder { Conditions, Level, Standing }
@@ -8,6 +8,16 @@ import ../rules/place { Place }
 import ../rules/plant_book { Edition, edition_of }
 import ../rules/samples { entry, head_loss_read_as, plant_entry, plant_lines, setup_of }
 import ../rules/source { Plant }
+import ./fitter { open_plant }
+
+// These aren't taken from the page's code, so that a key can't change there unnoticed.
+pub const practice_key = "gauge-round-glances"
+pub const plant_key = "gauge-round-glances-plant"
+pub const setup_key = "gauge-round-glances-setup"
+
+pub fn record_key(is_plant: Bool) -> Str {
+  if is_plant { plant_key } else { practice_key }
+}
 
 // This is saved just as a logbook is, and unlike one it can be made up.
 pub data History { standing: Standing = Standing {}, entries: List<Entry> = [] }
@@ -17,7 +27,7 @@ Stored is Json
 
 // The page hears of this as it would of another tab's save.
 pub fn save(tab: BrowserTab, logbook: History) {
-  tab.store(:local, "gauge-round-glances", json.encode(Stored { logbook }))
+  tab.store(:local, practice_key, json.encode(Stored { logbook }))
 }
 
 data StoredPlant { edition: Edition, logbook: History }
@@ -26,7 +36,7 @@ StoredPlant is Json
 // The same for the plant's record, on a setup as it was first saved.
 pub fn save_plant(tab: BrowserTab, logbook: History, lines: Str = plant_lines) {
   stored = StoredPlant { edition: edition_of(Plant { setup: setup_of(lines) }), logbook }
-  tab.store(:local, "gauge-round-glances-plant", json.encode(stored))
+  tab.store(:local, plant_key, json.encode(stored))
 }
 
 pub fn open_with(logbook: History) -> BrowserTab {
@@ -36,9 +46,19 @@ pub fn open_with(logbook: History) -> BrowserTab {
   tab
 }
 
+// My plant is chosen, and is at level 3. Raw turbidity was missed on the first of its panels, and
+// caught on the rest. The practice panel is at level 2, with seven.
+pub fn open_with_records(plant_panels: Size) -> BrowserTab {
+  tab = open_plant()
+  save(tab, seven_panels())
+  entries = List.filled_by(plant_panels, i => plant_entry([:a2], if i == 0 { [] } else { [:a2] }))
+  save_plant(tab, History { standing: Standing { level: 3 }, entries })
+  tab
+}
+
 pub fn open_with_text(text: Str) -> BrowserTab {
   tab = open_tab("/")
-  tab.store(:local, "gauge-round-glances", text)
+  tab.store(:local, practice_key, text)
   tab.reload()
   tab
 }
@@ -53,7 +73,8 @@ fn at(level: Level, played: Entry) -> Entry {
   Entry { ..played, conditions: Conditions { level, is_bare: false } }
 }
 
-// On these panels Chlorine is at a1, Head loss at b1, Oxygen at b2 and Sludge bed at c4.
+// Its figures are few enough to work out by hand. On these panels Chlorine is at a1, Head loss at
+// b1, Oxygen at b2 and Sludge bed at c4.
 pub fn seven_panels() -> History {
   History {
     standing: Standing { level: 2 },

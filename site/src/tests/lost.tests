@@ -1,10 +1,10 @@
 // A saved record that can't be read.
 import random
 import test_tabs { BrowserTab, css, open_tab, wait }
-import ../rules/ladder { Standing }
-import ../rules/samples { entry, plant_entry }
 import ./fitter { choose, open_plant, record_of, save_change }
-import ./history { History, open_with, open_with_text, save, save_plant }
+import ./history {
+  open_with, open_with_records, open_with_text, plant_key, practice_key, record_key, seven_panels,
+}
 import ./operator { level, open_panel, proceed, report }
 
 with test_tabs
@@ -36,45 +36,34 @@ test "both screens say that the record couldn't be read, until a panel is finish
 
 test "a first visit says nothing of a lost record" { expect screens_that_tell(open_tab("/")) == [] }
 
-fn key_for(is_plant: Bool) -> Str {
-  if is_plant { "gauge-round-glances-plant" } else { "gauge-round-glances" }
-}
-
-fn open_at_level_three(is_plant: Bool) -> BrowserTab {
-  tab = if is_plant { open_plant() } else { open_tab("/") }
-  played = if is_plant { plant_entry([], []) } else { entry([], []) }
-  history = History { standing: Standing { level: 3 }, entries: List.filled(6, played) }
-  if is_plant { save_plant(tab, history) } else { save(tab, history) }
-  tab
-}
-
 test "a tab keeps a record that's damaged while it's open, and announces no restart" {
   set_time_limit(120s)
   is_plant = each(false, true)
-  tab = open_at_level_three(is_plant)
-  tab.store(:local, key_for(is_plant), "junk")
-  expect record_of(tab) == ("Level 3", 6) and screens_that_tell(tab) == []
+  tab = if is_plant { open_with_records(7) } else { open_with(seven_panels()) }
+  held = (if is_plant { "Level 3" } else { "Level 2" }, 7)
+  tab.store(:local, record_key(is_plant), "junk")
+  expect record_of(tab) == held and screens_that_tell(tab) == []
 
   visitor = open_tab("/")
   expect record_of(visitor) == ("Level 1", 0) and screens_that_tell(visitor).size == 2
 
   // The switch is saved with the practice panel's record, and the plant's waits for a panel.
   tab.click("Bare dials")
-  expect record_of(tab) == ("Level 3", 6) and screens_that_tell(tab) == []
+  expect record_of(tab) == held and screens_that_tell(tab) == []
   if is_plant { report(tab, open_panel(tab)[..0]) }
   tab.reload()
-  expect record_of(tab).1 == 6 + Int(is_plant) and screens_that_tell(tab) == []
+  expect record_of(tab).1 == 7 + Int(is_plant) and screens_that_tell(tab) == []
   expect screens_that_tell(visitor) == []
-  expect tab.stored(:local, "{key_for(is_plant)}.unread") == "junk"
+  expect tab.stored(:local, "{record_key(is_plant)}.unread") == "junk"
 }
 
 // The page used to save this, if the dials were switched after such damage.
 test "a record that was saved as lost, but has its panels, announces no restart" {
-  tab = open_at_level_three(false)
-  text = tab.stored(:local, key_for(false)) else panic("it's saved")
-  tab.store(:local, key_for(false), `{"was_lost":true,` + text[1..])
+  tab = open_with(seven_panels())
+  text = tab.stored(:local, practice_key) else panic("it's saved")
+  tab.store(:local, practice_key, `{"was_lost":true,` + text[1..])
   tab.reload()
-  expect record_of(tab) == ("Level 3", 6) and screens_that_tell(tab) == []
+  expect record_of(tab) == ("Level 2", 7) and screens_that_tell(tab) == []
 }
 
 const unreadable_texts: List<Text> = [
@@ -101,7 +90,7 @@ test "whatever happens, the message shows just from a real loss until the next p
     text = unreadable_texts[rng.below(unreadable_texts.size)]
     step = Step.all[rng.below(Step.all.size)]
     if step is :damage | :damage_unheard {
-      tab.store(:local, key_for(is_plant), text, is_heard: step == :damage or is_plant)
+      tab.store(:local, record_key(is_plant), text, is_heard: step == :damage or is_plant)
       is_damaged = true
       for edit it in held { it.is_lost = it.panels == 0 }
     }
@@ -144,7 +133,7 @@ test "the message stays if the panel couldn't be saved" {
 test "the message is about the saved record, so a scale that couldn't be saved has none" {
   set_time_limit(120s)
   tab = open_plant()
-  for is_plant in [false, true] { tab.store(:local, key_for(is_plant), "junk") }
+  for key in [practice_key, plant_key] { tab.store(:local, key, "junk") }
   tab.reload()
   expect screens_that_tell(tab) == ["Blind spots", "Drill"]
 

@@ -5,7 +5,7 @@ import ../rules/marking { Answer }
 import ../rules/samples { plant_entry, plant_lines }
 import ./eyes { only_text }
 import ./fitter { both_records, choose, open_panel_with, open_plant, save_change, saved_lines }
-import ./history { History, save, save_plant, seven_panels }
+import ./history { History, plant_key, practice_key, save, save_plant, seven_panels }
 import ./operator { level, open_panel, report }
 
 with test_tabs
@@ -30,7 +30,7 @@ fn erase(tab: BrowserTab) {
 
 test "the plant's misses are its own, and erasing keeps only the setup and the choice" {
   set_time_limit(240s)
-  open_tab("/").store(:local, "gauge-round-glances", old_record())
+  open_tab("/").store(:local, practice_key, old_record())
   tab = open_plant()
   expect level(tab) == "Level 1"
   for _ in 0..3 {
@@ -41,7 +41,7 @@ test "the plant's misses are its own, and erasing keeps only the setup and the c
   tab.click("Blind spots")
   expect tab.texts(css(".advice li"))
     == ["Look at the bottom right corner (Outlet pH). You missed trouble there 3 times in 3."]
-  expect tab.stored(:local, "gauge-round-glances") == old_record()
+  expect tab.stored(:local, practice_key) == old_record()
   expect both_records() == [("Level 1", 3), ("Level 4", 20)]
 
   erase(tab)
@@ -108,7 +108,7 @@ test "either record can be erased while the other, empty one is chosen" {
 
 test "erasing leaves no copy of the plant's record, and keeps the setup even if storage is full" {
   tab = open_plant()
-  tab.store(:local, "gauge-round-glances-plant", each("Ines, damaged", `{"operator":"Ines"}`))
+  tab.store(:local, plant_key, each("Ines, damaged", `{"operator":"Ines"}`))
   _ = open_panel(tab)
   report(tab, [])
   expect tab.stored_keys(:local).any(key => (tab.stored(:local, key) else "").contains("Ines"))

@@ -1,4 +1,4 @@
-import test_tabs { BrowserTab, css, open_tab, role, wait }
+import test_tabs { BrowserTab, css, open_tab, wait }
 import ../rules/instrument { built_in }
 import ../rules/ladder { Standing }
 import ./eyes { Sight, band_of, only_text, ruler_of, value_under }

@@ -2,7 +2,7 @@ import test_tabs { css, open_tab, wait }
 import ../rules/ladder { Standing }
 import ../rules/place { Place }
 import ../rules/samples { entry }
-import ./history { History, open_with, save, seven_panels }
+import ./history { History, open_with, practice_key, save, seven_panels }
 import ./operator {
   answer, asked_about, level, open_panel, open_troubled_panel, play_perfectly, report, trouble_in,
 }
@@ -35,7 +35,7 @@ const one_panel: [u8] = embed "one_panel.json"
 
 test "a record that was really saved is read back" {
   tab = open_tab("/")
-  tab.store(:local, "gauge-round-glances", one_panel.utf8())
+  tab.store(:local, practice_key, one_panel.utf8())
   tab.reload()
   tab.click("Blind spots")
   expect tab.texts(css(".totals dd")) == ["1 of 1", "0", "1 of 1", "0"]
@@ -44,7 +44,7 @@ test "a record that was really saved is read back" {
 
 test "a saved record that's damaged is set aside, and the drill starts afresh" {
   tab = open_tab("/")
-  tab.store(:local, "gauge-round-glances", each("\{", `{"logbook":{"standing":{"level":99}}}`))
+  tab.store(:local, practice_key, each("\{", `{"logbook":{"standing":{"level":99}}}`))
   tab.reload()
   expect level(tab) == "Level 1"
   _ = play_perfectly(tab)

@@ -1,25 +1,17 @@
 // A setup that the browser had no room for.
 import random
 import test_tabs { BrowserTab, css, open_tab, role, wait }
-import ../rules/ladder { Standing }
-import ../rules/samples { plant_entry, plant_lines }
+import ../rules/samples { plant_lines }
 import ./eyes { only_text }
 import ./fitter {
   both_records, choose, field, open_form, open_plant, paste, record_of, save_change, saved_lines,
 }
-import ./history { History, save_plant }
+import ./history { open_with_records }
 import ./operator { open_panel, proceed, report }
 
 with test_tabs
 
 const not_saved = "This browser couldn't save the setup, so it lasts only until the page is closed."
-
-fn open_at_level_three() -> BrowserTab {
-  tab = open_plant()
-  entries = List.filled(7, plant_entry([:a2], [:a2]))
-  save_plant(tab, History { standing: Standing { level: 3 }, entries })
-  tab
-}
 
 // Storage has room again afterward, and the drill is showing.
 fn fail_to_restart(tab: BrowserTab, end: Str = "60") {
@@ -33,7 +25,7 @@ fn fail_to_restart(tab: BrowserTab, end: Str = "60") {
 
 test "panels on a scale that couldn't be saved count in their tab, and cost the saved one nothing" {
   set_time_limit(120s)
-  tab = open_at_level_three()
+  tab = open_with_records(7)
   fail_to_restart(tab)
   count = each(1, 8)
   for _ in 0..count {
@@ -52,7 +44,7 @@ test "panels on a scale that couldn't be saved count in their tab, and cost the 
 }
 
 test "going back to the saved scale asks nothing, and has its record" {
-  tab = open_at_level_three()
+  tab = open_with_records(7)
   fail_to_restart(tab)
   _ = open_panel(tab)
   report(tab, [])
@@ -61,7 +53,7 @@ test "going back to the saved scale asks nothing, and has its record" {
 }
 
 test "saving that scale once there's room asks again, and then restarts the record" {
-  tab = open_at_level_three()
+  tab = open_with_records(7)
   fail_to_restart(tab)
   _ = open_panel(tab)
   report(tab, [])
@@ -74,7 +66,7 @@ test "saving that scale once there's room asks again, and then restarts the reco
 }
 
 test "choosing a panel doesn't save that scale" {
-  tab = open_at_level_three()
+  tab = open_with_records(7)
   fail_to_restart(tab)
   choose(tab, "Practice panel")
   expect tab.texts(css("#board .name")).has("Sludge bed")
@@ -84,7 +76,7 @@ test "choosing a panel doesn't save that scale" {
 }
 
 test "a round on the saved scale goes on counting, and so does one with an unsaved name" {
-  tab = open_at_level_three()
+  tab = open_with_records(7)
   if each(true, false) {
     _ = open_panel(tab)
     fail_to_restart(tab)
@@ -102,7 +94,7 @@ test "a round on the saved scale goes on counting, and so does one with an unsav
 
 test "a tab that couldn't save a name leaves alone the record of another tab's new scale" {
   set_time_limit(120s)
-  (tab, other) = (open_at_level_three(), open_tab("/"))
+  (tab, other) = (open_with_records(7), open_tab("/"))
   tab.set_storage_full(true)
   save_change(tab, "a1", "Name", "Intake flow")
   tab.set_storage_full(false)
@@ -119,7 +111,7 @@ test "a tab that couldn't save a name leaves alone the record of another tab's n
 
 test "a choice that's made on an unsaved setup is saved along with that setup" {
   set_time_limit(120s)
-  tab = open_at_level_three()
+  tab = open_with_records(7)
   tab.set_storage_full(true)
   save_change(tab, "a1", "Name", "Intake flow")
   tab.set_storage_full(false)
@@ -139,7 +131,7 @@ test "a choice that's made on an unsaved setup is saved along with that setup" {
 
 test "a second scale that couldn't be saved restarts the first one's record, and ends its round" {
   set_time_limit(120s)
-  tab = open_at_level_three()
+  tab = open_with_records(7)
   fail_to_restart(tab)
   for _ in 0..2 {
     _ = open_panel(tab)
@@ -235,7 +227,7 @@ type Step = save_an_end | save_a_name | switch_panels | play | reload
 test "whatever is tried in two tabs, only a save or its own panels change what's kept" {
   set_time_limit(240s)
   var rng = random.new(each(0..6))
-  tabs = [open_at_level_three(), open_tab("/")]
+  tabs = [open_with_records(7), open_tab("/")]
   for tab in tabs { tab.set_frame_rate(4) }
   var was = kept()
   for turn in 0..16 {
