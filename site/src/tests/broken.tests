@@ -1,27 +1,18 @@
 // A saved setup that can't be read or breaks a rule, and a plant's record that can't be read.
 import json
-import test_tabs { BrowserTab, css, open_tab, role }
+import test_tabs { css, open_tab, role }
 import ../rules/samples { plant_lines }
 import ./eyes { only_text }
 import ./fitter {
   both_records, choose, field, open_form, open_plant, paste, record_of, save_change, saved_lines,
 }
 import ./history { open_with_records, record_key, setup_key }
-import ./operator { open_panel, report }
+import ./operator { open_panel, play_without_flags, report }
+import ./warnings { every_screen, screens_that_tell }
 
 with test_tabs
 
-const message = "Your saved plant setup can't be used, so new rounds use the practice panel."
-
 fn saved_as(lines: Str) -> Text { "\{\"lines\":{json.quote(lines)}}" }
-
-// How many of the screens show the message. This leaves the drill showing.
-fn screens_that_tell(tab: BrowserTab) -> Int {
-  ["My plant", "Blind spots", "Drill"].count(screen => {
-    tab.click(role(:tab, screen))
-    tab.texts(css(".broken-setup")) == [message]
-  })
-}
 
 test "a setup that's unreadable or breaks a rule is never dealt, and every screen says so" {
   set_time_limit(240s)
@@ -37,18 +28,18 @@ test "a setup that's unreadable or breaks a rule is never dealt, and every scree
   tab = open_with_records(1)
   tab.store(:local, setup_key, text)
   if each(false, true) { tab.reload() }
-  expect screens_that_tell(tab) == 3 and tab.count(role(:radio)) == 0
+  expect screens_that_tell(tab, :broken_setup) == every_screen and tab.count(role(:radio)) == 0
   expect tab.texts(css("#board .name")).has("Sludge bed") and record_of(tab) == ("Level 2", 7)
   expect open_panel(tab).any(sight => sight.name == "Sludge bed")
   report(tab, [])
-  expect record_of(tab).1 == 8 and screens_that_tell(tab) == 3
+  expect record_of(tab).1 == 8 and screens_that_tell(tab, :broken_setup) == every_screen
 }
 
 test "nothing is said if there's no setup, or a good one" {
   tab = open_tab("/")
-  expect screens_that_tell(tab) == 0
+  expect screens_that_tell(tab, :broken_setup) == []
   tab.store(:local, setup_key, saved_as(plant_lines))
-  expect screens_that_tell(tab) == 0 and only_text(tab, "#a1 .name") == "Raw flow"
+  expect screens_that_tell(tab, :broken_setup) == [] and only_text(tab, "#a1 .name") == "Raw flow"
 }
 
 test "a setup that breaks a rule can be mended in the form, and its record is still there" {
@@ -57,7 +48,8 @@ test "a setup that breaks a rule can be mended in the form, and its record is st
   open_form(tab)
   expect tab.value(field("c4", "High limit")) == "85"
   save_change(tab, "c4", "High limit", "8.5")
-  expect screens_that_tell(tab) == 0 and both_records() == [("Level 3", 1), ("Level 2", 7)]
+  expect screens_that_tell(tab, :broken_setup) == []
+    and both_records() == [("Level 3", 1), ("Level 2", 7)]
 }
 
 test "so can one that was saved when a name could be invisible" {
@@ -76,7 +68,8 @@ test "other scales in place of an unreadable setup are asked about, as ever" {
   open_form(tab)
   tab.click("Save")
   tab.click("Save and restart")
-  expect screens_that_tell(tab) == 0 and both_records() == [("Level 1", 0), ("Level 2", 7)]
+  expect screens_that_tell(tab, :broken_setup) == []
+    and both_records() == [("Level 1", 0), ("Level 2", 7)]
 }
 
 test "a round in play goes on, and counts, if the saved setup is damaged meanwhile" {
@@ -104,8 +97,7 @@ test "a record that can't be read costs neither the setup nor the other record" 
 
   // The message is about the chosen record, and stays until one of its own panels is saved.
   expect tab.count(css(".lost-record")) == Int(is_plant)
-  _ = open_panel(tab)
-  report(tab, [])
+  play_without_flags(tab)
   tab.reload()
   expect tab.count(css(".lost-record")) == 0
   choose(tab, "Practice panel")

@@ -8,7 +8,7 @@ import ./fitter {
   toggle_tags,
 }
 import ./history { neglect_of, open_with_records, plant_key, save_plant, setup_key }
-import ./operator { answer, heading, open_panel, proceed, report }
+import ./operator { answer, heading, open_panel, play_without_flags, proceed, report }
 
 with test_tabs
 
@@ -144,8 +144,7 @@ test "after a restart, the rest of a round in play counts nowhere, and says so" 
   expect both_records() == [("Level 1", 0), ("Level 2", 7)]
   proceed(tab)
   expect only_text(tab, ".journey").ends_with("so this round isn't in it.")
-  _ = open_panel(tab)
-  report(tab, [])
+  play_without_flags(tab)
   expect tab.count(css("#a2 .tick")) == 31 and both_records() == [("Level 1", 1), ("Level 2", 7)]
 }
 
@@ -182,8 +181,7 @@ test "two tabs that save the same new scale restart the record once" {
   save_change(tab, "a2", "End", "60")
   restart(other, "60")
   other.click("Drill")
-  _ = open_panel(other)
-  report(other, [])
+  play_without_flags(other)
   tab.click("Save and restart")
   expect both_records() == [("Level 1", 1), ("Level 2", 7)]
 }

@@ -1,6 +1,6 @@
 import test_tabs { BrowserTab, css }
 import ./history { open_with_text, practice_key }
-import ./operator { open_panel, report }
+import ./operator { play_without_flags }
 
 with test_tabs
 
@@ -9,8 +9,7 @@ fn keys_holding(tab: BrowserTab, text: Str) -> List<Text> {
 }
 
 fn play_and_ask_to_erase(tab: BrowserTab) {
-  _ = open_panel(tab)
-  report(tab, [])
+  play_without_flags(tab)
   tab.click("Blind spots")
   tab.click("Erase my record")
 }

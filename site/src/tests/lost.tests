@@ -1,40 +1,34 @@
 // A saved record that can't be read.
 import random
-import test_tabs { BrowserTab, css, open_tab, wait }
+import test_tabs { open_tab, wait }
 import ./fitter { choose, open_plant, record_of, save_change }
 import ./history {
   open_with, open_with_records, open_with_text, plant_key, practice_key, record_key, seven_panels,
 }
-import ./operator { level, open_panel, proceed, report }
+import ./operator { level, open_panel, play_without_flags, proceed, report }
+import ./warnings { screens_that_tell, times_told }
 
 with test_tabs
 
-const message = "Your saved record couldn't be read, so the drill has started again at level 1."
-
-// The screens that show the message. This leaves the drill showing.
-fn screens_that_tell(tab: BrowserTab) -> List<Text> {
-  screens: List<Text> = ["Blind spots", "Drill"]
-  screens.filter(screen => {
-    tab.click(screen)
-    tab.texts(css(".lost-record")) == [message]
-  })
-}
+const both_screens: List<Text> = ["Blind spots", "Drill"]
 
 test "both screens say that the record couldn't be read, until a panel is finished" {
   tab = open_with_text("not a record")
-  expect level(tab) == "Level 1" and screens_that_tell(tab) == ["Blind spots", "Drill"]
+  expect level(tab) == "Level 1" and screens_that_tell(tab, :lost_record) == both_screens
   tab.reload()
-  expect screens_that_tell(tab) == ["Blind spots", "Drill"]
+  expect screens_that_tell(tab, :lost_record) == both_screens
 
   _ = open_panel(tab)
-  expect tab.texts(css(".lost-record")) == [message]
+  expect times_told(tab, :lost_record) == 1
   report(tab, [])
-  expect screens_that_tell(tab) == []
+  expect screens_that_tell(tab, :lost_record) == []
   tab.reload()
-  expect screens_that_tell(tab) == []
+  expect screens_that_tell(tab, :lost_record) == []
 }
 
-test "a first visit says nothing of a lost record" { expect screens_that_tell(open_tab("/")) == [] }
+test "a first visit says nothing of a lost record" {
+  expect screens_that_tell(open_tab("/"), :lost_record) == []
+}
 
 test "a tab keeps a record that's damaged while it's open, and announces no restart" {
   set_time_limit(120s)
@@ -42,18 +36,19 @@ test "a tab keeps a record that's damaged while it's open, and announces no rest
   tab = if is_plant { open_with_records(7) } else { open_with(seven_panels()) }
   held = (if is_plant { "Level 3" } else { "Level 2" }, 7)
   tab.store(:local, record_key(is_plant), "junk")
-  expect record_of(tab) == held and screens_that_tell(tab) == []
+  expect record_of(tab) == held and screens_that_tell(tab, :lost_record) == []
 
   visitor = open_tab("/")
-  expect record_of(visitor) == ("Level 1", 0) and screens_that_tell(visitor).size == 2
+  expect record_of(visitor) == ("Level 1", 0)
+    and screens_that_tell(visitor, :lost_record) == both_screens
 
   // The switch is saved with the practice panel's record, and the plant's waits for a panel.
   tab.click("Bare dials")
-  expect record_of(tab) == held and screens_that_tell(tab) == []
-  if is_plant { report(tab, open_panel(tab)[..0]) }
+  expect record_of(tab) == held and screens_that_tell(tab, :lost_record) == []
+  if is_plant { play_without_flags(tab) }
   tab.reload()
-  expect record_of(tab).1 == 7 + Int(is_plant) and screens_that_tell(tab) == []
-  expect screens_that_tell(visitor) == []
+  expect record_of(tab).1 == 7 + Int(is_plant) and screens_that_tell(tab, :lost_record) == []
+  expect screens_that_tell(visitor, :lost_record) == []
   expect tab.stored(:local, "{record_key(is_plant)}.unread") == "junk"
 }
 
@@ -63,7 +58,7 @@ test "a record that was saved as lost, but has its panels, announces no restart"
   text = tab.stored(:local, practice_key) else panic("it's saved")
   tab.store(:local, practice_key, `{"was_lost":true,` + text[1..])
   tab.reload()
-  expect record_of(tab) == ("Level 2", 7) and screens_that_tell(tab) == []
+  expect record_of(tab) == ("Level 2", 7) and screens_that_tell(tab, :lost_record) == []
 }
 
 const unreadable_texts: List<Text> = [
@@ -116,8 +111,9 @@ test "whatever happens, the message shows just from a real loss until the next p
     }
 
     for i, it in held {
-      telling: List<Text> = if it.is_lost { ["Blind spots", "Drill"] } else { [] }
-      expect record_of(tabs[i]).1 == it.panels and screens_that_tell(tabs[i]) == telling
+      telling: List<Text> = if it.is_lost { both_screens } else { [] }
+      expect record_of(tabs[i]).1 == it.panels
+        and screens_that_tell(tabs[i], :lost_record) == telling
     }
   }
 }
@@ -125,9 +121,8 @@ test "whatever happens, the message shows just from a real loss until the next p
 test "the message stays if the panel couldn't be saved" {
   tab = open_with_text("not a record")
   tab.set_storage_full(true)
-  _ = open_panel(tab)
-  report(tab, [])
-  expect screens_that_tell(tab) == ["Blind spots", "Drill"]
+  play_without_flags(tab)
+  expect screens_that_tell(tab, :lost_record) == both_screens
 }
 
 test "the message is about the saved record, so a scale that couldn't be saved has none" {
@@ -135,19 +130,19 @@ test "the message is about the saved record, so a scale that couldn't be saved h
   tab = open_plant()
   for key in [practice_key, plant_key] { tab.store(:local, key, "junk") }
   tab.reload()
-  expect screens_that_tell(tab) == ["Blind spots", "Drill"]
+  expect screens_that_tell(tab, :lost_record) == both_screens
 
   tab.set_storage_full(true)
   save_change(tab, "a2", "End", "60")
   tab.click("Save and restart")
   tab.set_storage_full(false)
-  expect screens_that_tell(tab) == []
+  expect screens_that_tell(tab, :lost_record) == []
   tab.reload()
-  expect screens_that_tell(tab) == ["Blind spots", "Drill"]
+  expect screens_that_tell(tab, :lost_record) == both_screens
 
   save_change(tab, "a2", "End", "60")
   tab.click("Save and restart")
-  expect screens_that_tell(tab) == []
+  expect screens_that_tell(tab, :lost_record) == []
   choose(tab, "Practice panel")
-  expect screens_that_tell(tab) == ["Blind spots", "Drill"]
+  expect screens_that_tell(tab, :lost_record) == both_screens
 }

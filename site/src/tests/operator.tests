@@ -46,6 +46,12 @@ pub fn play_perfectly(tab: BrowserTab) -> List<Sight> {
   sights
 }
 
+// Plays a panel, and says that nothing was wrong.
+pub fn play_without_flags(tab: BrowserTab) {
+  _ = open_panel(tab)
+  report(tab, [])
+}
+
 pub fn level(tab: BrowserTab) -> Text { only_text(tab, ".status-strip .level") }
 
 // Passes any panels that have nothing wrong, and opens the first that has trouble.

@@ -6,7 +6,7 @@ import ../rules/samples { plant_entry, plant_lines }
 import ./eyes { only_text }
 import ./fitter { both_records, choose, open_panel_with, open_plant, save_change, saved_lines }
 import ./history { History, plant_key, practice_key, save, save_plant, seven_panels }
-import ./operator { level, open_panel, report }
+import ./operator { level, open_panel, play_without_flags, report }
 
 with test_tabs
 
@@ -109,8 +109,7 @@ test "either record can be erased while the other, empty one is chosen" {
 test "erasing leaves no copy of the plant's record, and keeps the setup even if storage is full" {
   tab = open_plant()
   tab.store(:local, plant_key, each("Ines, damaged", `{"operator":"Ines"}`))
-  _ = open_panel(tab)
-  report(tab, [])
+  play_without_flags(tab)
   expect tab.stored_keys(:local).any(key => (tab.stored(:local, key) else "").contains("Ines"))
   tab.set_storage_full(each(false, true))
   erase(tab)

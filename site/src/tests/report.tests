@@ -2,7 +2,9 @@ import test_tabs { BrowserTab, css, open_tab, wait }
 import ../rules/samples { entry, head_loss_read_as }
 import ./eyes { only_text, places }
 import ./history { History, open_with, report_on, save, seven_panels }
-import ./operator { heading, level, open_panel, open_troubled_panel, report, trouble_in }
+import ./operator {
+  heading, level, open_panel, open_troubled_panel, play_without_flags, report, trouble_in,
+}
 
 with test_tabs
 
@@ -120,8 +122,7 @@ test "the chart has a bar for each panel, as high as its level and colored by it
 
 test "erasing needs a yes, and ends the round that was under way" {
   tab = open_with(seven_panels())
-  _ = open_panel(tab)
-  report(tab, [])
+  play_without_flags(tab)
   tab.click("Blind spots")
   tab.click("Erase my record")
   tab.click("Cancel")

@@ -4,7 +4,8 @@ import ../rules/place { Place }
 import ../rules/samples { entry }
 import ./history { History, open_with, practice_key, save, seven_panels }
 import ./operator {
-  answer, asked_about, level, open_panel, open_troubled_panel, play_perfectly, report, trouble_in,
+  answer, asked_about, level, open_panel, open_troubled_panel, play_perfectly, play_without_flags,
+  report, trouble_in,
 }
 
 with test_tabs
@@ -120,8 +121,7 @@ test "the choice of bare dials and the record leave each other alone" {
   tab.click("Bare dials")
   tab.reload()
   expect level(tab) == "Level 2"
-  _ = open_panel(tab)
-  report(tab, [])
+  play_without_flags(tab)
   tab.click("Blind spots")
   expect tab.is_visible("From your last 8 panels")
   expect tab.attribute(css(".chart li:nth-child(8)"), "aria-label")

@@ -8,7 +8,9 @@ import ./fitter {
   both_records, choose, field, open_form, open_panel_with, open_plant, save_change, toggle_tags,
 }
 import ./history { History, neglect_of, save, save_plant, seven_panels }
-import ./operator { answer, heading, open_panel, play_perfectly, proceed, report, trouble_in }
+import ./operator {
+  answer, heading, open_panel, play_perfectly, play_without_flags, proceed, report, trouble_in,
+}
 
 with test_tabs
 
@@ -199,7 +201,7 @@ test "a tagged place that's a blind spot is named in place of its zone, like any
 test "a round's summary keeps the round's own names" {
   set_time_limit(120s)
   tab = open_plant()
-  for _ in 0..8 { report(tab, open_panel(tab)[..0]) }
+  for _ in 0..8 { play_without_flags(tab) }
   proceed(tab)
   save_plant(tab, two_missed(4))
   save_change(tab, "c4", "Name", "Final pH")
@@ -211,7 +213,7 @@ test "a round's summary goes by the tags that are saved, and not by the round's 
   set_time_limit(120s)
   was_tagged = each(false, true)
   tab = open_plant(lines: lines_with_tags(if was_tagged { [Place.c4] } else { List<Place>() }))
-  for _ in 0..8 { report(tab, open_panel(tab)[..0]) }
+  for _ in 0..8 { play_without_flags(tab) }
   proceed(tab)
   save_plant(tab, two_missed(4))
   toggle_tags(tab, ["c4"])

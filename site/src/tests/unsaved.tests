@@ -7,7 +7,8 @@ import ./fitter {
   both_records, choose, field, open_form, open_plant, paste, record_of, save_change, saved_lines,
 }
 import ./history { open_with_records }
-import ./operator { open_panel, proceed, report }
+import ./operator { open_panel, play_without_flags, proceed, report }
+import ./warnings { every_screen, screens_that_tell }
 
 with test_tabs
 
@@ -46,8 +47,7 @@ test "panels on a scale that couldn't be saved count in their tab, and cost the 
 test "going back to the saved scale asks nothing, and has its record" {
   tab = open_with_records(7)
   fail_to_restart(tab)
-  _ = open_panel(tab)
-  report(tab, [])
+  play_without_flags(tab)
   save_change(tab, "a2", "End", "50")
   expect only_text(tab, ".save-status") == "Saved." and both_records()[0] == ("Level 3", 7)
 }
@@ -55,8 +55,7 @@ test "going back to the saved scale asks nothing, and has its record" {
 test "saving that scale once there's room asks again, and then restarts the record" {
   tab = open_with_records(7)
   fail_to_restart(tab)
-  _ = open_panel(tab)
-  report(tab, [])
+  play_without_flags(tab)
   open_form(tab)
   tab.click("Save")
   expect kept() == Kept { end: "50", level: "Level 3", panels: 7 }
@@ -87,8 +86,7 @@ test "a round on the saved scale goes on counting, and so does one with an unsav
     tab.click("Drill")
   }
 
-  _ = open_panel(tab)
-  report(tab, [])
+  play_without_flags(tab)
   expect kept().panels == 8
 }
 
@@ -102,8 +100,7 @@ test "a tab that couldn't save a name leaves alone the record of another tab's n
   other.click("Save and restart")
   for player in [other, tab] {
     player.click("Drill")
-    _ = open_panel(player)
-    report(player, [])
+    play_without_flags(player)
   }
 
   expect kept() == Kept { end: "60", level: "Level 1", panels: 1 }
@@ -133,16 +130,11 @@ test "a second scale that couldn't be saved restarts the first one's record, and
   set_time_limit(120s)
   tab = open_with_records(7)
   fail_to_restart(tab)
-  for _ in 0..2 {
-    _ = open_panel(tab)
-    report(tab, [])
-  }
-
+  for _ in 0..2 { play_without_flags(tab) }
   expect record_of(tab).1 == 2
   fail_to_restart(tab, end: "40")
   expect record_of(tab).1 == 0
-  _ = open_panel(tab)
-  report(tab, [])
+  play_without_flags(tab)
   expect only_text(tab, ".level-news").starts_with("This panel doesn't count")
   tab.reload()
   expect kept() == Kept { end: "50", level: "Level 3", panels: 7 }
@@ -174,23 +166,16 @@ test "each screen says once that a save failed, until one works" {
   tab.set_storage_full(true)
   save_change(tab, "a1", "Name", "Intake flow")
   tab.set_storage_full(false)
-  notice = "Your changes couldn't be saved on this device"
-  for screen in ["My plant", "Blind spots", "Drill"] {
-    tab.click(role(:tab, screen))
-    expect tab.count(css("[role=alert]"), showing: notice) == 1
-  }
-
+  expect screens_that_tell(tab, :failed_save) == every_screen
   open_form(tab)
   tab.click("Save")
-  tab.click("Drill")
-  expect tab.count(css("[role=alert]"), showing: notice) == 0
+  expect screens_that_tell(tab, :failed_save) == []
 }
 
 test "erasing forgets the panels of a scale that couldn't be saved too" {
   tab = open_plant()
   fail_to_restart(tab)
-  _ = open_panel(tab)
-  report(tab, [])
+  play_without_flags(tab)
   tab.click("Blind spots")
   tab.click("Erase my record")
   tab.click("Erase")
@@ -209,7 +194,7 @@ fn kept() -> Kept {
   Kept { end, level, panels }
 }
 
-// Returns the end that Raw turbidity had in this round.
+// Returns the end that Raw turbidity had in this round. To be quick, it reads none of the panels.
 fn play_a_round(tab: BrowserTab) -> Text {
   for _ in 0..8 {
     proceed(tab)

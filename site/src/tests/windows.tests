@@ -3,7 +3,7 @@ import test_tabs { BoundingBox, BrowserTab, css, open_tab, wait }
 import ../rules/samples { lines_with_tags, plant_entry }
 import ./fitter { choose, open_plant, save_change }
 import ./history { History, open_with_text, save_plant }
-import ./operator { answer, heading, open_panel, report }
+import ./operator { answer, heading, open_panel, play_without_flags, report }
 
 with test_tabs
 
@@ -258,7 +258,7 @@ test "whatever couldn't be saved, the page says so, and no notice covers the pan
   tab.set_storage_full(true)
   match unsaved {
     :dials => tab.click("Bare dials")
-    :practice_panel | :plant_panel => report(tab, open_panel(tab)[..0])
+    :practice_panel | :plant_panel => play_without_flags(tab)
     :choice => choose(tab, "Practice panel")
     :setup => save_change(tab, "a1", "Name", "Intake flow")
   }
