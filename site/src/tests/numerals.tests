@@ -1,7 +1,8 @@
 // However a plant's scale is made, its numerals have to be told apart.
-import test_tabs { BoundingBox, BrowserTab, css, open_tab }
+import test_tabs { BrowserTab, css, open_tab }
 import ../rules/amount { show }
 import ../rules/instrument { Face }
+import ./boxes { is_inside }
 import ./eyes { attribute, places }
 import ./fitter { open_form, paste }
 
@@ -31,18 +32,11 @@ fn scales() -> List<Text> {
   found
 }
 
-fn is_inside(inner: BoundingBox, outer: BoundingBox) -> Bool {
-  outer.x < inner.x
-    and outer.y < inner.y
-    and inner.x + inner.width < outer.x + outer.width
-    and inner.y + inner.height < outer.y + outer.height
-}
-
 fn is_crowded(tab: BrowserTab, dial: Str) -> Bool {
   (boxes, casing) =
     (tab.bounding_boxes(css("{dial} .numeral")), tab.bounding_box(css("{dial} .casing")))
   any i, box in boxes {
-    not is_inside(box, casing) or boxes[..i].any(other => other.overlaps(box))
+    not is_inside(box, casing, slack: 0.0) or boxes[..i].any(other => other.overlaps(box))
   }
 }
 

@@ -1,31 +1,14 @@
 // What an operator needs has to be legible in any window, and not only in a few well-known ones.
-import test_tabs { BoundingBox, BrowserTab, css, open_tab, wait }
+import test_tabs { BrowserTab, css, open_tab, wait }
 import ../rules/samples { lines_with_tags, plant_entry }
+import ./boxes {
+  heights, is_inside, resize_to, shows_on_the_desk, shows_the_panel, widths, windows, wrong_among,
+}
 import ./fitter { choose, open_plant, save_change }
 import ./history { History, open_with_text, save_plant }
 import ./operator { answer, heading, open_panel, play_without_flags, report }
 
 with test_tabs
-
-// These run from the smallest phones to a desk's screen, and lie on both sides of each size at
-// which the styles change.
-const widths: List<Int> = [320, 360, 479, 480, 568, 639, 640, 667, 740, 844, 932, 1024, 1280]
-const heights: List<Int> = [320, 375, 479, 480, 576, 640, 720, 1024]
-
-// No phone is shorter than 480 pixels on its longer side.
-fn windows() -> List<(Int, Int)> {
-  widths
-    .flat_map(width => heights.map(height => (width, height)))
-    .filter(((width, height)) => max(width, height) >= 480)
-}
-
-// Chromium lays things out in fractions of a pixel, and scrolls by whole ones.
-fn is_inside(inner: BoundingBox, outer: BoundingBox) -> Bool {
-  inner.x > outer.x - 1.0
-    and inner.y > outer.y - 1.0
-    and inner.x + inner.width < outer.x + outer.width + 1.0
-    and inner.y + inner.height < outer.y + outer.height + 1.0
-}
 
 // The widest names, units and limits that a plant may have, in several scripts.
 fn widest_lines() -> Text {
@@ -58,8 +41,7 @@ test "in every window, each gauge's name and limits are whole, and under its own
   set_time_limit(360s)
   tab = open_on(each(Gauges.all))
   _ = open_panel(tab)
-  wrong = windows().filter(((width, height)) => {
-    tab.resize(width, height)
+  wrong = wrong_among(tab, windows(), _ => {
     (mounts, dials) = (tab.bounding_boxes(css(".mount")), tab.bounding_boxes(css(".dial")))
     [".name", ".limits"].any(selector => {
       words = tab.bounding_boxes(css(selector))
@@ -77,9 +59,7 @@ test "in every window, the whole panel is in sight, and each dial is big enough 
   set_time_limit(360s)
   tab = open_on(each(Gauges.all))
   _ = open_panel(tab)
-  wrong = windows().filter(((width, height)) => {
-    tab.resize(width, height)
-    window = BoundingBox { x: 0.0, y: 0.0, width: F64(width), height: F64(height) }
+  wrong = wrong_among(tab, windows(), window => {
     not is_inside(tab.bounding_box(css(".board")), window)
       or tab.overflows_horizontally(css("html"))
       or tab.bounding_boxes(css(".dial")).any(dial => min(dial.width, dial.height) < 50.0)
@@ -94,8 +74,7 @@ test "in every window, a tag is whole, on its own dial, and no smaller than a na
   tagged = ":is(#a4, #b2, #b3)"
   tab = open_plant(lines: lines_with_tags([:a4, :b2, :b3]))
   _ = open_panel(tab)
-  wrong = windows().filter(((width, height)) => {
-    tab.resize(width, height)
+  wrong = wrong_among(tab, windows(), _ => {
     (tags, dials) =
       (tab.bounding_boxes(css(".service-tag")), tab.bounding_boxes(css("{tagged} .dial")))
     name = tab.bounding_box(css("#a1 .name span"))
@@ -107,27 +86,15 @@ test "in every window, a tag is whole, on its own dial, and no smaller than a na
   expect wrong == []
 }
 
-// Whether the buttons are on the screen, and so are these parts of the desk, above them.
-fn shows(tab: BrowserTab, parts: Str, width: Int, height: Int) -> Bool {
-  (desk, dock) = (tab.bounding_box(css(".desk")), tab.bounding_box(css(".dock")))
-  window = BoundingBox { x: 0.0, y: 0.0, width: F64(width), height: F64(height) }
-  tab.bounding_boxes(css(".dock button")).all(box => is_inside(box, window))
-    and tab.bounding_boxes(css(parts)).all(
-      box => is_inside(box, window) and is_inside(box, desk) and box.y + box.height < dock.y + 1.0
-    )
-}
-
 test "in every window, word of a lost record is in sight, and covers none of the panel" {
   set_time_limit(240s)
   tab = open_with_text("not a record")
   is_glancing = each(false, true)
   if is_glancing { _ = open_panel(tab) }
-  wrong = windows().filter(((width, height)) => {
-    tab.resize(width, height)
-    window = BoundingBox { x: 0.0, y: 0.0, width: F64(width), height: F64(height) }
+  wrong = wrong_among(tab, windows(), window => {
     board = tab.bounding_box(css(".board"))
     tab.bounding_box(css(".lost-record")).overlaps(board)
-      or not (is_inside(board, window) and shows(tab, ".lost-record", width, height))
+      or not (is_inside(board, window) and shows_on_the_desk(tab, ".lost-record", window))
   })
 
   expect wrong == []
@@ -161,14 +128,13 @@ test "in every window, the whole question is in sight, and then its verdict" {
   tab = open_tab("/")
   tab.set_frame_rate(4)
   question = ".desk h2, .close-up, .entry > *"
-  wrong = windows().filter(window => window.0 == width).filter(((_, height)) => {
-    tab.resize(width, height)
+  wrong = wrong_among(tab, windows().filter(size => size.0 == width), window => {
     tab.press("enter")
     wait(12s)
     for key in ["q", "enter"] { tab.press(key) }
-    shows_question = shows(tab, question, width, height)
+    shows_question = shows_on_the_desk(tab, question, window)
     tab.press("enter")
-    shows_refusal = shows(tab, question, width, height)
+    shows_refusal = shows_on_the_desk(tab, question, window)
     for key in ["tab", "enter"] {
       wait(1s)
       tab.press(key)
@@ -176,7 +142,7 @@ test "in every window, the whole question is in sight, and then its verdict" {
 
     wait(1s)
     expect tab.count(css(".lesson")) == 1
-    not (shows_question and shows_refusal and shows(tab, ".desk h2", width, height))
+    not (shows_question and shows_refusal and shows_on_the_desk(tab, ".desk h2", window))
   })
 
   expect wrong == []
@@ -190,13 +156,6 @@ fn get_ready(tab: BrowserTab) {
   }
 }
 
-fn shows_the_panel(tab: BrowserTab, width: Int, height: Int) -> Bool {
-  window = BoundingBox { x: 0.0, y: 0.0, width: F64(width), height: F64(height) }
-  (mounts, covers) = (tab.bounding_boxes(css(".mount")), tab.bounding_boxes(css(".shutter, .desk")))
-  heading(tab) == "Scan the panel"
-    and mounts.all(mount => is_inside(mount, window) and not covers.any(it => it.overlaps(mount)))
-}
-
 // What the operator does during "Get ready".
 type Fidget = nothing | scroll_down | click_the_panel
 
@@ -207,7 +166,7 @@ test "in every window, a glance has the whole panel from its start, even if the 
   tab.set_frame_rate(4)
   var turn = width
   wrong = (heights + [340, 363]).filter(height => {
-    tab.resize(width, height)
+    window = resize_to(tab, width, height)
     get_ready(tab)
     turn += 1
     match Fidget.all[turn % Fidget.all.size] {
@@ -217,10 +176,10 @@ test "in every window, a glance has the whole panel from its start, even if the 
     }
 
     wait(1200ms)
-    is_shown = shows_the_panel(tab, width, height)
-    tab.resize(height, width)
+    is_shown = shows_the_panel(tab, window)
+    turned = resize_to(tab, height, width)
     wait(1s)
-    is_still_shown = shows_the_panel(tab, height, width)
+    is_still_shown = shows_the_panel(tab, turned)
     tab.press(if turn % 2 == 0 { "enter" } else { "space" })
     not (is_shown and is_still_shown and heading(tab) == "Which were out of range?")
   })
@@ -266,11 +225,9 @@ test "whatever couldn't be saved, the page says so, and no notice covers the pan
   for screen in ["Blind spots", "Drill"] { tab.click(screen) }
   _ = open_panel(tab)
   expect tab.count(css("[role=alert]"), showing: "couldn't be saved") == 1
-  wrong = (windows() + [(320, 320), (412, 330)]).filter(((width, height)) => {
-    tab.resize(width, height)
-    window = BoundingBox { x: 0.0, y: 0.0, width: F64(width), height: F64(height) }
+  wrong = wrong_among(tab, windows() + [(320, 320), (412, 330)], window => {
     needed = tab.bounding_boxes(css(".board, .proceed")).filter(box => box.overlaps(window))
-    not shows_the_panel(tab, width, height)
+    not shows_the_panel(tab, window)
       or tab.bounding_boxes(css("[role=alert], [role=status]"))
         .any(notice => needed.any(box => box.overlaps(notice)))
   })
