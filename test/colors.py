@@ -2,7 +2,7 @@
 """Checks in Chromium's own pixels that needles, ticks, bands, limit marks, numerals, printed
 limits, names and an "Out of service" tag can be seen.
 
-site/src/tests/colors.tests takes the pictures, and says where to look.
+site/src/tests/helpers/colors.tests takes the pictures, and says where to look.
 """
 import re
 import struct
@@ -92,7 +92,7 @@ def ink_in(pixel, left, top, right, bottom):
 def faults_in(name, call, colors, prints):
     """Takes a picture, which should have so many colors on each dial, and so many kinds of print
     on all of them together."""
-    command = ["stet", "eval", "-v", "site/src/tests/colors.tests", call]
+    command = ["stet", "eval", "-v", "site/src/tests/helpers/colors.tests", call]
     said = subprocess.run(command, stdout=subprocess.PIPE, text=True, check=True).stdout
     samples = re.findall(r"([abc][1-4]) ([a-z_]+) (\d+) (\d+)[;\"]", said)
     assert len({sample[:2] for sample in samples}) == 12 * colors, f"samples are missing: {said}"

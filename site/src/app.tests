@@ -1,6 +1,6 @@
 import test_tabs { css, open_tab }
-import ./tests/eyes { only_text, see_panel }
-import ./tests/history { practice_key }
+import ./tests/helpers/eyes { only_text, see_panel }
+import ./tests/helpers/history { practice_key }
 
 with test_tabs
 

@@ -6,7 +6,7 @@ import ../rules/logbook { Entry }
 import ../rules/marking { Answer, Check, Finding, Marks, Outcome }
 import ../rules/place { Place }
 import ../rules/samples { entry, head_loss_read_as, missed_of }
-import ./history { History, report_on, save }
+import ./helpers/history { History, report_on, save }
 
 with test_tabs
 

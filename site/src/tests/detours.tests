@@ -1,6 +1,6 @@
 // Only a glance is given up by looking away. Everything else waits just as it was left.
 import test_tabs { BrowserTab, css, open_tab, wait }
-import ./operator { open_panel, proceed }
+import ./helpers/operator { open_panel, proceed }
 
 with test_tabs
 

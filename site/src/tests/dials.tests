@@ -1,11 +1,11 @@
 import test_tabs { BrowserTab, css, open_tab }
 import ../rules/ladder { Standing }
-import ./eyes {
+import ./helpers/eyes {
   Ruler, band_of, band_points, numeral, only_text, outline, places, ruler_of, see_panel,
   value_under,
 }
-import ./history { History, open_with }
-import ./shapes { mean_of, number }
+import ./helpers/history { History, open_with }
+import ./helpers/shapes { mean_of, number }
 
 with test_tabs
 

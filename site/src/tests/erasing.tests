@@ -1,6 +1,6 @@
 import test_tabs { BrowserTab, css }
-import ./history { open_with_text, practice_key }
-import ./operator { play_without_flags }
+import ./helpers/history { open_with_text, practice_key }
+import ./helpers/operator { play_without_flags }
 
 with test_tabs
 

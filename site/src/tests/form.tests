@@ -2,8 +2,8 @@
 import test_tabs { BrowserTab, css, open_tab }
 import ../rules/place { Place }
 import ../rules/samples { lines_with_tags, plant_lines }
-import ./eyes { only_text, places }
-import ./fitter {
+import ./helpers/eyes { only_text, places }
+import ./helpers/fitter {
   copied_lines, field, open_form, open_plant, paste, save_change, saved_lines, toggle_tags,
 }
 

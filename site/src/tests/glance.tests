@@ -1,8 +1,8 @@
 import test_tabs { css, open_tab, wait }
 import ../rules/ladder { Level, Standing }
-import ./eyes { attribute, only_text, places }
-import ./history { History, open_with, practice_key }
-import ./operator { answer, heading, open_panel, open_troubled_panel, report, trouble_in }
+import ./helpers/eyes { attribute, only_text, places }
+import ./helpers/history { History, open_with, practice_key }
+import ./helpers/operator { answer, heading, open_panel, open_troubled_panel, report, trouble_in }
 
 with test_tabs
 

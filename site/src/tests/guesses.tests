@@ -3,8 +3,8 @@ import test_tabs { css }
 import ../rules/logbook { Entry }
 import ../rules/place { Place }
 import ../rules/samples { entry }
-import ./eyes { only_text }
-import ./history { report_on }
+import ./helpers/eyes { only_text }
+import ./helpers/history { report_on }
 
 with test_tabs
 

@@ -1,7 +1,7 @@
 import test_tabs { BrowserTab, css, open_blank_tab, open_tab, wait }
-import ./eyes { places }
-import ./history { open_with, seven_panels }
-import ./operator { heading, open_panel }
+import ./helpers/eyes { places }
+import ./helpers/history { open_with, seven_panels }
+import ./helpers/operator { heading, open_panel }
 
 with test_tabs
 

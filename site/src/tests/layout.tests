@@ -1,6 +1,6 @@
 import test_tabs { css, open_tab, wait }
-import ./history { open_with, seven_panels }
-import ./operator { answer, asked_about, heading, open_panel, report }
+import ./helpers/history { open_with, seven_panels }
+import ./helpers/operator { answer, asked_about, heading, open_panel, report }
 
 with test_tabs
 

@@ -1,12 +1,12 @@
 // A saved record that can't be read.
 import random
 import test_tabs { open_tab, wait }
-import ./fitter { choose, open_plant, record_of, save_change }
-import ./history {
+import ./helpers/fitter { choose, open_plant, record_of, save_change }
+import ./helpers/history {
   open_with, open_with_records, open_with_text, plant_key, practice_key, record_key, seven_panels,
 }
-import ./operator { level, open_panel, play_without_flags, proceed, report }
-import ./warnings { screens_that_tell, times_told }
+import ./helpers/operator { level, open_panel, play_without_flags, proceed, report }
+import ./helpers/warnings { screens_that_tell, times_told }
 
 with test_tabs
 

@@ -5,10 +5,10 @@ import test_tabs { BrowserTab, css, wait }
 import ../rules/ladder { Level, Standing }
 import ../rules/place { Place }
 import ../rules/samples { lines_with_tags }
-import ./eyes { Sight, only_text, places, tags_on }
-import ./fitter { open_plant }
-import ./history { History, open_with, save_plant }
-import ./operator { answer, asked_about, level, open_panel, proceed, trouble_in }
+import ./helpers/eyes { Sight, only_text, places, tags_on }
+import ./helpers/fitter { open_plant }
+import ./helpers/history { History, open_with, save_plant }
+import ./helpers/operator { answer, asked_about, level, open_panel, proceed, trouble_in }
 
 with test_tabs
 

@@ -2,9 +2,9 @@
 import test_tabs { BrowserTab, css, open_tab }
 import ../rules/amount { show }
 import ../rules/instrument { Face }
-import ./boxes { is_inside }
-import ./eyes { attribute, places }
-import ./fitter { open_form, paste }
+import ./helpers/boxes { is_inside }
+import ./helpers/eyes { attribute, places }
+import ./helpers/fitter { open_form, paste }
 
 with test_tabs
 

@@ -2,9 +2,9 @@
 // style sheet can't move or hide one unnoticed.
 import test_tabs { BrowserTab, css, open_tab }
 import ../rules/ladder { Standing }
-import ./eyes { attribute, numeral, outline, places }
-import ./history { History, open_with, seven_panels }
-import ./shapes { Point, point_along }
+import ./helpers/eyes { attribute, numeral, outline, places }
+import ./helpers/history { History, open_with, seven_panels }
+import ./helpers/shapes { Point, point_along }
 
 with test_tabs
 

@@ -2,10 +2,10 @@
 import test_tabs { BrowserTab, css, open_tab, role }
 import ../rules/ladder { Standing }
 import ../rules/samples { plant_lines }
-import ./eyes { band_of, band_points, only_text, outline, ruler_of, see_panel, value_under }
-import ./fitter { both_records, choose, open_panel_with, open_plant, save_change }
-import ./history { History, neglect_of, save, save_plant, seven_panels }
-import ./operator { answer, heading, level, open_panel, play_perfectly, proceed, report }
+import ./helpers/eyes { band_of, band_points, only_text, outline, ruler_of, see_panel, value_under }
+import ./helpers/fitter { both_records, choose, open_panel_with, open_plant, save_change }
+import ./helpers/history { History, neglect_of, save, save_plant, seven_panels }
+import ./helpers/operator { answer, heading, level, open_panel, play_perfectly, proceed, report }
 
 with test_tabs
 

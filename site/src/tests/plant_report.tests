@@ -3,10 +3,12 @@ import test_tabs { BrowserTab, css, open_tab, role, wait }
 import ../rules/ladder { Standing }
 import ../rules/marking { Answer }
 import ../rules/samples { plant_entry, plant_lines }
-import ./eyes { only_text }
-import ./fitter { both_records, choose, open_panel_with, open_plant, save_change, saved_lines }
-import ./history { History, plant_key, practice_key, save, save_plant, seven_panels }
-import ./operator { level, open_panel, play_without_flags, report }
+import ./helpers/eyes { only_text }
+import ./helpers/fitter {
+  both_records, choose, open_panel_with, open_plant, save_change, saved_lines,
+}
+import ./helpers/history { History, plant_key, practice_key, save, save_plant, seven_panels }
+import ./helpers/operator { level, open_panel, play_without_flags, report }
 
 with test_tabs
 

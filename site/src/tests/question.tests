@@ -1,9 +1,9 @@
 import test_tabs { BrowserTab, css, open_tab, wait }
 import ../rules/instrument { built_in }
 import ../rules/ladder { Standing }
-import ./eyes { Sight, band_of, only_text, ruler_of, value_under }
-import ./history { History, open_with }
-import ./operator {
+import ./helpers/eyes { Sight, band_of, only_text, ruler_of, value_under }
+import ./helpers/history { History, open_with }
+import ./helpers/operator {
   answer, asked_about, heading, open_panel, open_troubled_panel, proceed, report, trouble_in,
 }
 

@@ -1,8 +1,8 @@
 import test_tabs { BrowserTab, css, open_tab, wait }
 import ../rules/samples { entry, head_loss_read_as }
-import ./eyes { only_text, places }
-import ./history { History, open_with, report_on, save, seven_panels }
-import ./operator {
+import ./helpers/eyes { only_text, places }
+import ./helpers/history { History, open_with, report_on, save, seven_panels }
+import ./helpers/operator {
   heading, level, open_panel, open_troubled_panel, play_without_flags, report, trouble_in,
 }
 

@@ -1,6 +1,6 @@
 import test_tabs { css, open_tab, wait }
-import ./eyes { only_text }
-import ./operator {
+import ./helpers/eyes { only_text }
+import ./helpers/operator {
   answer, asked_about, heading, level, open_panel, play_perfectly, proceed, report, trouble_in,
 }
 

@@ -2,8 +2,8 @@ import test_tabs { css, open_tab, wait }
 import ../rules/ladder { Standing }
 import ../rules/place { Place }
 import ../rules/samples { entry }
-import ./history { History, open_with, practice_key, save, seven_panels }
-import ./operator {
+import ./helpers/history { History, open_with, practice_key, save, seven_panels }
+import ./helpers/operator {
   answer, asked_about, level, open_panel, open_troubled_panel, play_perfectly, play_without_flags,
   report, trouble_in,
 }

@@ -2,13 +2,13 @@
 import random
 import test_tabs { BrowserTab, css, open_tab, role, wait }
 import ../rules/samples { plant_lines }
-import ./eyes { only_text }
-import ./fitter {
+import ./helpers/eyes { only_text }
+import ./helpers/fitter {
   both_records, choose, field, open_form, open_plant, paste, record_of, save_change, saved_lines,
 }
-import ./history { open_with_records }
-import ./operator { open_panel, play_without_flags, proceed, report }
-import ./warnings { every_screen, screens_that_tell }
+import ./helpers/history { open_with_records }
+import ./helpers/operator { open_panel, play_without_flags, proceed, report }
+import ./helpers/warnings { every_screen, screens_that_tell }
 
 with test_tabs
 

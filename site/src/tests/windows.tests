@@ -1,12 +1,12 @@
 // What an operator needs has to be legible in any window, and not only in a few well-known ones.
 import test_tabs { BrowserTab, css, open_tab, wait }
 import ../rules/samples { lines_with_tags, plant_entry }
-import ./boxes {
+import ./helpers/boxes {
   heights, is_inside, resize_to, shows_on_the_desk, shows_the_panel, widths, windows, wrong_among,
 }
-import ./fitter { choose, open_plant, save_change }
-import ./history { History, open_with_text, save_plant }
-import ./operator { answer, heading, open_panel, play_without_flags, report }
+import ./helpers/fitter { choose, open_plant, save_change }
+import ./helpers/history { History, open_with_text, save_plant }
+import ./helpers/operator { answer, heading, open_panel, play_without_flags, report }
 
 with test_tabs
 

@@ -1,6 +1,6 @@
 // The steps of setting up a plant, for the page's tests.
 import test_tabs { BrowserTab, css, open_tab, role, wait }
-import ../rules/samples { plant_lines }
+import ../../rules/samples { plant_lines }
 import ./eyes { Sight, see, see_panel }
 import ./operator { level, proceed, trouble_in }
 

@@ -1,8 +1,8 @@
 // A page test can't read a picture. So this takes one of a glance for test/colors.py, and says what
 // color an operator needs to find at some points in it, and where there's print to be read.
 import test_tabs { BrowserTab, css, wait }
-import ../rules/ladder { Level, Standing }
-import ../rules/samples { lines_with_tags }
+import ../../rules/ladder { Level, Standing }
+import ../../rules/samples { lines_with_tags }
 import ./eyes { Sight, attribute, outline, places, ruler_of }
 import ./fitter { open_plant }
 import ./history { History, open_with }

@@ -1,13 +1,13 @@
 // What the browser has saved, and tabs that start with a made-up history.
 import json { Json }
 import test_tabs { BrowserTab, open_tab }
-import ../rules/ladder { Conditions, Level, Standing }
-import ../rules/logbook { Entry }
-import ../rules/marking { Answer }
-import ../rules/place { Place }
-import ../rules/plant_book { Edition, edition_of }
-import ../rules/samples { entry, head_loss_read_as, plant_entry, plant_lines, setup_of }
-import ../rules/source { Plant }
+import ../../rules/ladder { Conditions, Level, Standing }
+import ../../rules/logbook { Entry }
+import ../../rules/marking { Answer }
+import ../../rules/place { Place }
+import ../../rules/plant_book { Edition, edition_of }
+import ../../rules/samples { entry, head_loss_read_as, plant_entry, plant_lines, setup_of }
+import ../../rules/source { Plant }
 import ./fitter { open_plant }
 
 // These aren't taken from the page's code, so that a key can't change there unnoticed.
