@@ -1,4 +1,5 @@
-import test_tabs { css, open_tab }
+// The first screen, and the page as a whole. Every other subject has a file in tests/.
+import test_tabs { css, open_tab, wait }
 import ./tests/helpers/eyes { only_text, see_panel }
 import ./tests/helpers/history { practice_key }
 
@@ -19,4 +20,13 @@ test "the warm-up says whether each gauge is the one, and records nothing" {
   }
 
   expect tab.stored(:local, practice_key) is none
+}
+
+test "random clicks, keys and reloads never break the page" {
+  set_time_limit(120s)
+  tab = open_tab("/")
+  for _ in 0..25 {
+    tab.run_random_steps(4)
+    wait(2s)
+  }
 }

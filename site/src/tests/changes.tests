@@ -1,5 +1,4 @@
 // What saving a changed setup does to the records, and to a round in play.
-import json
 import test_tabs { BrowserTab, css, open_tab }
 import ../rules/samples { plant_lines }
 import ./helpers/eyes { only_text, tags_on }
@@ -116,20 +115,6 @@ test "a gauge that another tab untags can't be flagged for the rest of the round
   expect both_records().map(it => it.1) == [4, 7]
 }
 
-const plant_before_tags: [u8] = embed "plant_before_tags.json"
-
-test "a setup and a record from before there were tags are as they were, with all in service" {
-  tab = open_tab("/")
-  setup = `{"lines":` + json.quote(plant_lines) + `,"restarts":0,"is_chosen":true,"saves":1}`
-  tab.store(:local, setup_key, setup)
-  tab.store(:local, plant_key, plant_before_tags.utf8() else panic("it's text"))
-  tab.reload()
-  expect tab.count(css("#board .needle")) == 12 and saved_lines() == plant_lines
-  expect both_records()[0] == ("Level 4", 1)
-  tab.click("Blind spots")
-  expect only_text(tab, "#spot-c4 small") == "missed 1 of 1"
-}
-
 test "after a restart, the rest of a round in play counts nowhere, and says so" {
   set_time_limit(120s)
   (tab, other) = (open_with_records(2), open_tab("/"))
@@ -184,15 +169,6 @@ test "two tabs that save the same new scale restart the record once" {
   play_without_flags(other)
   tab.click("Save and restart")
   expect both_records() == [("Level 1", 1), ("Level 2", 7)]
-}
-
-test "a new scale that the browser couldn't save costs no record" {
-  tab = open_with_records(2)
-  tab.set_storage_full(true)
-  restart(tab, "60")
-  tab.set_storage_full(false)
-  tab.reload()
-  expect saved_lines() == plant_lines and both_records() == [("Level 3", 2), ("Level 2", 7)]
 }
 
 test "a practice round goes on through the first save and a restart, and counts" {

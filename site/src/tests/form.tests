@@ -140,13 +140,6 @@ test "a form follows another tab's save, unless something has been typed in it" 
   expect only_text(tab, ".save-status") == "These changes aren't saved."
 }
 
-test "a setup that the browser had no room for isn't said to be saved" {
-  tab = open_plant()
-  tab.set_storage_full(true)
-  save_change(tab, "a1", "Name", "Intake flow")
-  expect only_text(tab, ".save-status").starts_with("This browser couldn't save the setup")
-}
-
 test "on a phone, the screen fits, and each refusal comes into view" {
   set_time_limit(120s)
   tab = open_plant()

@@ -118,11 +118,3 @@ test "a round keeps its gauges and its record when another tab changes the choic
   report(tab, [])
   expect both_records().map(it => it.1) == if is_plant { [2, 0] } else { [0, 2] }
 }
-
-test "two tabs that are each partway through one of the plant's panels both add to its record" {
-  (first, second) = (open_plant(), open_tab("/"))
-  _ = (open_panel(first), open_panel(second))
-  report(second, [])
-  report(first, [])
-  expect both_records() == [("Level 1", 2), ("Level 1", 0)]
-}

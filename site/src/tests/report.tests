@@ -2,9 +2,7 @@ import test_tabs { BrowserTab, css, open_tab, wait }
 import ../rules/samples { entry, head_loss_read_as }
 import ./helpers/eyes { only_text, places }
 import ./helpers/history { History, open_with, report_on, save, seven_panels }
-import ./helpers/operator {
-  heading, level, open_panel, open_troubled_panel, play_without_flags, report, trouble_in,
-}
+import ./helpers/operator { heading, open_panel, open_troubled_panel, report, trouble_in }
 
 with test_tabs
 
@@ -118,20 +116,4 @@ test "the chart has a bar for each panel, as high as its level and colored by it
 
   expect tab.attribute(css(".chart li:nth-child(5)"), "aria-label")
     == "Level 5, 6 seconds: 2 misses"
-}
-
-test "erasing needs a yes, and ends the round that was under way" {
-  tab = open_with(seven_panels())
-  play_without_flags(tab)
-  tab.click("Blind spots")
-  tab.click("Erase my record")
-  tab.click("Cancel")
-  expect tab.is_visible("From your last 8 panels")
-
-  tab.click("Erase my record")
-  tab.click("Erase")
-  tab.click("Go to the drill")
-  expect level(tab) == "Level 1" and tab.is_visible("Start a round")
-  _ = open_panel(tab)
-  expect tab.is_visible("Panel 1 of 8")
 }

@@ -1,11 +1,18 @@
+// Each finished panel is saved once, in a record that tabs share and that later visits go by.
+import json
 import test_tabs { css, open_tab, wait }
 import ../rules/ladder { Standing }
 import ../rules/place { Place }
-import ../rules/samples { entry }
-import ./helpers/history { History, open_with, practice_key, save, seven_panels }
+import ../rules/samples { entry, plant_lines }
+import ./helpers/eyes { only_text }
+import ./helpers/fitter { both_records, open_plant, saved_lines }
+import ./helpers/history {
+  History, one_panel, open_with, plant_before_tags, plant_key, practice_key, save, setup_key,
+  seven_panels,
+}
 import ./helpers/operator {
-  answer, asked_about, level, open_panel, open_troubled_panel, play_perfectly, play_without_flags,
-  report, trouble_in,
+  answer, asked_about, level, open_panel, open_troubled_panel, play_without_flags, report,
+  trouble_in,
 }
 
 with test_tabs
@@ -20,6 +27,14 @@ test "two tabs that are each partway through a panel both add to the record" {
   expect second.texts(css(".totals .missed dd")) == ["{missed}"]
 }
 
+test "two tabs that are each partway through one of the plant's panels both add to its record" {
+  (first, second) = (open_plant(), open_tab("/"))
+  _ = (open_panel(first), open_panel(second))
+  report(second, [])
+  report(first, [])
+  expect both_records() == [("Level 1", 2), ("Level 1", 0)]
+}
+
 test "a double click on the last button records the panel once, and leaves the review up" {
   tab = open_tab("/")
   _ = open_panel(tab)
@@ -31,9 +46,6 @@ test "a double click on the last button records the panel once, and leaves the r
   expect tab.is_visible("From your last 1 panel")
 }
 
-// The page saved this, and only line breaks have been added.
-const one_panel: [u8] = embed "one_panel.json"
-
 test "a record that was really saved is read back" {
   tab = open_tab("/")
   tab.store(:local, practice_key, one_panel.utf8())
@@ -43,14 +55,16 @@ test "a record that was really saved is read back" {
   expect tab.texts(css("#spot-b1 small, #scale-ones p")) == ["missed 0 of 1", "Misread 1 of 1"]
 }
 
-test "a saved record that's damaged is set aside, and the drill starts afresh" {
+test "a setup and a record from before there were tags are as they were, with all in service" {
   tab = open_tab("/")
-  tab.store(:local, practice_key, each("\{", `{"logbook":{"standing":{"level":99}}}`))
+  setup = `{"lines":` + json.quote(plant_lines) + `,"restarts":0,"is_chosen":true,"saves":1}`
+  tab.store(:local, setup_key, setup)
+  tab.store(:local, plant_key, plant_before_tags.utf8() else panic("it's text"))
   tab.reload()
-  expect level(tab) == "Level 1"
-  _ = play_perfectly(tab)
+  expect tab.count(css("#board .needle")) == 12 and saved_lines() == plant_lines
+  expect both_records()[0] == ("Level 4", 1)
   tab.click("Blind spots")
-  expect tab.is_visible("From your last 1 panel")
+  expect only_text(tab, "#spot-c4 small") == "missed 1 of 1"
 }
 
 test "the page deals trouble to the corner that the saved record says is neglected" {
@@ -71,15 +85,6 @@ test "the page deals trouble to the corner that the saved record says is neglect
   }
 
   expect in_corner >= 6
-}
-
-test "random clicks, keys and reloads never break the page" {
-  set_time_limit(120s)
-  tab = open_tab("/")
-  for _ in 0..25 {
-    tab.run_random_steps(4)
-    wait(2s)
-  }
 }
 
 test "a review says what its own panel did to the level, whatever another tab does" {
@@ -104,16 +109,6 @@ test "a level 1 panel that was left open in another tab doesn't earn level 10" {
   expect level(tab) == "Level 9" and tab.count(css(".half-lit")) == 1
   tab.click("Blind spots")
   expect tab.texts(css(".totals .caught dd")) == ["{trouble.size} of {trouble.size}"]
-}
-
-test "when storage is full, the review and the level agree" {
-  tab = open_with(History { standing: Standing { level: 4 } })
-  tab.set_storage_full(true)
-  sights = open_panel(tab)
-  report(tab, sights)
-  answer(tab, asked_about(tab, sights).value)
-  expect level(tab) == "Level 3"
-  expect tab.texts(css(".level-news")) == ["Down to level 3. The glance lengthens to 8 seconds."]
 }
 
 test "the choice of bare dials and the record leave each other alone" {

@@ -1,7 +1,7 @@
 // The steps of setting up a plant, for the page's tests.
 import test_tabs { BrowserTab, css, open_tab, role, wait }
 import ../../rules/samples { plant_lines }
-import ./eyes { Sight, see, see_panel }
+import ./eyes { Sight, only_text, see, see_panel }
 import ./operator { level, proceed, trouble_in }
 
 pub fn open_form(tab: BrowserTab) { tab.click(role(:tab, "My plant")) }
@@ -27,6 +27,20 @@ pub fn save_change(tab: BrowserTab, place: Str, label: Str, text: Str) {
   open_form(tab)
   tab.type(field(place, label), text)
   tab.click("Save")
+}
+
+pub const not_saved =
+  "This browser couldn't save the setup, so it lasts only until the page is closed."
+
+// Tries to save a new end for Raw turbidity with storage full. There's room again afterward, and
+// the drill is showing.
+pub fn fail_to_restart(tab: BrowserTab, end: Str = "60") {
+  tab.set_storage_full(true)
+  save_change(tab, "a2", "End", end)
+  tab.click("Save and restart")
+  expect only_text(tab, ".save-status") == not_saved
+  tab.set_storage_full(false)
+  tab.click("Drill")
 }
 
 // Ticks or clears these places' boxes and presses Save, which leaves the form showing.

@@ -19,6 +19,12 @@ pub fn record_key(is_plant: Bool) -> Str {
   if is_plant { plant_key } else { practice_key }
 }
 
+// The page saved this, and only line breaks have been added.
+pub const one_panel: [u8] = embed "one_panel.json"
+
+// The plant's record, as it was kept before there were tags.
+pub const plant_before_tags: [u8] = embed "plant_before_tags.json"
+
 // This is saved just as a logbook is, and unlike one it can be made up.
 pub data History { standing: Standing = Standing {}, entries: List<Entry> = [] }
 

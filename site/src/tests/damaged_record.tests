@@ -1,16 +1,27 @@
-// A saved record that can't be read.
+// A saved record that can't be read, on either panel.
 import random
-import test_tabs { open_tab, wait }
-import ./helpers/fitter { choose, open_plant, record_of, save_change }
+import test_tabs { css, open_tab, wait }
+import ../rules/samples { plant_lines }
+import ./helpers/fitter { both_records, choose, open_plant, record_of, save_change, saved_lines }
 import ./helpers/history {
   open_with, open_with_records, open_with_text, plant_key, practice_key, record_key, seven_panels,
 }
-import ./helpers/operator { level, open_panel, play_without_flags, proceed, report }
+import ./helpers/operator { level, open_panel, play_perfectly, play_without_flags, proceed, report }
 import ./helpers/warnings { screens_that_tell, times_told }
 
 with test_tabs
 
 const both_screens: List<Text> = ["Blind spots", "Drill"]
+
+test "a saved record that's damaged is set aside, and the drill starts afresh" {
+  tab = open_tab("/")
+  tab.store(:local, practice_key, each("\{", `{"logbook":{"standing":{"level":99}}}`))
+  tab.reload()
+  expect level(tab) == "Level 1"
+  _ = play_perfectly(tab)
+  tab.click("Blind spots")
+  expect tab.is_visible("From your last 1 panel")
+}
 
 test "both screens say that the record couldn't be read, until a panel is finished" {
   tab = open_with_text("not a record")
@@ -28,6 +39,25 @@ test "both screens say that the record couldn't be read, until a panel is finish
 
 test "a first visit says nothing of a lost record" {
   expect screens_that_tell(open_tab("/"), :lost_record) == []
+}
+
+test "a record that can't be read costs neither the setup nor the other record" {
+  set_time_limit(240s)
+  tab = open_with_records(1)
+  is_plant = each(true, false)
+  tab.store(:local, record_key(is_plant), "\{")
+  tab.reload()
+  expect saved_lines() == plant_lines
+    and both_records()
+      == if is_plant { [("Level 1", 0), ("Level 2", 7)] } else { [("Level 3", 1), ("Level 1", 0)] }
+
+  // The message is about the chosen record, and stays until one of its own panels is saved.
+  expect tab.count(css(".lost-record")) == Int(is_plant)
+  play_without_flags(tab)
+  tab.reload()
+  expect tab.count(css(".lost-record")) == 0
+  choose(tab, "Practice panel")
+  expect tab.count(css(".lost-record")) == Int(not is_plant)
 }
 
 test "a tab keeps a record that's damaged while it's open, and announces no restart" {

@@ -1,13 +1,13 @@
-// A saved setup that can't be read or breaks a rule, and a plant's record that can't be read.
+// A saved setup that can't be read, or breaks a rule.
 import json
 import test_tabs { css, open_tab, role }
 import ../rules/samples { plant_lines }
 import ./helpers/eyes { only_text }
 import ./helpers/fitter {
-  both_records, choose, field, open_form, open_plant, paste, record_of, save_change, saved_lines,
+  both_records, field, open_form, open_plant, paste, record_of, save_change, saved_lines,
 }
-import ./helpers/history { open_with_records, record_key, setup_key }
-import ./helpers/operator { open_panel, play_without_flags, report }
+import ./helpers/history { open_with_records, setup_key }
+import ./helpers/operator { open_panel, report }
 import ./helpers/warnings { every_screen, screens_that_tell }
 
 with test_tabs
@@ -82,24 +82,4 @@ test "a round in play goes on, and counts, if the saved setup is damaged meanwhi
   paste(tab, plant_lines)
   tab.click("Save")
   expect both_records() == [("Level 1", 1), ("Level 1", 0)]
-}
-
-test "a record that can't be read costs neither the setup nor the other record" {
-  set_time_limit(240s)
-  tab = open_with_records(1)
-  tab.store(:local, setup_key, saved_as(plant_lines))
-  is_plant = each(true, false)
-  tab.store(:local, record_key(is_plant), "\{")
-  tab.reload()
-  expect saved_lines() == plant_lines
-    and both_records()
-      == if is_plant { [("Level 1", 0), ("Level 2", 7)] } else { [("Level 3", 1), ("Level 1", 0)] }
-
-  // The message is about the chosen record, and stays until one of its own panels is saved.
-  expect tab.count(css(".lost-record")) == Int(is_plant)
-  play_without_flags(tab)
-  tab.reload()
-  expect tab.count(css(".lost-record")) == 0
-  choose(tab, "Practice panel")
-  expect tab.count(css(".lost-record")) == Int(not is_plant)
 }

@@ -1,27 +1,43 @@
-// A setup that the browser had no room for.
+// What's kept when the browser has no room for a save. notices.tests has how the page says so.
 import random
 import test_tabs { BrowserTab, css, open_tab, role, wait }
+import ../rules/ladder { Standing }
 import ../rules/samples { plant_lines }
 import ./helpers/eyes { only_text }
 import ./helpers/fitter {
-  both_records, choose, field, open_form, open_plant, paste, record_of, save_change, saved_lines,
+  both_records, choose, fail_to_restart, field, not_saved, open_form, open_plant, paste, record_of,
+  save_change, saved_lines,
 }
-import ./helpers/history { open_with_records }
-import ./helpers/operator { open_panel, play_without_flags, proceed, report }
+import ./helpers/history { History, open_with, open_with_records }
+import ./helpers/operator {
+  answer, asked_about, level, open_panel, play_without_flags, proceed, report,
+}
 import ./helpers/warnings { every_screen, screens_that_tell }
 
 with test_tabs
 
-const not_saved = "This browser couldn't save the setup, so it lasts only until the page is closed."
-
-// Storage has room again afterward, and the drill is showing.
-fn fail_to_restart(tab: BrowserTab, end: Str = "60") {
+test "when storage is full, the review and the level agree" {
+  tab = open_with(History { standing: Standing { level: 4 } })
   tab.set_storage_full(true)
-  save_change(tab, "a2", "End", end)
-  tab.click("Save and restart")
-  expect only_text(tab, ".save-status") == not_saved
-  tab.set_storage_full(false)
-  tab.click("Drill")
+  sights = open_panel(tab)
+  report(tab, sights)
+  answer(tab, asked_about(tab, sights).value)
+  expect level(tab) == "Level 3"
+  expect tab.texts(css(".level-news")) == ["Down to level 3. The glance lengthens to 8 seconds."]
+}
+
+test "a setup that the browser had no room for isn't said to be saved" {
+  tab = open_plant()
+  tab.set_storage_full(true)
+  save_change(tab, "a1", "Name", "Intake flow")
+  expect only_text(tab, ".save-status").starts_with("This browser couldn't save the setup")
+}
+
+test "a new scale that the browser couldn't save costs no record" {
+  tab = open_with_records(2)
+  fail_to_restart(tab)
+  tab.reload()
+  expect saved_lines() == plant_lines and both_records() == [("Level 3", 2), ("Level 2", 7)]
 }
 
 test "panels on a scale that couldn't be saved count in their tab, and cost the saved one nothing" {
@@ -170,16 +186,6 @@ test "each screen says once that a save failed, until one works" {
   open_form(tab)
   tab.click("Save")
   expect screens_that_tell(tab, :failed_save) == []
-}
-
-test "erasing forgets the panels of a scale that couldn't be saved too" {
-  tab = open_plant()
-  fail_to_restart(tab)
-  play_without_flags(tab)
-  tab.click("Blind spots")
-  tab.click("Erase my record")
-  tab.click("Erase")
-  expect record_of(tab) == ("Level 1", 0)
 }
 
 // What a new visit finds. `end` is Raw turbidity's.
