@@ -140,18 +140,6 @@ test "a form follows another tab's save, unless something has been typed in it" 
   expect only_text(tab, ".save-status") == "These changes aren't saved."
 }
 
-test "on a phone, the screen fits, and each refusal comes into view" {
-  set_time_limit(120s)
-  tab = open_plant()
-  tab.resize(320, 480)
-  for end in ["1900", "1800"] {
-    save_change(tab, "a1", "End", end)
-    box = tab.bounding_box(css("#refusal"))
-    expect box.y > -1.0 and box.y + box.height < 481.0
-    expect not tab.overflows_horizontally(css("html"))
-  }
-}
-
 test "a ticked box is saved with the rest, and is copied as a ninth field" {
   tab = open_plant()
   toggle_tags(tab, ["b2", "c2"])

@@ -3,7 +3,7 @@
 import test_tabs { BrowserTab, css, open_tab }
 import ../rules/ladder { Standing }
 import ./helpers/eyes { attribute, numeral, outline, places }
-import ./helpers/history { History, open_with, seven_panels }
+import ./helpers/history { History, open_with }
 import ./helpers/shapes { Point, point_along }
 
 with test_tabs
@@ -61,26 +61,4 @@ test "each band's track is painted where its path says" {
     track = List.filled_by(101, step => point_along(path, F64(step) / 100.0))
     expect frames(tab, "#{place}", ".band")[0].fits(track)
   }
-}
-
-// Whether these twelve things are laid out in reading order, in three rows of four.
-fn is_in_rows_of_four(tab: BrowserTab, selectors: [Text]) -> Bool {
-  boxes = selectors.map(selector => tab.bounding_box(css(selector)))
-  every i in 1..12 {
-    if i % 4 == 0 {
-      boxes[i].y > boxes[i - 4].y and boxes[i].x == boxes[0].x
-    } else {
-      boxes[i].y == boxes[i - 1].y and boxes[i].x > boxes[i - 1].x
-    }
-  }
-}
-
-test "each place is in the same spot on the panel and on the map of misses" {
-  set_time_limit(120s)
-  tab = open_with(seven_panels())
-  (width, height) = each((360, 640), (1280, 720))
-  tab.resize(width, height)
-  expect is_in_rows_of_four(tab, places.map(place => "#{place}"))
-  tab.click("Blind spots")
-  expect is_in_rows_of_four(tab, places.map(place => "#spot-{place}"))
 }

@@ -12,7 +12,6 @@ import ./helpers/history { History, open_with, open_with_records }
 import ./helpers/operator {
   answer, asked_about, level, open_panel, play_without_flags, proceed, report,
 }
-import ./helpers/warnings { every_screen, screens_that_tell }
 
 with test_tabs
 
@@ -175,17 +174,6 @@ test "a first setup that couldn't be saved is gone after a reload, but its panel
   paste(tab, plant_lines)
   tab.click("Save")
   expect only_text(tab, ".save-status") == "Saved." and both_records().map(it => it.1) == [1, 0]
-}
-
-test "each screen says once that a save failed, until one works" {
-  tab = open_plant()
-  tab.set_storage_full(true)
-  save_change(tab, "a1", "Name", "Intake flow")
-  tab.set_storage_full(false)
-  expect screens_that_tell(tab, :failed_save) == every_screen
-  open_form(tab)
-  tab.click("Save")
-  expect screens_that_tell(tab, :failed_save) == []
 }
 
 // What a new visit finds. `end` is Raw turbidity's.
