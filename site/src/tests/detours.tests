@@ -1,8 +1,56 @@
 // Only a glance is given up by looking away. Everything else waits just as it was left.
 import test_tabs { BrowserTab, css, open_tab, wait }
-import ./helpers/operator { open_panel, proceed }
+import ./helpers/history { practice_key }
+import ./helpers/operator { heading, open_panel, proceed, reach_question }
 
 with test_tabs
+
+test "a glance that's hidden is replaced by another, and isn't marked" {
+  tab = open_tab("/")
+  first = open_panel(tab)
+  tab.hide()
+  wait(1m)
+  tab.show()
+  expect heading(tab) == "You looked away" and tab.count(css(".needle")) == 0
+  expect open_panel(tab) != first and tab.is_visible("Panel 1 of 8")
+  expect tab.stored(:local, practice_key) is none
+}
+
+test "flags are kept while the tab is hidden" {
+  tab = open_tab("/")
+  _ = open_panel(tab)
+  wait(11s)
+  tab.click(css("#a1"))
+  tab.hide()
+  tab.show()
+  expect tab.is_visible("Report 1 gauge")
+}
+
+test "opening the report gives up a glance, but not the flags that follow one" {
+  tab = open_tab("/")
+  _ = open_panel(tab)
+  tab.click("Blind spots")
+  wait(1m)
+  tab.click("Drill")
+  expect heading(tab) == "You looked away"
+
+  _ = open_panel(tab)
+  wait(11s)
+  tab.press("q")
+  tab.click("Blind spots")
+  tab.press("w")
+  tab.click("Drill")
+  expect tab.is_visible("Report 1 gauge")
+}
+
+test "a reading that's been typed is still there after a look at the report" {
+  tab = open_tab("/")
+  _ = reach_question(tab)
+  tab.type(css("#reading"), "12.5")
+  tab.click("Blind spots")
+  tab.click("Drill")
+  expect tab.value(css("#reading")) == "12.5"
+}
 
 // All that the drill says, has tagged and holds in its field.
 fn state_of(tab: BrowserTab) -> List<Text> {

@@ -1,10 +1,9 @@
+// Each dial's ticks, numerals, band, marks and needle, read back from its drawing.
 import test_tabs { BrowserTab, css, open_tab }
 import ../rules/ladder { Standing }
-import ./helpers/eyes {
-  Ruler, band_of, band_points, numeral, only_text, outline, places, ruler_of, see_panel,
-  value_under,
-}
-import ./helpers/history { History, open_with }
+import ./helpers/eyes { Ruler, band_of, band_points, numeral, only_text, outline, places, ruler_of, see_panel, value_under }
+import ./helpers/fitter { open_plant }
+import ./helpers/history { History, open_with, save_plant }
 import ./helpers/shapes { mean_of, number }
 
 with test_tabs
@@ -98,5 +97,35 @@ test "the value that's reported for each gauge is the one that its needle is dra
     }
 
     tab.reload()
+  }
+}
+
+test "a scale of 28 ticks has them evenly spaced" {
+  tab = open_plant()
+  ruler = ruler_of(tab, "#a3")
+  expect tab.count(css("#a3 .tick")) == 29
+  expect tab.texts(css("#a3 .numeral")).join(" ") == "0 2 4 6 8 10 12 14"
+  for tick in 0..=28 {
+    ends = outline(tab, "#a3 path:nth-of-type({tick + 2})")  // The band is the first path.
+    expect ruler.value_at(ends[0]) == F64(tick) / 2.0
+  }
+}
+
+test "a band covers a lone limit's whole side, and can end between ticks" {
+  tab = open_plant()
+  expect tab.texts(css(":is(#b3, #c2, #c4) .limits b")) == ["max 0.3", "min 80", "6.5 – 8.5"]
+  expect band_of(tab, "#b3") == (0.0, 0.3) and band_of(tab, "#c2") == (80.0, 200.0)
+  (ruler, band) = (ruler_of(tab, "#c4"), band_points(tab, "#c4"))
+  expect ruler.is_at(band[0], 6.5) and ruler.is_at(band[band.size - 1], 8.5)
+}
+
+test "at level 6 a lone limit has one mark, and a mark can be between ticks" {
+  tab = open_plant()
+  save_plant(tab, History { standing: Standing { level: 6 } })
+  expect value_under(tab, "#b3", ".limit-mark") == 0.3 and tab.count(css("#b3 .limit-mark")) == 1
+  expect value_under(tab, "#c2", ".limit-mark") == 80.0 and tab.count(css("#c2 .limit-mark")) == 1
+  ruler = ruler_of(tab, "#c4")
+  for (mark, limit) in [(".tick + .limit-mark", 6.5), (".limit-mark + .limit-mark", 8.5)] {
+    expect ruler.is_at(ruler.tip_of(outline(tab, "#c4 {mark}"), false), limit)
   }
 }

@@ -3,9 +3,7 @@ import test_tabs { BrowserTab, css, open_tab }
 import ../rules/place { Place }
 import ../rules/samples { lines_with_tags, plant_lines }
 import ./helpers/eyes { only_text, places }
-import ./helpers/fitter {
-  copied_lines, field, open_form, open_plant, paste, save_change, saved_lines, toggle_tags,
-}
+import ./helpers/fitter { copied_lines, field, open_form, open_plant, paste, save_change, saved_lines, toggle_tags }
 
 with test_tabs
 

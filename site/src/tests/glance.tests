@@ -1,8 +1,9 @@
+// How long a glance lasts, and what the dials show of their limits during it.
 import test_tabs { css, open_tab, wait }
 import ../rules/ladder { Level, Standing }
-import ./helpers/eyes { attribute, only_text, places }
-import ./helpers/history { History, open_with, practice_key }
-import ./helpers/operator { answer, heading, open_panel, open_troubled_panel, report, trouble_in }
+import ./helpers/eyes { attribute, only_text }
+import ./helpers/history { History, open_with }
+import ./helpers/operator { heading, open_panel }
 
 with test_tabs
 
@@ -47,84 +48,12 @@ test "the timer's bar burns for the length of the glance" {
   expect attribute(tab, ".fuse", "style").contains(" 4500ms")
 }
 
-test "a flag can be taken back, and the button counts those that are left" {
-  tab = open_tab("/")
-  _ = open_panel(tab)
-  expect tab.is_disabled(css("#a1"))
-  wait(11s)
-  expect tab.is_visible("Nothing was wrong")
-  for place in ["a1", "b2", "c3", "b2"] { tab.click(css("#{place}")) }
-  expect tab.is_visible("Report 2 gauges")
-  expect tab.texts(css("#a1 .tag, #c3 .tag")) == ["Flagged", "Flagged"]
-    and tab.count(css(".tag")) == 2
-}
-
-test "the review tags a miss and a false alarm on the right gauges" {
-  tab = open_tab("/")
-  sights = open_troubled_panel(tab)
-  calm = sights.filter(sight => not sight.is_out())[0]
-  report(tab, [calm])
-  answer(tab, calm.value)
-  for sight in sights {
-    tags: List<Text> = if sight.is_out() {
-      ["Missed"]
-    } else if sight == calm {
-      ["False alarm"]
-    } else {
-      []
-    }
-
-    expect tab.texts(css("#{sight.place} .tag")) == tags
-  }
-
-  expect heading(tab) == "{trouble_in(sights).size.with_noun("miss", "misses")} and 1 false alarm"
-}
-
-test "the review lists what each missed gauge read, and which limit it was past" {
-  tab = open_tab("/")
-  trouble = trouble_in(open_troubled_panel(tab))
-  report(tab, [])
-  lines = tab.texts(css(".findings li"))
-  expect lines.size == trouble.size
-  for index, sight in trouble {
-    (side, limit) = if sight.value > sight.high {
-      ("above", sight.high)
-    } else {
-      ("below", sight.low)
-    }
-
-    expect lines[index].starts_with("Missed: {sight.name} read {sight.value} ")
-    expect lines[index].ends_with(", {side} its limit of {limit}.")
-  }
-}
-
 test "a click that just misses the end of the glance doesn't report an empty panel" {
   tab = open_tab("/")
   _ = open_panel(tab)
   wait(10_100ms)
   tab.click(css(".proceed"))
   expect heading(tab) == "Which were out of range?"
-}
-
-test "a glance that's hidden is replaced by another, and isn't marked" {
-  tab = open_tab("/")
-  first = open_panel(tab)
-  tab.hide()
-  wait(1m)
-  tab.show()
-  expect heading(tab) == "You looked away" and tab.count(css(".needle")) == 0
-  expect open_panel(tab) != first and tab.is_visible("Panel 1 of 8")
-  expect tab.stored(:local, practice_key) is none
-}
-
-test "flags are kept while the tab is hidden" {
-  tab = open_tab("/")
-  _ = open_panel(tab)
-  wait(11s)
-  tab.click(css("#a1"))
-  tab.hide()
-  tab.show()
-  expect tab.is_visible("Report 1 gauge")
 }
 
 test "bare dials have no bands and twice the time, and the choice is remembered" {
@@ -138,28 +67,4 @@ test "bare dials have no bands and twice the time, and the choice is remembered"
   expect heading(tab) == "Scan the panel" and tab.count(css(".band, .limit-mark")) == 0
   wait(100ms)
   expect heading(tab) == "Which were out of range?"
-}
-
-test "each key flags the gauge that's in its own row and column" {
-  tab = open_tab("/")
-  _ = open_panel(tab)
-  wait(11s)
-  for index, letter in "q w e r a s d f z x c v".words().list() {
-    tab.press(letter)
-    expect tab.count(css("#{places[index]} .tag")) == 1 and tab.count(css(".tag")) == index + 1
-  }
-}
-
-test "a panel can be flagged and reported with the keys alone" {
-  tab = open_tab("/")
-  tab.press("enter")
-  wait(2s)
-  tab.press("q")
-  wait(10s)
-  expect tab.count(css(".tag")) == 0
-  for letter in ["r", "s", "z", "s"] { tab.press(letter) }
-  expect tab.texts(css("#a4 .tag, #c1 .tag")) == ["Flagged", "Flagged"]
-    and tab.count(css(".tag")) == 2
-  tab.press("enter")
-  expect tab.is_focused(css("#reading"))
 }

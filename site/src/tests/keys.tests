@@ -1,9 +1,34 @@
+// The drill and the report from the keyboard, and what's said of the keys.
 import test_tabs { BrowserTab, css, open_blank_tab, open_tab, wait }
 import ./helpers/eyes { places }
 import ./helpers/history { open_with, seven_panels }
 import ./helpers/operator { heading, open_panel }
 
 with test_tabs
+
+test "each key flags the gauge that's in its own row and column" {
+  tab = open_tab("/")
+  _ = open_panel(tab)
+  wait(11s)
+  for index, letter in "q w e r a s d f z x c v".words().list() {
+    tab.press(letter)
+    expect tab.count(css("#{places[index]} .tag")) == 1 and tab.count(css(".tag")) == index + 1
+  }
+}
+
+test "a panel can be flagged and reported with the keys alone" {
+  tab = open_tab("/")
+  tab.press("enter")
+  wait(2s)
+  tab.press("q")
+  wait(10s)
+  expect tab.count(css(".tag")) == 0
+  for letter in ["r", "s", "z", "s"] { tab.press(letter) }
+  expect tab.texts(css("#a4 .tag, #c1 .tag")) == ["Flagged", "Flagged"]
+    and tab.count(css(".tag")) == 2
+  tab.press("enter")
+  expect tab.is_focused(css("#reading"))
+}
 
 test "after a click and a letter, Enter reports both gauges" {
   tab = open_tab("/")

@@ -1,4 +1,4 @@
-// The other tests read a dial's attributes. These ask Chromium where it put the shapes, so that a
+// dials.tests reads a dial's attributes. These ask Chromium where it put the shapes, so that a
 // style sheet can't move or hide one unnoticed.
 import test_tabs { BrowserTab, css, open_tab }
 import ../rules/ladder { Standing }

@@ -1,19 +1,12 @@
+// The question about one gauge's reading, and the lesson that follows it.
 import test_tabs { BrowserTab, css, open_tab, wait }
 import ../rules/instrument { built_in }
 import ../rules/ladder { Standing }
 import ./helpers/eyes { Sight, band_of, only_text, ruler_of, value_under }
 import ./helpers/history { History, open_with }
-import ./helpers/operator {
-  answer, asked_about, heading, open_panel, open_troubled_panel, proceed, report, trouble_in,
-}
+import ./helpers/operator { answer, heading, open_panel, proceed, reach_question, report }
 
 with test_tabs
-
-fn reach_question(tab: BrowserTab) -> Sight {
-  trouble = trouble_in(open_troubled_panel(tab))
-  report(tab, trouble)
-  asked_about(tab, trouble)
-}
 
 test "the value that the needle was drawn at is the right answer" {
   tab = open_tab("/")
@@ -102,13 +95,4 @@ test "the question can be passed, even with something typed, but not by a double
   wait(1s)
   tab.click("I didn't read it")
   expect heading(tab) == "Caught, but not read"
-}
-
-test "a reading that's been typed is still there after a look at the report" {
-  tab = open_tab("/")
-  _ = reach_question(tab)
-  tab.type(css("#reading"), "12.5")
-  tab.click("Blind spots")
-  tab.click("Drill")
-  expect tab.value(css("#reading")) == "12.5"
 }

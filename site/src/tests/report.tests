@@ -1,8 +1,8 @@
-import test_tabs { BrowserTab, css, open_tab, wait }
+import test_tabs { BrowserTab, css, open_tab }
 import ../rules/samples { entry, head_loss_read_as }
 import ./helpers/eyes { only_text, places }
 import ./helpers/history { History, open_with, report_on, save, seven_panels }
-import ./helpers/operator { heading, open_panel, open_troubled_panel, report, trouble_in }
+import ./helpers/operator { open_troubled_panel, report, trouble_in }
 
 with test_tabs
 
@@ -72,23 +72,6 @@ test "a miss in the drill shows at the same place on the map" {
     expect only_text(tab, "#spot-{place} small")
       == if missed.has(place) { "missed 1 of 1" } else { "not tested" }
   }
-}
-
-test "opening the report gives up a glance, but not the flags that follow one" {
-  tab = open_tab("/")
-  _ = open_panel(tab)
-  tab.click("Blind spots")
-  wait(1m)
-  tab.click("Drill")
-  expect heading(tab) == "You looked away"
-
-  _ = open_panel(tab)
-  wait(11s)
-  tab.press("q")
-  tab.click("Blind spots")
-  tab.press("w")
-  tab.click("Drill")
-  expect tab.is_visible("Report 1 gauge")
 }
 
 test "the table has each dial's record, with the most missed first" {

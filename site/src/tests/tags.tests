@@ -4,13 +4,9 @@ import ../rules/ladder { Standing }
 import ../rules/place { Place }
 import ../rules/samples { lines_with_tags, outlet_missed, plant_entry }
 import ./helpers/eyes { only_text, places, see_panel, tags_on }
-import ./helpers/fitter {
-  both_records, choose, field, open_form, open_panel_with, open_plant, save_change, toggle_tags,
-}
+import ./helpers/fitter { both_records, choose, field, open_form, open_panel_with, open_plant, save_change, toggle_tags }
 import ./helpers/history { History, neglect_of, save, save_plant, seven_panels }
-import ./helpers/operator {
-  answer, heading, open_panel, play_perfectly, play_without_flags, proceed, report, trouble_in,
-}
+import ./helpers/operator { answer, heading, open_panel, play_perfectly, play_without_flags, proceed, report, trouble_in }
 
 with test_tabs
 

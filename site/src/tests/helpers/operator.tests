@@ -62,3 +62,10 @@ pub fn open_troubled_panel(tab: BrowserTab) -> List<Sight> {
     report(tab, [])
   }
 }
+
+// Catches the next trouble, and returns the gauge that's then asked about.
+pub fn reach_question(tab: BrowserTab) -> Sight {
+  trouble = trouble_in(open_troubled_panel(tab))
+  report(tab, trouble)
+  asked_about(tab, trouble)
+}
