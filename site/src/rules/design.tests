@@ -1,4 +1,4 @@
-// Outlet pH, in the ticket's setup. The amounts are in hundredths.
+// Outlet pH, as it is in the sample plant. The amounts are in hundredths.
 const outlet = Design {
   label: "Outlet pH",
   unit: "pH",

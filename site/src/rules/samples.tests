@@ -10,7 +10,7 @@ import ./place { Place }
 import ./setup { Setup }
 import ./source { Plant }
 
-// The setup that the ticket's cases start from.
+// The sample plant, which most tests of a setup start from.
 pub const plant_lines = """
   Raw flow,m³/h,round,0,2000,100,600,1500
   Raw turbidity,NTU,round,0,50,2,,30

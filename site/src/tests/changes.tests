@@ -2,7 +2,10 @@
 import test_tabs { BrowserTab, css, open_tab }
 import ../rules/samples { plant_lines }
 import ./helpers/eyes { only_text, tags_on }
-import ./helpers/fitter { both_records, open_form, open_panel_with, open_plant, paste, save_change, saved_lines, toggle_tags }
+import ./helpers/fitter {
+  both_records, open_form, open_panel_with, open_plant, paste, save_change, saved_lines,
+  toggle_tags,
+}
 import ./helpers/history { neglect_of, open_with_records, plant_key, save_plant, setup_key }
 import ./helpers/operator { answer, heading, open_panel, play_without_flags, proceed, report }
 

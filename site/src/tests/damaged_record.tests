@@ -3,7 +3,9 @@ import random
 import test_tabs { css, open_tab, wait }
 import ../rules/samples { plant_lines }
 import ./helpers/fitter { both_records, choose, open_plant, record_of, save_change, saved_lines }
-import ./helpers/history { open_with, open_with_records, open_with_text, plant_key, practice_key, record_key, seven_panels }
+import ./helpers/history {
+  open_with, open_with_records, open_with_text, plant_key, practice_key, record_key, seven_panels,
+}
 import ./helpers/operator { level, open_panel, play_perfectly, play_without_flags, proceed, report }
 import ./helpers/warnings { screens_that_tell, times_told }
 

@@ -3,7 +3,9 @@ import json
 import test_tabs { css, open_tab, role }
 import ../rules/samples { plant_lines }
 import ./helpers/eyes { only_text }
-import ./helpers/fitter { both_records, field, open_form, open_plant, paste, record_of, save_change, saved_lines }
+import ./helpers/fitter {
+  both_records, field, open_form, open_plant, paste, record_of, save_change, saved_lines,
+}
 import ./helpers/history { open_with_records, setup_key }
 import ./helpers/operator { open_panel, report }
 import ./helpers/warnings { every_screen, screens_that_tell }

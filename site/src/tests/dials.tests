@@ -1,7 +1,10 @@
 // Each dial's ticks, numerals, band, marks and needle, read back from its drawing.
 import test_tabs { BrowserTab, css, open_tab }
 import ../rules/ladder { Standing }
-import ./helpers/eyes { Ruler, band_of, band_points, numeral, only_text, outline, places, ruler_of, see_panel, value_under }
+import ./helpers/eyes {
+  Ruler, band_of, band_points, numeral, only_text, outline, places, ruler_of, see_panel,
+  value_under,
+}
 import ./helpers/fitter { open_plant }
 import ./helpers/history { History, open_with, save_plant }
 import ./helpers/shapes { mean_of, number }

@@ -3,8 +3,13 @@ import test_tabs { BrowserTab, css, open_tab, role }
 import ../rules/ladder { Standing }
 import ../rules/samples { plant_entry, plant_lines }
 import ./helpers/eyes { only_text }
-import ./helpers/fitter { both_records, choose, fail_to_restart, open_panel_with, open_plant, record_of, saved_lines }
-import ./helpers/history { History, one_panel, open_with, open_with_text, plant_key, practice_key, save, save_plant, seven_panels }
+import ./helpers/fitter {
+  both_records, choose, fail_to_restart, open_panel_with, open_plant, record_of, saved_lines,
+}
+import ./helpers/history {
+  History, one_panel, open_with, open_with_text, plant_key, practice_key, save, save_plant,
+  seven_panels,
+}
 import ./helpers/operator { level, open_panel, play_without_flags, report }
 
 with test_tabs

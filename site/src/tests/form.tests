@@ -1,9 +1,11 @@
-// The My plant screen.
+// The My plant screen: typing, pasting, copying and refusing a setup.
 import test_tabs { BrowserTab, css, open_tab }
 import ../rules/place { Place }
 import ../rules/samples { lines_with_tags, plant_lines }
 import ./helpers/eyes { only_text, places }
-import ./helpers/fitter { copied_lines, field, open_form, open_plant, paste, save_change, saved_lines, toggle_tags }
+import ./helpers/fitter {
+  copied_lines, field, open_form, open_plant, paste, save_change, saved_lines, toggle_tags,
+}
 
 with test_tabs
 
@@ -83,7 +85,7 @@ test "a refusal names each bad place, keeps what was typed, and saves none of it
         .replace("6.5,8.5", "6.8,7.6")
 }
 
-test "each of the ticket's bad gauges is refused" {
+test "a gauge that breaks a rule is refused, with its place and its reason" {
   (place, label, text, reason) = each(
     ("b1", "Tick's worth", "3", "Middle row, far left: A tick's worth must be 1, 2, 2.5 or 5"),
     ("b1", "Tick's worth", "2", "Middle row, far left: The end must be 10 to 30 ticks"),

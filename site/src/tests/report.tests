@@ -1,7 +1,10 @@
+// The figures on Blind spots. advice.tests has its advice, and erasing.tests its button.
 import test_tabs { BrowserTab, css, open_tab }
-import ../rules/samples { entry, head_loss_read_as }
+import ../rules/marking { Answer }
+import ../rules/samples { entry, head_loss_read_as, plant_entry, plant_lines }
 import ./helpers/eyes { only_text, places }
-import ./helpers/history { History, open_with, report_on, save, seven_panels }
+import ./helpers/fitter { choose, open_plant, save_change }
+import ./helpers/history { History, open_with, save, save_plant, seven_panels }
 import ./helpers/operator { open_troubled_panel, report, trouble_in }
 
 with test_tabs
@@ -33,12 +36,6 @@ test "the totals and the advice keep misses, misreadings and false alarms apart"
     "Watch the Sludge bed dial. You missed it 3 times in 4.",
     "Ticks worth two trip you up. You misread them 3 times in 4.",
   ]
-}
-
-test "misses in different corners add up to advice about the corners" {
-  tab = report_on([entry([:a1], []), entry([:a4], []), entry([:c4, :a2], [:a2])])
-  expect tab.texts(css(".advice li"))
-    == ["Look at the corners of the panel. You missed trouble there 3 times in 3."]
 }
 
 test "the map has each place's misses, and each zone's" {
@@ -99,4 +96,25 @@ test "the chart has a bar for each panel, as high as its level and colored by it
 
   expect tab.attribute(css(".chart li:nth-child(5)"), "aria-label")
     == "Level 5, 6 seconds: 2 misses"
+}
+
+test "the report says whose record it is, and only the plant's map has names" {
+  tab = open_plant()
+  save(tab, seven_panels())
+  misread = plant_entry([:a2], [:a2, :a1], answer: Answer { place: :a2, amount: 3300 })
+  save_plant(tab, History { entries: List.filled(3, plant_entry([:c4], [])) + [misread] })
+  save_change(tab, "c4", "Name", "Final pH")
+  tab.click("Blind spots")
+  expect tab.texts(css(".whose b, .report > h2")) == ["My plant", "From your last 4 panels"]
+  expect tab.texts(css(".map .gauge-name"))
+    == plant_lines.replace("Outlet", "Final").lines().map(line => Text(line.cut(',').0))
+  expect tab.texts(css(".advice b")) == ["Look at the bottom right corner (Final pH)."]
+  expect [1, 2, 3].map(row => tab.texts(css("tbody tr:nth-child({row}) :is(th, td)")).join("|"))
+    == ["Final pH|0.2 pH|3|3|0|0|0", "Raw flow|100 m³/h|0|0|0|0|1", "Raw turbidity|2 NTU|1|0|1|1|0"]
+
+  tab.click("Drill")
+  choose(tab, "Practice panel")
+  tab.click("Blind spots")
+  expect tab.texts(css(".whose b, .report > h2")) == ["Practice panel", "From your last 7 panels"]
+  expect tab.count(css(".gauge-name")) == 0 and only_text(tab, "#spot-c4 small") == "missed 2 of 3"
 }

@@ -1,7 +1,9 @@
 // A whole round on the practice panel: its progress, its level and its summary.
 import test_tabs { css, open_tab, wait }
 import ./helpers/eyes { only_text }
-import ./helpers/operator { answer, asked_about, heading, level, open_panel, play_perfectly, proceed, report, trouble_in }
+import ./helpers/operator {
+  answer, asked_about, heading, level, open_panel, play_perfectly, proceed, report, trouble_in,
+}
 
 with test_tabs
 

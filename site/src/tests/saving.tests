@@ -6,8 +6,14 @@ import ../rules/place { Place }
 import ../rules/samples { entry, plant_lines }
 import ./helpers/eyes { only_text }
 import ./helpers/fitter { both_records, open_plant, saved_lines }
-import ./helpers/history { History, one_panel, open_with, plant_before_tags, plant_key, practice_key, save, setup_key, seven_panels }
-import ./helpers/operator { answer, asked_about, level, open_panel, open_troubled_panel, play_without_flags, report, trouble_in }
+import ./helpers/history {
+  History, one_panel, open_with, plant_before_tags, plant_key, practice_key, save, setup_key,
+  seven_panels,
+}
+import ./helpers/operator {
+  answer, asked_about, level, open_panel, open_troubled_panel, play_without_flags, report,
+  trouble_in,
+}
 
 with test_tabs
 

@@ -4,9 +4,14 @@ import test_tabs { BrowserTab, css, open_tab, role, wait }
 import ../rules/ladder { Standing }
 import ../rules/samples { plant_lines }
 import ./helpers/eyes { only_text }
-import ./helpers/fitter { both_records, choose, fail_to_restart, field, not_saved, open_form, open_plant, paste, record_of, save_change, saved_lines }
+import ./helpers/fitter {
+  both_records, choose, fail_to_restart, field, not_saved, open_form, open_plant, paste, record_of,
+  save_change, saved_lines,
+}
 import ./helpers/history { History, open_with, open_with_records }
-import ./helpers/operator { answer, asked_about, level, open_panel, play_without_flags, proceed, report }
+import ./helpers/operator {
+  answer, asked_about, level, open_panel, play_without_flags, proceed, report,
+}
 
 with test_tabs
 

@@ -1,12 +1,15 @@
-// Drilling with gauges that are tagged out of service.
+// Drilling with gauges that are tagged out of service. advice.tests has what tags do to the advice.
 import test_tabs { BrowserTab, css, wait }
 import ../rules/ladder { Standing }
-import ../rules/place { Place }
 import ../rules/samples { lines_with_tags, outlet_missed, plant_entry }
 import ./helpers/eyes { only_text, places, see_panel, tags_on }
-import ./helpers/fitter { both_records, choose, field, open_form, open_panel_with, open_plant, save_change, toggle_tags }
+import ./helpers/fitter {
+  both_records, choose, field, open_form, open_panel_with, open_plant, save_change, toggle_tags,
+}
 import ./helpers/history { History, neglect_of, save, save_plant, seven_panels }
-import ./helpers/operator { answer, heading, open_panel, play_perfectly, play_without_flags, proceed, report, trouble_in }
+import ./helpers/operator {
+  answer, heading, open_panel, play_perfectly, proceed, report, trouble_in,
+}
 
 with test_tabs
 
@@ -147,75 +150,6 @@ test "tagging and untagging ask nothing, and keep the level, the panels and the 
   expect map_and_advice(tab) == [advice, "missed 3 of 3"] and records[0].1 == 28
   proceed(tab)
   expect open_panel(tab).size == 12 and without_needles(tab) == []
-}
-
-const outlet = "Look at the bottom right corner (Outlet pH). You missed trouble there 5 times in 5."
-const tagged_outlet = "Look at the bottom right corner (Outlet pH, out of service). You missed trouble there 5 times in 5."
-const raw_flow = "Look at the top left corner (Raw flow). You missed trouble there 4 times in 4."
-
-// Outlet pH was missed 5 times in 5, Raw flow every time, and each other gauge 0 times in 2.
-fn two_missed(raw_flow_misses: Size) -> History {
-  caught = Place.all[1..11].flat_map(it => List.filled(2, plant_entry([it], [it])))
-  History {
-    entries: List.filled(5, plant_entry([:c4], []))
-      + List.filled(raw_flow_misses, plant_entry([:a1], []))
-      + caught,
-  }
-}
-
-test "a tagged gauge's advice says so, and comes after that for the worst in service" {
-  set_time_limit(120s)
-  (tagged, misses, advice): (List<Place>, Size, List<Text>) = each(
-    ([], 4, [outlet]),
-    ([:c4], 4, [raw_flow, tagged_outlet]),
-    ([:a1, :c4], 4, [tagged_outlet]),
-    ([:c4], 2, [tagged_outlet]),
-    ([:a1], 4, [outlet]),
-  )
-  tab = open_plant(lines: lines_with_tags(tagged))
-  save_plant(tab, two_missed(misses))
-  tab.click("Blind spots")
-  expect tab.texts(css(".report .advice li")) == advice
-}
-
-test "a tagged place that's a blind spot is named in place of its zone, like any other" {
-  (misses, advice): (Size, Text) = each(
-    (
-      3,
-      "Look at the bottom right corner (Outlet pH, out of service). You missed trouble there 3 times in 3.",
-    ),
-    (2, "Look at the corners of the panel. You missed trouble there 5 times in 5."),
-  )
-  missed = List.filled(misses, Place.c4) + [:a1, :a4, :c1]
-  caught = Place.all.filter(it => it.zone != :corner)[..6].map(it => plant_entry([it], [it]))
-  tab = open_plant(lines: lines_with_tags([:c4]))
-  save_plant(tab, History { entries: missed.map(it => plant_entry([it], [])) + caught })
-  tab.click("Blind spots")
-  expect tab.texts(css(".report .advice li")) == [advice]
-}
-
-test "a round's summary keeps the round's own names" {
-  set_time_limit(120s)
-  tab = open_plant()
-  for _ in 0..8 { play_without_flags(tab) }
-  proceed(tab)
-  save_plant(tab, two_missed(4))
-  save_change(tab, "c4", "Name", "Final pH")
-  tab.click("Drill")
-  expect tab.texts(css(".desk .advice li")) == [outlet]
-}
-
-test "a round's summary goes by the tags that are saved, and not by the round's own" {
-  set_time_limit(120s)
-  was_tagged = each(false, true)
-  tab = open_plant(lines: lines_with_tags(if was_tagged { [Place.c4] } else { List<Place>() }))
-  for _ in 0..8 { play_without_flags(tab) }
-  proceed(tab)
-  save_plant(tab, two_missed(4))
-  toggle_tags(tab, ["c4"])
-  tab.click("Drill")
-  advice: List<Text> = if was_tagged { [outlet] } else { [raw_flow, tagged_outlet] }
-  expect tab.texts(css(".desk .advice li")) == advice
 }
 
 test "only the plant's map says what's out of service, and only at those places" {
