@@ -52,7 +52,7 @@ test "a reading that's been typed is still there after a look at the report" {
   expect tab.value(css("#reading")) == "12.5"
 }
 
-// All that the drill says, has tagged and holds in its field.
+// All that the drill says, has called out and holds in its field.
 fn state_of(tab: BrowserTab) -> List<Text> {
   typed = if tab.count(css("#reading")) > 0 { tab.value(css("#reading")) } else { "" }
   tab.texts(css(".mount, .summary, .desk")) + [typed]

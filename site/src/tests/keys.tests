@@ -12,7 +12,8 @@ test "each key flags the gauge that's in its own row and column" {
   wait(11s)
   for index, letter in "q w e r a s d f z x c v".words().list() {
     tab.press(letter)
-    expect tab.count(css("#{places[index]} .tag")) == 1 and tab.count(css(".tag")) == index + 1
+    expect tab.count(css("#{places[index]} .callout")) == 1
+      and tab.count(css(".callout")) == index + 1
   }
 }
 
@@ -22,10 +23,10 @@ test "a panel can be flagged and reported with the keys alone" {
   wait(2s)
   tab.press("q")
   wait(10s)
-  expect tab.count(css(".tag")) == 0
+  expect tab.count(css(".callout")) == 0
   for letter in ["r", "s", "z", "s"] { tab.press(letter) }
-  expect tab.texts(css("#a4 .tag, #c1 .tag")) == ["Flagged", "Flagged"]
-    and tab.count(css(".tag")) == 2
+  expect tab.texts(css("#a4 .callout, #c1 .callout")) == ["Flagged", "Flagged"]
+    and tab.count(css(".callout")) == 2
   tab.press("enter")
   expect tab.is_focused(css("#reading"))
 }
@@ -37,7 +38,7 @@ test "after a click and a letter, Enter reports both gauges" {
   tab.click(css("#b2"))
   tab.press("q")
   tab.press("enter")
-  expect tab.count(css(".tag")) == 2 and tab.is_focused(css("#reading"))
+  expect tab.count(css(".callout")) == 2 and tab.is_focused(css("#reading"))
 }
 
 test "wherever the focus was, letters and then Enter report just what's flagged" {
@@ -48,9 +49,9 @@ test "wherever the focus was, letters and then Enter report just what's flagged"
   wait(12s)
   tab.click(css(clicked))
   for letter in ["w", "x"] { tab.press(letter) }
-  flagged = tab.texts(css("[data-tag] .name"))
+  flagged = tab.texts(css("[data-callout] .name"))
   tab.press("enter")
-  expect tab.count(css("#reading")) == 1 and tab.texts(css("[data-tag] .name")) == flagged
+  expect tab.count(css("#reading")) == 1 and tab.texts(css("[data-callout] .name")) == flagged
 }
 
 test "Enter can't skip Get ready, and Space ends a glance only after its first half second" {

@@ -11,7 +11,7 @@ with test_tabs
 test "the value that the needle was drawn at is the right answer" {
   tab = open_tab("/")
   sight = reach_question(tab)
-  expect tab.count(css(".needle")) == 0 and only_text(tab, "#{sight.place} .tag") == "This one"
+  expect tab.count(css(".needle")) == 0 and only_text(tab, "#{sight.place} .callout") == "This one"
   answer(tab, sight.value)
   expect heading(tab) == "Caught, and read correctly" and tab.count(css(".wrong-needle")) == 0
 }
@@ -56,7 +56,7 @@ test "a wrong answer is drawn beside the true needle, and the gauge still counts
   sight = reach_question(tab)
   answer(tab, sight.high)
   expect heading(tab) == "Caught, but misread"
-  expect only_text(tab, "#{sight.place} .tag") == "Caught"
+  expect only_text(tab, "#{sight.place} .callout") == "Caught"
   expect value_under(tab, ".lesson", ".wrong-needle") == sight.high
   expect value_under(tab, ".lesson", ".needle") == sight.value
 }

@@ -12,18 +12,18 @@ test "a flag can be taken back, and the button counts those that are left" {
   expect tab.is_visible("Nothing was wrong")
   for place in ["a1", "b2", "c3", "b2"] { tab.click(css("#{place}")) }
   expect tab.is_visible("Report 2 gauges")
-  expect tab.texts(css("#a1 .tag, #c3 .tag")) == ["Flagged", "Flagged"]
-    and tab.count(css(".tag")) == 2
+  expect tab.texts(css("#a1 .callout, #c3 .callout")) == ["Flagged", "Flagged"]
+    and tab.count(css(".callout")) == 2
 }
 
-test "the review tags a miss and a false alarm on the right gauges" {
+test "the review calls out a miss and a false alarm on the right gauges" {
   tab = open_tab("/")
   sights = open_troubled_panel(tab)
   calm = sights.filter(sight => not sight.is_out())[0]
   report(tab, [calm])
   answer(tab, calm.value)
   for sight in sights {
-    tags: List<Text> = if sight.is_out() {
+    callouts: List<Text> = if sight.is_out() {
       ["Missed"]
     } else if sight == calm {
       ["False alarm"]
@@ -31,7 +31,7 @@ test "the review tags a miss and a false alarm on the right gauges" {
       []
     }
 
-    expect tab.texts(css("#{sight.place} .tag")) == tags
+    expect tab.texts(css("#{sight.place} .callout")) == callouts
   }
 
   expect heading(tab) == "{trouble_in(sights).size.with_noun("miss", "misses")} and 1 false alarm"

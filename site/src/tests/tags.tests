@@ -48,7 +48,7 @@ test "the preview, the warm-up and every phase show the two tags, and never thei
     expect tags_on(tab) == ["b2", "c2"]
     answer(tab, 0.0)
     expect shows_two_tags(tab)
-    expect tab.texts(css(":is([data-tag=caught], [data-tag=missed]) .name"))
+    expect tab.texts(css(":is([data-callout=caught], [data-callout=missed]) .name"))
       == trouble.map(it => it.name)
   }
 
@@ -81,7 +81,7 @@ test "a tagged gauge's key and a click on it flag nothing" {
   tab.press("s")
   tab.click(css("#c2"))
   tab.press("w")
-  expect tab.texts(css("[data-tag] .name")) == ["Raw turbidity"]
+  expect tab.texts(css("[data-callout] .name")) == ["Raw turbidity"]
   expect tab.count(css(":is(#b2, #c2) .key")) == 0 and tab.count(css(".key")) == 10
   proceed(tab)
   answer(tab, 36.0)
@@ -109,7 +109,8 @@ test "in the warm-up, a click on a tagged gauge leaves the last verdict as it wa
   tab.click(css("#a1"))
   verdict = only_text(tab, ".try-it")
   tab.click(css("#b2"))
-  expect only_text(tab, ".try-it") == verdict and tab.texts(css("[data-tag] .name")) == ["Raw flow"]
+  expect only_text(tab, ".try-it") == verdict
+    and tab.texts(css("[data-callout] .name")) == ["Raw flow"]
 }
 
 test "a tag that's refused along with its gauge never reaches the drill" {

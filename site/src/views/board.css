@@ -38,21 +38,21 @@
 .key :global(kbd kbd) { border-color: #ffffff55; color: #eef6f6; background: #0e181b }
 
 @media (hover: hover) and (width >= 48rem) {
-  .mount:enabled:hover:not([data-tag]) { background: #ffffff1c }
+  .mount:enabled:hover:not([data-callout]) { background: #ffffff1c }
 }
 
-.mount[data-tag] {
-  background: color-mix(in srgb, var(--tag) 20%, transparent);
-  box-shadow: inset 0 0 0 3px var(--tag);
+.mount[data-callout] {
+  background: color-mix(in srgb, var(--callout) 20%, transparent);
+  box-shadow: inset 0 0 0 3px var(--callout);
 }
 
-[data-tag="flagged"] { --tag: #8fdcff }
-[data-tag="asked"], [data-tag="in_range"] { --tag: white }
-[data-tag="caught"] { --tag: var(--caught) }
-[data-tag="missed"] { --tag: var(--missed) }
-[data-tag="false_alarm"] { --tag: var(--false-alarm) }
+[data-callout="flagged"] { --callout: #8fdcff }
+[data-callout="asked"], [data-callout="in_range"] { --callout: white }
+[data-callout="caught"] { --callout: var(--caught) }
+[data-callout="missed"] { --callout: var(--missed) }
+[data-callout="false_alarm"] { --callout: var(--false-alarm) }
 
-.tag {
+.callout {
   position: absolute;
   bottom: -0.5em;
   left: 50%;
@@ -62,7 +62,7 @@
   white-space: nowrap;
   border-radius: 1em;
   color: #0e181b;
-  background: var(--tag);
+  background: var(--callout);
   font-size: clamp(10px, 1.55cqw, 15px);
   font-weight: 700;
   line-height: 1.4;
@@ -161,7 +161,7 @@
 @media (orientation: landscape) and (height < 30rem) {
   .board { padding: 4px }
   .mount { gap: 2px; margin-block: 1px; padding-block: 1px 6px }
-  .tag { line-height: 1.1 }
+  .callout { line-height: 1.1 }
   .plate { font-size: 10px; line-height: 1 }
   .unit { display: none }
 

@@ -10,19 +10,10 @@ import ../rules/instrument { Instrument }
 import ../rules/ladder { Guide }
 import ../rules/place { Place }
 import ../rules/setup { check }
+import ./callout { Callout, callout_for }
 import ./dial { Dial }
 
-// What a gauge is ringed and labeled with.
-table Tag     | label: Str {
-  flagged     | "Flagged"
-  in_range    | "In range"
-  asked       | "This one"
-  caught      | "Caught"
-  missed      | "Missed"
-  false_alarm | "False alarm"
-}
-
-fn tag_at(place: Place) -> Tag? {
+fn callout_at(place: Place) -> Callout? {
   match drill.phase {
     :warm_up(some(tried)) if tried == place => if drill.panel.at(place).is_out() {
       :caught
@@ -32,7 +23,10 @@ fn tag_at(place: Place) -> Tag? {
     :flagging if drill.flags.has(place) => :flagged
     :asking(asked) if asked == place => :asked
     :asking(_) if drill.flags.has(place) => :flagged
-    :review(marks, _) => Tag.from_name(marks.findings[Int(place)].outcome.name)
+    :review(marks, _) => {
+      outcome = marks.findings[Int(place)].outcome
+      if outcome == :quiet { none } else { callout_for(outcome) }
+    }
     else => none
   }
 }
@@ -53,7 +47,7 @@ pub view Board() {
 
 view Mount(place: Place) {
   live gauge = drill.panel.at(place)
-  live tag = tag_at(place)
+  live callout = callout_at(place)
   live has_needle = drill.phase is :warm_up(_) | :glance | :review(_, _)
   live is_warm_up = drill.phase is :warm_up(_)
   live guide = if @is_warm_up { record.conditions.guide() } else { drill.conditions.guide() }
@@ -71,7 +65,7 @@ view Mount(place: Place) {
   <button
     class="mount plain"
     id={place.name}
-    data-tag={@tag?.name}
+    data-callout={@callout?.name}
     disabled={not (@is_flagging or @is_warm_up)}
     aria-pressed={if @is_flagging { some(drill.flags.has(place)) } else { none }}
     on.click={drill.pick(place)}
@@ -81,7 +75,7 @@ view Mount(place: Place) {
     if @is_flagging {
       <span class="key keyboard-only"><KeyCaps keys={key_for(place)}/></span>
     }
-    if @tag is some(tag) { <span class="tag">{tag.label}</span> }
+    if @callout is some(callout) { <span class="callout">{callout.label}</span> }
   </button>
 }
 

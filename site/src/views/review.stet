@@ -5,6 +5,7 @@ import ../rules/ladder { Conditions }
 import ../rules/marking { Answer, Marks, Outcome }
 import ../rules/reading { Verdict }
 import ../words { headline, level_news, state_of, verdict_on, working }
+import ./callout { callout_for }
 import ./dial { Dial }
 
 pub view Review(marks: Marks, answer: Answer?) {
@@ -22,7 +23,7 @@ pub view Review(marks: Marks, answer: Answer?) {
         if finding.outcome != outcome { continue }
         gauge = drill.panel.at(finding.place)
         <li data-outcome={outcome.name}>
-          <b>"{outcome_label(outcome)}: {gauge.instrument.label}"</b>
+          <b>"{callout_for(outcome).label}: {gauge.instrument.label}"</b>
           " read {state_of(gauge)}."
         </li>
       }
@@ -54,11 +55,4 @@ fn verdict_label(verdict: Verdict) -> Str {
     :misread(_) => "misread"
     :unread => "not read"
   }
-}
-
-table outcome_label(outcome: Outcome) -> Str {
-  :caught      => "Caught"
-  :missed      => "Missed"
-  :false_alarm => "False alarm"
-  :quiet       => "In range"
 }
