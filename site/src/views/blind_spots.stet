@@ -6,10 +6,10 @@ import ../record
 import ./advice { Advice }
 import ./dial_table { DialTable }
 import ./level_chart { LevelChart }
-import ./lost_record { BrokenSetup, LostRecord }
 import ./places { PlaceMap }
 import ./scales { ScaleList }
 import ./totals { Totals }
+import ./warnings { BrokenSetup, LostRecord }
 
 pub view BlindSpots(on.practice) {
   <div class="report">

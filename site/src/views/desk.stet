@@ -7,10 +7,10 @@ import ../rules/place { Place }
 import ../screens
 import ../words { guide_hint, level_journey, seconds, state_of }
 import ./advice { Advice }
-import ./lost_record { BrokenSetup, LostRecord }
 import ./question { Question }
 import ./review { Review }
 import ./status { Status }
+import ./warnings { BrokenSetup, LostRecord }
 
 pub view Desk(on.open_report) {
   <section class="desk" aria-label="Instructions">

@@ -8,8 +8,8 @@ import ../rules/setup { Refusal, least_in_service }
 import ../words { title_of }
 import ./board { Preview }
 import ./gauge_fields { GaugeFields }
-import ./lost_record { BrokenSetup }
 import ./transfer { Transfer }
+import ./warnings { BrokenSetup }
 
 pub view MyPlant() {
   var has_saved = false
