@@ -85,12 +85,6 @@ spec fn meets_the_rule(own: Tally, other_lapses: Int, other_successes: Int) -> B
 // Whether a/b - c/d >= 1/3.
 spec fn exceeds_by_a_third(a: Int, b: Int, c: Int, d: Int) -> Bool { 3 * (a * d - c * b) >= b * d }
 
-pub fn weakest_place(evidence: Evidence) -> Weakness<Place>? {
-  claim is_the_worst(result, Place.all, it => evidence.noticing_at(it))
-
-  worst(Place.all.map(subject => Weakness { subject, tally: evidence.noticing_at(subject) }))
-}
-
 // The places that the advice names, in order, given the tags of these gauges.
 pub fn places_to_watch(evidence: Evidence, gauges: Source) -> List<Weakness<Place>> {
   spec all = Place.all.map(subject => Weakness { subject, tally: evidence.noticing_at(subject) })
@@ -114,12 +108,13 @@ pub fn places_to_watch(evidence: Evidence, gauges: Source) -> List<Weakness<Plac
       and gauges.is_tagged_at(result[1].subject)
   }
 
-  weakest = weakest_place(evidence) else return []
-  if not gauges.is_tagged_at(weakest.subject) { return [weakest] }
-
   // A tagged place still counts among the others that a place is compared with.
   places = Place.all.map(subject => Weakness { subject, tally: evidence.noticing_at(subject) })
-  working = blind_spots(places).filter(it => not gauges.is_tagged_at(it.subject))
+  spots = blind_spots(places)
+  weakest = spots.max_by(it => it.tally.concern()) else return []
+  if not gauges.is_tagged_at(weakest.subject) { return [weakest] }
+
+  working = spots.filter(it => not gauges.is_tagged_at(it.subject))
   if working.max_by(it => it.tally.concern()) is some(next) { [next, weakest] } else { [weakest] }
 }
 
@@ -142,11 +137,11 @@ pub fn weakest_scale(evidence: Evidence) -> Weakness<Scale>? {
 }
 
 // However much someone misses, if it's the same everywhere they aren't sent to look in one place.
-pub proof fn no_place_is_blamed_for_what_all_share(evidence: Evidence) {
+pub proof fn no_place_is_blamed_for_what_all_share(evidence: Evidence, gauges: Source) {
   require every place: Place { evidence.noticing_at(place) == evidence.noticing_at(:a1) }
-  claim weakest_place(evidence) is none
+  claim places_to_watch(evidence, gauges).is_empty()
 
-  if weakest_place(evidence) is some(weak) {
+  if places_to_watch(evidence, gauges).last() is some(weak) {
     all = Place.all.map(subject => Weakness { subject, tally: evidence.noticing_at(subject) })
     others = all.filter(it => it.subject != weak.subject)
     prove others.size == 11

@@ -1,7 +1,12 @@
+import ./logbook { Entry }
 import ./samples { entry, head_loss_read_as, missed_of, plant_with_tags }
 
+fn worst_place(entries: [Entry]) -> Place? {
+  places_to_watch(Evidence.of(entries), :practice).last()?.subject
+}
+
 fn place_after(missed: Size, caught: Size) -> Place? {
-  weakest_place(Evidence.of(missed_of(:c4, missed, missed + caught)))?.subject
+  worst_place(missed_of(:c4, missed, missed + caught))
 }
 
 test "with nothing else tested, a weakness takes three lapses, in a third of the chances" {
@@ -11,18 +16,18 @@ test "with nothing else tested, a weakness takes three lapses, in a third of the
 
 test "the higher rate is the weaker, and not the higher count" {
   entries = missed_of(:a1, 4, 6) + missed_of(:c4, 3, 3) + missed_of(:b2, 0, 20)
-  expect weakest_place(Evidence.of(entries))?.subject == :c4
+  expect worst_place(entries) == :c4
 }
 
 // To the nearest percent, both are 33 points or more apart.
 test "the shares aren't rounded" {
-  expect weakest_place(Evidence.of(missed_of(:c4, 4, 6) + missed_of(:a1, 33, 99)))?.subject == :c4
-  expect weakest_place(Evidence.of(missed_of(:c4, 4, 6) + missed_of(:a1, 34, 101))) is none
+  expect worst_place(missed_of(:c4, 4, 6) + missed_of(:a1, 33, 99)) == :c4
+  expect worst_place(missed_of(:c4, 4, 6) + missed_of(:a1, 34, 101)) is none
 }
 
 test "guesses elsewhere don't make a place look worse than the rest" {
   entries = missed_of(:c4, 3, 4) + missed_of(:a1, 3, 4) + List.filled(20, entry([:b2], Place.all))
-  expect weakest_place(Evidence.of(entries)) is none
+  expect worst_place(entries) is none
 }
 
 // Beside only the gauges in service, a1 would be a blind spot.
