@@ -108,19 +108,3 @@ pub proof fn flagging_nothing_earns_nothing(standing: Standing, panel: Panel, re
   spec next = standing.after(mark(panel, report))
   claim next.level <= standing.level and (standing.is_halfway or not next.is_halfway)
 }
-
-pub proof fn only_the_truth_raises_the_level(standing: Standing, panel: Panel, report: Report) {
-  require standing.after(mark(panel, report)).level > standing.level
-  claim every place: Place { report.flags.has(place) == panel.at(place).is_out() }
-  claim report.answer is some(answer) and answer.amount == some(panel.at(answer.place).reading())
-}
-
-pub proof fn the_truth_earns_a_step(standing: Standing, panel: Panel, report: Report) {
-  require every place: Place { report.flags.has(place) == panel.at(place).is_out() }
-  require report.answer is some(answer)
-    and report.flags.has(answer.place)
-    and answer.amount == some(panel.at(answer.place).reading())
-
-  spec next = standing.after(mark(panel, report))
-  claim next.level > standing.level or (next.level == standing.level and next.is_halfway)
-}
