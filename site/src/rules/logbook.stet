@@ -3,7 +3,7 @@ import json { Json }
 import ./instrument { DialId, Scale }
 import ./ladder { Conditions, Standing, grade }
 import ./marking { Answer, Check, Finding, Marks, Outcome, Report, mark }
-import ./panel { Panel }
+import ./panel { Panel, least_sound }
 import ./place { Place, Zone }
 import ./tally { Tally }
 
@@ -65,9 +65,14 @@ pub fn Evidence.of(entries: [Entry]) -> Evidence {
   }
 }
 
-// Someone who flags that many sound gauges can catch trouble without having looked at it.
+// Someone who flags this many sound gauges can catch trouble without having looked at it.
+const alarms_for_guesswork = 3
+
+// Every panel keeps enough sound gauges that flagging them all is guesswork.
+claim least_sound >= alarms_for_guesswork
+
 fn without_guesses(marks: Marks) -> List<Finding> {
-  is_guesswork = marks.count(:false_alarm) >= 3
+  is_guesswork = marks.count(:false_alarm) >= alarms_for_guesswork
   marks.findings.filter(finding => not (is_guesswork and finding.outcome == :caught))
 }
 

@@ -5,7 +5,7 @@ import ./place { Place }
 pub const most_trouble = 3
 
 // Flagging every gauge in service has to make this many false alarms. Then it never raises the
-// level, and its catches are only guesses.
+// level, and its catches are only guesses, by logbook.stet's `alarms_for_guesswork`.
 pub const least_sound = 3
 
 pub type TroubleCount = Int where 0 <= it <= most_trouble
