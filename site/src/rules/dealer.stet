@@ -8,6 +8,7 @@ import ./panel { Panel, TroubleCount, allows_for_tags }
 import ./place { Place }
 import ./setup { Setup }
 import ./source { Source }
+import ./tally { Tally }
 
 pub fn deal(edit rng: Rng, source: Source, planned: TroubleCount, evidence: Evidence) -> Panel {
   claim result.trouble_count() == source.trouble_for(planned) and source.is_behind(result)
@@ -22,6 +23,12 @@ pub fn deal(edit rng: Rng, source: Source, planned: TroubleCount, evidence: Evid
     :practice => deal_practice(edit rng, trouble, evidence)
     :plant(plant) => deal_plant(edit rng, plant.setup, trouble, evidence)
   }
+}
+
+// A gauge needs practice if it goes unnoticed, or if scales like its own are misread. `noticing` is
+// its place's on a plant, where it stays put, and its dial's on the practice panel.
+fn tickets_for(instrument: Instrument, noticing: Tally, evidence: Evidence) -> Size {
+  noticing.concern() + evidence.reading_on(instrument.scale()).concern()
 }
 
 // The plant's gauges stay put, so one draw settles both the place and the dial.
@@ -42,7 +49,8 @@ fn deal_plant(edit rng: Rng, setup: Setup, trouble: TroubleCount, evidence: Evid
     }
   }
 
-  tickets = Place.all.map(place => concern_at(place, setup, evidence))
+  tickets =
+    Place.all.map(place => tickets_for(setup.at(place), evidence.noticing_at(place), evidence))
   places = tagged_last(draw_order(edit rng, tickets), setup)
   var gauges = List<Gauge>()
   for turn in 0..12 {
@@ -60,7 +68,10 @@ fn deal_plant(edit rng: Rng, setup: Setup, trouble: TroubleCount, evidence: Evid
 
   prove allows_for_tags(gauges)
   panel = arrange(gauges, places)
-  prove every place: Place { tickets[Int(place)] == concern_at(place, setup, evidence) }
+  prove every place: Place {
+    tickets[Int(place)] == tickets_for(setup.at(place), evidence.noticing_at(place), evidence)
+  }
+
   prove every place: Place {
     places.find(Int(place)) is some(turn)
       and panel.at(place).instrument == setup.at(place)
@@ -106,10 +117,6 @@ proof fn each_is_drawn_once(drawn: [Int], setup: Setup) {
     == setup.instruments.count(it => not it.is_tagged)
 }
 
-fn concern_at(place: Place, setup: Setup, evidence: Evidence) -> Size {
-  evidence.noticing_at(place).concern() + evidence.reading_on(setup.at(place).scale()).concern()
-}
-
 fn deal_practice(edit rng: Rng, trouble: TroubleCount, evidence: Evidence) -> Panel {
   claim result.trouble_count() == trouble
   claim every instrument in built_in { result.gauges.any(gauge => gauge.instrument == instrument) }
@@ -136,7 +143,7 @@ fn deal_practice(edit rng: Rng, trouble: TroubleCount, evidence: Evidence) -> Pa
   }
 
   place_tickets = Place.all.map(place => evidence.noticing_at(place).concern())
-  dial_tickets = built_in.map(it => concern_for(it, evidence))
+  dial_tickets = built_in.map(it => tickets_for(it, evidence.noticing_of(it.id), evidence))
   places = draw_order(edit rng, place_tickets)
   dials = draw_order(edit rng, dial_tickets)
   panel = arrange(set_needles(edit rng, dials, trouble), places)
@@ -216,11 +223,6 @@ fn arrange(gauges: [Gauge], places: [Int]) -> Panel {
   prove every i in 0..12 { placed[i].0 == i }
   prove unsorted.map(pair => pair.1) == gauges
   Panel(placed.map(pair => pair.1))
-}
-
-// An instrument needs practice if it goes unnoticed, or if scales like its own are misread.
-fn concern_for(instrument: Instrument, evidence: Evidence) -> Size {
-  evidence.noticing_of(instrument.id).concern() + evidence.reading_on(instrument.scale()).concern()
 }
 
 fn set_needle(edit rng: Rng, instrument: Instrument, is_out: Bool) -> Gauge {
