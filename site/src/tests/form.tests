@@ -27,6 +27,16 @@ test "the form starts with the built-in twelve, and they can be saved as they ar
   expect only_text(tab, ".save-status") == "Saved." and refusals(tab) == []
 }
 
+const readme: [u8] = embed "../../../README.md"
+
+test "the setup in README.md can be pasted and saved as it's shown" {
+  lines = (readme.utf8() else panic("it's text")).split_text("```").list()[1]
+  tab = open_plant(lines: lines)
+  expect tab.texts(css(":is(#a1, #a2) .name, #a2 .limits b"))
+    == ["Raw flow", "Raw turbidity", "max 30"]
+  expect saved_lines() == plant_lines
+}
+
 test "copying gives back just the twelve lines, also if they were pasted with tabs" {
   tab = open_plant(lines: plant_lines.replace(",", each(",", "\t")))
   expect copied_lines(tab) == plant_lines
